@@ -2,6 +2,7 @@
 import cli
 import io
 import system
+import ./groups
 import ./report
 import ./study
 
@@ -23,7 +24,7 @@ fn main() -> u8 {
   }
 
   parsed = study.parse(input) catch e { return report_error(1, "line {e.line}: {e.message}") }
-  output = report.write(parsed)
+  output = report.write(parsed, groups.group_towns(parsed.towns))
   io.with_stdout(printer => printer(output)) catch e {
     return report_error(3, "the output is incomplete: {e.text()}")
   }

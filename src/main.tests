@@ -22,6 +22,16 @@ test "reads a file or standard input" with scenarios {
   })
 }
 
+test "shows towns with identical conditions but different outcomes" with scenarios {
+  with_tool(() => {
+    expect run_command("towns.csv").stdout.contains("""
+      - Outcomes differ where "mayor", "rail" and "cuts" are absent.
+        Worked in: Dale
+        Failed in: Elm
+      """)
+  })
+}
+
 test "each exit code" with scenarios {
   with_tool(() => {
     expect run_command("-", input: "town,a,worked\nAsh,?,no") == CommandResult {

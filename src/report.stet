@@ -1,16 +1,72 @@
 // Puts the findings into sentences.
 import printf
+import ./groups { Groups }
+import ./pattern { Pattern, all_conditions }
 import ./study { Study }
 
 // Names come from the input, so they mustn't be able to start a line or control the terminal.
 fn quoted(name: Str) -> Text { "\"{printf.replace_control_chars(name)}\"" }
 
+// A town's name only needs quotes if it could be mistaken for two.
+fn town_list(names: [Text]) -> Text {
+  names
+    .map(name => if name.has(',') { quoted(name) } else { printf.replace_control_chars(name) })
+    .join(", ")
+}
+
 fn towns_in_words(count: Int) -> Text { count.with_noun("town", "towns") }
 
-fn summary(study: Study) -> Text {
+fn patterns_in_words(count: Int) -> Text { count.with_noun("pattern", "patterns") }
+
+// Returns a clause such as `"mayor" and "rail" are present`, or none if the mask is empty.
+fn clause(study: Study, mask: u64, state: Str) -> Text? {
+  var names = List<Text>()
+  for index, name in study.conditions {
+    if ((mask >> index) & 1) == 1 { names.push(quoted(name)) }
+  }
+
+  last = try names.pop()
+  if names.is_empty() { "{last} is {state}" } else { "{names.join(", ")} and {last} are {state}" }
+}
+
+fn where_clause(study: Study, pattern: Pattern) -> Text {
+  present = clause(study, pattern.present, "present")
+  absent = clause(study, pattern.fixed & ~pattern.present, "absent")
+  match (present, absent) {
+    (some(first), some(second)) => "where {first}, and {second}"
+    (some(only), none) | (none, some(only)) => "where {only}"
+    (none, none) => "whatever the conditions"
+  }
+}
+
+fn summary(study: Study, groups: Groups) -> Text {
   worked = study.towns.count(town => town.worked)
   "The program worked in {worked.with_commas()} of {towns_in_words(study.towns.size)}, "
     + "going by the column {quoted(study.outcome)}.\n"
+    + "The table has {patterns_in_words(groups.size)} of "
+    + "{study.conditions.size.with_noun("condition", "conditions")}.\n"
 }
 
-pub fn write(study: Study) -> Text { summary(study) }
+fn contradictions(study: Study, groups: Groups) -> Text {
+  var text = "CONTRADICTIONS\n"
+  if not groups.any((_, group) => group.is_contradiction()) {
+    return text + "None. No two towns have identical conditions but different outcomes.\n"
+  }
+
+  text.add("These towns have identical conditions but different outcomes. Their patterns are\n")
+  text.add("classed as failures, so the successes among them are left unexplained.\n")
+  for conditions, group in groups {
+    if not group.is_contradiction() { continue }
+
+    pattern = Pattern.of(conditions, all_conditions(study.condition_count()))
+    text.add("\n- Outcomes differ {where_clause(study, pattern)}.\n")
+    text.add("  Worked in: {town_list(group.worked)}\n")
+    text.add("  Failed in: {town_list(group.failed)}\n")
+  }
+
+  text
+}
+
+pub fn write(study: Study, groups: Groups) -> Text {
+  [summary(study, groups), contradictions(study, groups)].join("\n")
+}

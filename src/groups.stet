@@ -1,0 +1,60 @@
+// Groups the towns that have identical conditions, and classes each group by its outcomes.
+import ./study { Town }
+
+// `worked` and `failed` are the names of the towns with each outcome.
+pub data Group { worked: List<Text> = [], failed: List<Text> = [] }
+
+// The key is the conditions that a group's towns share.
+pub type Groups = Map<u64, Group>
+
+pub fn Group.is_success(self) -> Bool { @failed.is_empty() }
+
+pub fn Group.is_contradiction(self) -> Bool { not @worked.is_empty() and not @failed.is_empty() }
+
+spec fn is_listed(groups: Groups, town: Town) -> Bool {
+  groups.get(town.conditions) is some(group)
+    and if town.worked { group.worked.has(town.name) } else { group.failed.has(town.name) }
+}
+
+pub fn group_towns(towns: [Town]) -> Groups {
+  claim every town in towns { is_listed(result, town) }
+
+  var groups = Map<u64, Group>()
+  for at, town in towns {
+    invariant every done in towns[..at] { is_listed(groups, done) }
+
+    edit group = groups.get_or_insert(town.conditions, Group {})
+    if town.worked { group.worked.push(town.name) } else { group.failed.push(town.name) }
+  }
+
+  groups
+}
+
+// Two towns with identical conditions but different outcomes are always named in one contradiction.
+pub proof fn no_contradiction_is_missed(towns: [Town], good: Town, bad: Town) {
+  require towns.has(good), towns.has(bad)
+  require good.conditions == bad.conditions, good.worked, not bad.worked
+  claim group_towns(towns).get(good.conditions) is some(group)
+    and group.is_contradiction()
+    and not group.is_success()
+    and group.worked.has(good.name)
+    and group.failed.has(bad.name)
+}
+
+test "groups identical towns, wherever they are in the table" {
+  groups = group_towns([
+    Town { name: "Ash", conditions: 1, worked: true },
+    Town { name: "Bay", conditions: 2, worked: true },
+    Town { name: "Cove", conditions: 3, worked: false },
+    Town { name: "Dale", conditions: 1, worked: true },
+    Town { name: "Elm", conditions: 2, worked: false },
+  ])
+
+  expect groups.values() == [
+    Group { worked: ["Ash", "Dale"] },
+    Group { worked: ["Bay"], failed: ["Elm"] },
+    Group { failed: ["Cove"] },
+  ]
+  expect groups.values().map(group => group.is_success()) == [true, false, false]
+  expect groups.values().map(group => group.is_contradiction()) == [false, true, false]
+}

@@ -1,0 +1,13 @@
+// A pattern requires some conditions to be present and some to be absent, and ignores the rest.
+import ./study { ConditionCount }
+
+// `fixed` has a bit for each condition that matters, and `present` for each that has to be there.
+pub data Pattern { fixed: u64, present: u64 } where (present & ~fixed) == 0
+
+// Returns the pattern that agrees with `conditions` on the fixed ones.
+pub fn Pattern.of(conditions: u64, fixed: u64) -> Pattern {
+  Pattern { fixed, present: conditions & fixed }
+}
+
+// Returns the mask of all of a study's conditions.
+pub fn all_conditions(count: ConditionCount) -> u64 { u64.max_value() >> (64 - count) }
