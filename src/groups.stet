@@ -30,6 +30,10 @@ pub fn group_towns(towns: [Town]) -> Groups {
   groups
 }
 
+pub fn successes(groups: Groups) -> List<u64> {
+  groups.filter_map((conditions, group) => if group.is_success() { conditions } else { none })
+}
+
 // Two towns with identical conditions but different outcomes are always named in one contradiction.
 pub proof fn no_contradiction_is_missed(towns: [Town], good: Town, bad: Town) {
   require towns.has(good), towns.has(bad)
@@ -57,4 +61,5 @@ test "groups identical towns, wherever they are in the table" {
   ]
   expect groups.values().map(group => group.is_success()) == [true, false, false]
   expect groups.values().map(group => group.is_contradiction()) == [false, true, false]
+  expect successes(groups) == [1]
 }

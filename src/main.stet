@@ -3,12 +3,14 @@ import cli
 import io
 import system
 import ./groups
+import ./merge
 import ./report
 import ./study
 
 // Finds the short combinations of conditions that accompany a program's success.
 data Options {
   file: cli.FileOrDash,  // a CSV table: the town, its yes-or-no conditions, and then the outcome
+  list_merged: Bool,     // also list every merged pattern
 }
 
 Options is cli.Cli { file as "FILE" }
@@ -24,7 +26,10 @@ fn main() -> u8 {
   }
 
   parsed = study.parse(input) catch e { return report_error(1, "line {e.line}: {e.message}") }
-  output = report.write(parsed, groups.group_towns(parsed.towns))
+  grouped = groups.group_towns(parsed.towns)
+  merged = merge.observed_only(parsed.condition_count(), groups.successes(grouped))
+  var output = report.write(parsed, grouped)
+  if options.list_merged { output.add(report.merged_patterns(parsed, merged)) }
   io.with_stdout(printer => printer(output)) catch e {
     return report_error(3, "the output is incomplete: {e.text()}")
   }

@@ -32,6 +32,14 @@ test "shows towns with identical conditions but different outcomes" with scenari
   })
 }
 
+test "lists the merged patterns when asked" with scenarios {
+  with_tool(() => {
+    expect run_command("towns.csv --list-merged").stdout
+      == run_command("towns.csv").stdout
+        + "\nMERGED PATTERNS\n- where \"mayor\" is present, and \"cuts\" is absent\n"
+  })
+}
+
 test "each exit code" with scenarios {
   with_tool(() => {
     expect run_command("-", input: "town,a,worked\nAsh,?,no") == CommandResult {

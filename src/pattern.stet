@@ -11,3 +11,11 @@ pub fn Pattern.of(conditions: u64, fixed: u64) -> Pattern {
 
 // Returns the mask of all of a study's conditions.
 pub fn all_conditions(count: ConditionCount) -> u64 { u64.max_value() >> (64 - count) }
+
+pub fn Pattern.covers(self, conditions: u64) -> Bool { (conditions & @fixed) == @present }
+
+// Returns the number of conditions that the pattern names.
+pub fn Pattern.length(self) -> Int { @fixed.count_ones() }
+
+// Returns a mask with only the first of these conditions, or 0 if there are none.
+pub inline fn first_condition(mask: u64) -> u64 { mask & (0 -% mask) }

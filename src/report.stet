@@ -70,3 +70,14 @@ fn contradictions(study: Study, groups: Groups) -> Text {
 pub fn write(study: Study, groups: Groups) -> Text {
   [summary(study, groups), contradictions(study, groups)].join("\n")
 }
+
+// Returns a section to follow the report.
+pub fn merged_patterns(study: Study, merged: [Pattern]) -> Text {
+  var text = "\nMERGED PATTERNS\n"
+  if merged.is_empty() { text.add("None.\n") }
+  for pattern in merged.sorted_by(each => (each.length(), each.fixed, each.present)) {
+    text.add("- {where_clause(study, pattern)}\n")
+  }
+
+  text
+}
