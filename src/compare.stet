@@ -1,4 +1,5 @@
 // The vector loops, which compare one pattern with many condition masks at a time.
+import masks
 import ./pattern { Pattern }
 
 // Returns each condition that is the only difference between the pattern and one of the others.
@@ -12,6 +13,32 @@ pub simd fn sole_differences(pattern: Pattern, others: [u64]) -> u64 {
   }
 
   found
+}
+
+// Replaces `positions` with the position of each row that the pattern covers, in order.
+pub simd fn find_covered(pattern: Pattern, rows: [u64], edit positions: List<u32>) {
+  positions.clear()
+  var at: Size = 0
+  while at + 16 <= rows.size {
+    var hits = u64(masks.bitmask_x16(lane => pattern.covers(rows[at + lane])))
+    while hits != 0 {
+      positions.push(u32(at + masks.first_set_bit(hits)))
+      hits = masks.clear_first_set_bit(hits)
+    }
+
+    at += 16
+  }
+
+  for position in at..rows.size {
+    if pattern.covers(rows[position]) { positions.push(u32(position)) }
+  }
+}
+
+test "finds the covered rows, in whole blocks and after them" {
+  rows = List.filled_by(each(0, 5, 16, 50), row => u64(row))
+  var positions: List<u32> = [99]
+  find_covered(Pattern.of(0b001, 0b101), rows, edit positions)
+  expect positions == rows.filter(row => row % 8 is 1 | 3).map(row => u32(row))
 }
 
 test "finds a sole difference in any condition and any lane" {

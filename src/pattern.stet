@@ -17,5 +17,8 @@ pub fn Pattern.covers(self, conditions: u64) -> Bool { (conditions & @fixed) == 
 // Returns the number of conditions that the pattern names.
 pub fn Pattern.length(self) -> Int { @fixed.count_ones() }
 
+// Sorts shorter patterns first, and then by the study's earlier conditions.
+pub fn Pattern.order(self) -> (Int, u64, u64) { (@length(), @fixed, @present) }
+
 // Returns a mask with only the first of these conditions, or 0 if there are none.
 pub inline fn first_condition(mask: u64) -> u64 { mask & (0 -% mask) }

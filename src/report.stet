@@ -75,7 +75,7 @@ pub fn write(study: Study, groups: Groups) -> Text {
 pub fn merged_patterns(study: Study, merged: [Pattern]) -> Text {
   var text = "\nMERGED PATTERNS\n"
   if merged.is_empty() { text.add("None.\n") }
-  for pattern in merged.sorted_by(each => (each.length(), each.fixed, each.present)) {
+  for pattern in merged.sorted_by(each => each.order()) {
     text.add("- {where_clause(study, pattern)}\n")
   }
 
