@@ -11,7 +11,7 @@ pub fn Group.is_success(self) -> Bool { @failed.is_empty() }
 
 pub fn Group.is_contradiction(self) -> Bool { not @worked.is_empty() and not @failed.is_empty() }
 
-spec fn is_listed(groups: Groups, town: Town) -> Bool {
+pub spec fn is_listed(groups: Groups, town: Town) -> Bool {
   groups.get(town.conditions) is some(group)
     and if town.worked { group.worked.has(town.name) } else { group.failed.has(town.name) }
 }

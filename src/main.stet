@@ -2,15 +2,17 @@
 import cli
 import io
 import system
-import ./groups
-import ./merge
+import ./analysis { Settings }
 import ./report
 import ./study
 
+type Millions = Int where 0 <= it <= Int.max_value() / 1_000_000
+
 // Finds the short combinations of conditions that accompany a program's success.
 data Options {
-  file: cli.FileOrDash,  // a CSV table: the town, its yes-or-no conditions, and then the outcome
-  list_merged: Bool,     // also list every merged pattern
+  file: cli.FileOrDash,    // a CSV table: the town, its yes-or-no conditions, and then the outcome
+  list_merged: Bool,       // also list every merged pattern
+  effort: Millions = 200,  // search for the smallest set for up to N million steps
 }
 
 Options is cli.Cli { file as "FILE" }
@@ -26,10 +28,9 @@ fn main() -> u8 {
   }
 
   parsed = study.parse(input) catch e { return report_error(1, "line {e.line}: {e.message}") }
-  grouped = groups.group_towns(parsed.towns)
-  merged = merge.observed_only(parsed.condition_count(), groups.successes(grouped))
-  var output = report.write(parsed, grouped)
-  if options.list_merged { output.add(report.merged_patterns(parsed, merged)) }
+  findings = analysis.analyze(parsed, Settings { search_steps: options.effort * 1_000_000 })
+  var output = report.write(parsed, findings)
+  if options.list_merged { output.add(report.merged_patterns(parsed, findings.merged)) }
   io.with_stdout(printer => printer(output)) catch e {
     return report_error(3, "the output is incomplete: {e.text()}")
   }

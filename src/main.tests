@@ -32,6 +32,52 @@ test "shows towns with identical conditions but different outcomes" with scenari
   })
 }
 
+test "prints each combination as a sentence, with its towns" with scenarios {
+  input = "town,a,b,ok\nAsh,1,1,1\nBay,1,0,1\nCove,0,1,1\nDale,0,0,0\nElm,0,1,1"
+  with_tool(() => {
+    expect run_command("-", input: input) == CommandResult {
+      stdout: """
+        The program worked in 4 of 5 towns, going by the column "ok".
+        The table has 4 patterns of 2 conditions.
+
+        COMBINATIONS
+        The set below covers 4 towns where the program worked, and none where it failed.
+        It was chosen from 2 merged patterns. No smaller set covers the same towns.
+
+        1. The program worked where "a" is present.
+           Supported by 2 towns: Ash, Bay
+           Under no other combination: Bay
+
+        2. The program worked where "b" is present.
+           Supported by 3 towns: Ash, Cove, Elm
+           Under no other combination: Cove, Elm
+
+        CONTRADICTIONS
+        None. No two towns have identical conditions but different outcomes.
+
+        """,
+    }
+  })
+}
+
+test "a program that worked everywhere, or nowhere" with scenarios {
+  with_tool(() => {
+    expect run_command("-", input: "town,a,ok\nAsh,1,1\nBay,0,1").stdout
+      .contains("1. The program worked whatever the conditions.\n")
+    expect run_command("-", input: "town,a,ok\nAsh,1,0\nBay,0,0").stdout
+      .contains("COMBINATIONS\nNone. No pattern is classed as a success.\n")
+  })
+}
+
+test "says when the search for a smaller set stopped early" with scenarios {
+  // Each success is in two merged patterns, in a ring, and the greedy choice takes four of them.
+  ring = "t,a,b,c,ok\nA,0,0,0,1\nB,1,0,0,1\nC,0,1,0,1\nD,1,0,1,1\nE,0,1,1,1\nF,1,1,1,1"
+  with_tool(() => {
+    expect run_command("- --effort 0", input: ring).stdout.contains("The search stopped early")
+    expect run_command("-", input: ring).stdout.contains("No smaller set covers the same towns.")
+  })
+}
+
 test "lists the merged patterns when asked" with scenarios {
   with_tool(() => {
     expect run_command("towns.csv --list-merged").stdout

@@ -1,5 +1,6 @@
 // Puts the findings into sentences.
 import printf
+import ./analysis { Findings }
 import ./groups { Groups }
 import ./pattern { Pattern, all_conditions }
 import ./study { Study }
@@ -47,6 +48,50 @@ fn summary(study: Study, groups: Groups) -> Text {
     + "{study.conditions.size.with_noun("condition", "conditions")}.\n"
 }
 
+// Lists the towns that a combination covers, and those of them that no other one does.
+fn support(study: Study, combination: Pattern, all_combinations: [Pattern]) -> Text {
+  var towns = List<Text>(), only_here = List<Text>()
+  for town in study.towns {
+    if not combination.covers(town.conditions) { continue }
+
+    towns.push(town.name)
+    if all_combinations.count(each => each.covers(town.conditions)) == 1 {
+      only_here.push(town.name)
+    }
+  }
+
+  var text = "   Supported by {towns_in_words(towns.size)}: {town_list(towns)}\n"
+  if only_here.size < towns.size {
+    text.add("   Under no other combination: {town_list(only_here)}\n")
+  }
+
+  text
+}
+
+fn combinations(study: Study, findings: Findings) -> Text {
+  var text = "COMBINATIONS\n"
+  chosen = findings.cover.patterns
+  if chosen.is_empty() { return text + "None. No pattern is classed as a success.\n" }
+
+  covered = study.towns.count(town => chosen.any(each => each.covers(town.conditions)))
+  text.add("The set below covers {towns_in_words(covered)} where the program worked, ")
+  text.add("and none where it failed.\n")
+  text.add("It was chosen from {findings.merged.size.with_noun("merged pattern")}. ")
+  text.add(
+    if findings.cover.is_smallest {
+      "No smaller set covers the same towns.\n"
+    } else {
+      "The search stopped early, so a higher --effort may find a smaller set.\n"
+    }
+  )
+  for index, combination in chosen {
+    text.add("\n{index + 1}. The program worked {where_clause(study, combination)}.\n")
+    text.add(support(study, combination, chosen))
+  }
+
+  text
+}
+
 fn contradictions(study: Study, groups: Groups) -> Text {
   var text = "CONTRADICTIONS\n"
   if not groups.any((_, group) => group.is_contradiction()) {
@@ -67,8 +112,13 @@ fn contradictions(study: Study, groups: Groups) -> Text {
   text
 }
 
-pub fn write(study: Study, groups: Groups) -> Text {
-  [summary(study, groups), contradictions(study, groups)].join("\n")
+pub fn write(study: Study, findings: Findings) -> Text {
+  sections = [
+    summary(study, findings.groups),
+    combinations(study, findings),
+    contradictions(study, findings.groups),
+  ]
+  sections.join("\n")
 }
 
 // Returns a section to follow the report.

@@ -1,0 +1,50 @@
+// Takes a study through grouping, merging and choosing, and checks the answer before it's reported.
+import ./cover { Cover }
+import ./groups { Groups, group_towns, is_listed }
+import ./merge
+import ./pattern { Pattern }
+import ./study { Study }
+
+pub data Settings { search_steps: Int }
+
+// `cover` has the combinations that are reported.
+pub data Findings { groups: Groups, merged: List<Pattern>, cover: Cover }
+
+fn is_covered(combinations: [Pattern], conditions: u64) -> Bool {
+  combinations.any(combination => combination.covers(conditions))
+}
+
+fn covers_just_the_successes(combinations: [Pattern], grouped: Groups) -> Bool {
+  grouped.all((conditions, group) => is_covered(combinations, conditions) == group.is_success())
+}
+
+pub fn analyze(study: Study, settings: Settings) -> Findings {
+  // No combination covers a town where the program failed.
+  claim every town in study.towns {
+    if not town.worked {
+      every combination in result.cover.patterns { not combination.covers(town.conditions) }
+    }
+  }
+
+  // Each town where it worked is under a combination, or is named in a contradiction.
+  claim every town in study.towns {
+    if town.worked {
+      is_covered(result.cover.patterns, town.conditions)
+        or (result.groups.get(town.conditions) is some(group) and group.is_contradiction())
+    }
+  }
+
+  claim every town in study.towns { is_listed(result.groups, town) }
+
+  grouped = group_towns(study.towns)
+
+  // These are sorted so that the order of the table's rows can't affect the answer.
+  successes = groups.successes(grouped).sorted()
+  merged = merge.observed_only(study.condition_count(), successes)
+  chosen = cover.choose(merged, successes, settings.search_steps)
+  if not covers_just_the_successes(chosen.patterns, grouped) {
+    panic("the combinations miss a success or cover a failure")
+  }
+
+  Findings { groups: grouped, merged, cover: chosen }
+}
