@@ -15,6 +15,23 @@ pub simd fn sole_differences(pattern: Pattern, others: [u64]) -> u64 {
   found
 }
 
+// Of the rows that the pattern covers, finds the one that differs from `target` in the fewest of
+// the `open` conditions, and returns those differences. Returns none if it covers no row.
+pub simd fn fewest_differences(pattern: Pattern, target: u64, open: u64, rows: [u64]) -> u64? {
+  // A rank has the number of differences above the row's position, so one minimum finds both.
+  position_bits = 56
+  unranked = Int.max_value()
+  var best = unranked
+  for position, row in rows {
+    rank = (((row ^ target) & open).count_ones() << position_bits) | position
+    best = min(best, if pattern.covers(row) { rank } else { unranked })
+  }
+
+  if best == unranked { return none }
+
+  (rows[best & ((1 << position_bits) - 1)] ^ target) & open
+}
+
 // Replaces `positions` with the position of each row that the pattern covers, in order.
 pub simd fn find_covered(pattern: Pattern, rows: [u64], edit positions: List<u32>) {
   positions.clear()
@@ -32,6 +49,14 @@ pub simd fn find_covered(pattern: Pattern, rows: [u64], edit positions: List<u32
   for position in at..rows.size {
     if pattern.covers(rows[position]) { positions.push(u32(position)) }
   }
+}
+
+test "finds the covered row with the fewest open differences" {
+  rows: List<u64> = [0b0_0111, 0b1_0001, 0b0_1110, 0b0_0011]
+  expect fewest_differences(Pattern.of(0, 0b1_0000), 0, 0b0111, rows) == 0b0110
+  expect fewest_differences(Pattern.of(0, 0b1_0010), 0, 0b0101, rows) is none
+  expect fewest_differences(Pattern.of(0, 0), 0, u64.max_value(), [u64.max_value()])
+    == u64.max_value()
 }
 
 test "finds the covered rows, in whole blocks and after them" {

@@ -1,7 +1,7 @@
 // Merges patterns that differ in one condition, until none can be merged further. This is the
 // Quine-McCluskey method, and the patterns that are left are its prime implicants.
 import parallel
-import ./compare { sole_differences }
+import ./compare { fewest_differences, sole_differences }
 import ./pattern { Pattern, all_conditions, first_condition }
 import ./study { ConditionCount }
 
@@ -49,4 +49,48 @@ pub fn observed_only(count: ConditionCount, successes: [u64]) -> List<Pattern> {
   var finished = List<Pattern>()
   merge_peers(all_conditions(count), all_conditions(count), successes, edit finished)
   finished
+}
+
+// Once unobserved patterns may be merged too, there are far too many to list: 2^40 for a study of
+// 40 conditions. But then every partner is available unless it holds a failure, so a pattern can
+// be compared with the failures instead, starting from a success.
+//
+// `kept` is the success's conditions that will stay fixed, and `open` is those still undecided.
+// The others have been merged away.
+fn merge_around(success: u64, kept: u64, open: u64, failures: [u64], edit finished: List<Pattern>) {
+  // A condition can only stay if a failure blocks merging across it. Keeping more won't make one.
+  pattern = Pattern.of(success, kept)
+  if sole_differences(pattern, failures) != kept { return }
+
+  // If no failure is in the way, all the open conditions merge away.
+  var choices = fewest_differences(pattern, success, open, failures) else {
+    finished.push(pattern)
+    return
+  }
+
+  // One of the choices has to stay, to keep that failure out. Keep each in turn, and then merge
+  // across it, so that no pattern is made twice.
+  var still_open = open
+  while choices != 0 {
+    condition = first_condition(choices)
+    choices ^= condition
+    still_open ^= condition
+    merge_around(success, kept | condition, still_open, failures, edit finished)
+  }
+}
+
+// Returns the fully merged patterns that cover a success and no failure. They may cover rows that
+// are in neither list. The successes have to be distinct.
+pub fn with_unobserved(count: ConditionCount, successes: [u64], failures: [u64]) -> List<Pattern> {
+  by_success = parallel.filled_by(successes.size, at => {
+    var finished = List<Pattern>()
+    merge_around(successes[at], 0, all_conditions(count), failures, edit finished)
+
+    // A pattern is found from each success that it covers, and belongs to the first.
+    finished.filter(pattern => not successes[..at].any(earlier => pattern.covers(earlier)))
+  })
+
+  var merged = List<Pattern>()
+  for patterns in take by_success { merged.append(patterns) }
+  merged
 }

@@ -52,3 +52,49 @@ test "equals the plain version when the comparisons are shared between threads" 
   rows = rng.sample(List.filled_by(1 << 12, row => u64(row)), min_peers_for_threads + 3)
   check_observed(12, rows)
 }
+
+fn plain_with_unobserved(count: ConditionCount, successes: [u64], failures: [u64]) -> List<Text> {
+  plain.merge_with_unobserved(
+    count,
+    successes.map(row => plain.spell_row(count, row)),
+    failures.map(row => plain.spell_row(count, row)),
+  )
+}
+
+fn check_with_unobserved(count: ConditionCount, successes: [u64], failures: [u64]) {
+  expect spelled(count, with_unobserved(count, successes, failures))
+    == plain_with_unobserved(count, successes, failures)
+}
+
+// Each digit of `code`, in base 3, makes a row a success, a failure or unobserved.
+test "with unobserved rows, equals the plain version on every table of up to three conditions" {
+  for count in 1..=3 {
+    rows = List.filled_by(1 << count, row => u64(row))
+    for code in 0..3.pow(rows.size) {
+      check_with_unobserved(
+        count,
+        rows.filter(row => code / 3.pow(Int(row)) % 3 == 0),
+        rows.filter(row => code / 3.pow(Int(row)) % 3 == 1),
+      )
+    }
+  }
+}
+
+test "with unobserved rows, equals the plain version on random tables" (seed: u64) {
+  var rng = random.new(seed)
+  count = 4 + rng.below(3)
+  rows = rng.sample(List.filled_by(1 << count, row => u64(row)), rng.below(1 << count))
+  split = rng.below(rows.size + 1)
+  check_with_unobserved(count, rows[..split], rows[split..])
+}
+
+// A condition that's the same in every town is always merged away, so the plain version needn't
+// list the 2^64 rows to say what's right.
+test "with unobserved rows, the last of 64 conditions merge as the first do" (seed: u64) {
+  var rng = random.new(seed)
+  rows = rng.sample(List.filled_by(32, row => u64(row)), 16)
+  shared = rng.next() >> 5
+  wide = rows.map(row => (row << 59) | shared)
+  expect spelled(64, with_unobserved(64, wide[..8], wide[8..]))
+    == plain_with_unobserved(5, rows[..8], rows[8..]).map(word => "-".repeat(59) + word)
+}

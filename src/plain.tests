@@ -49,3 +49,18 @@ pub fn merge_all(rows: [Text]) -> List<Text> {
 
   finished.sorted()
 }
+
+fn covers(pattern: Str, row: Str) -> Bool {
+  for i in 0..row.size {
+    if pattern[i] != '-' and pattern[i] != row[i] { return false }
+  }
+
+  true
+}
+
+// Merges every row that isn't a failure, and leaves out the patterns that no success supports.
+pub fn merge_with_unobserved(count: Size, successes: [Text], failures: [Text]) -> List<Text> {
+  every_row = List.filled_by(1 << count, row => spell_row(count, u64(row)))
+  merge_all(every_row.filter(row => not failures.has(row)))
+    .filter(pattern => successes.any(success => covers(pattern, success)))
+}
