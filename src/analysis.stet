@@ -2,10 +2,11 @@
 import ./cover { Cover }
 import ./groups { Groups, group_towns, is_listed }
 import ./merge
-import ./pattern { Pattern }
+import ./pattern { Pattern, all_conditions }
 import ./study { Study }
+import ./unobserved { is_fully_observed }
 
-pub data Settings { search_steps: Int }
+pub data Settings { allow_unobserved: Bool, search_steps: Int }
 
 // `cover` has the combinations that are reported.
 pub data Findings { groups: Groups, merged: List<Pattern>, cover: Cover }
@@ -36,14 +37,36 @@ pub fn analyze(study: Study, settings: Settings) -> Findings {
 
   claim every town in study.towns { is_listed(result.groups, town) }
 
+  // Without permission, whatever a combination covers was seen in some town.
+  claim if not settings.allow_unobserved {
+    every combination in result.cover.patterns {
+      every row: u64 {
+        if row <= all_conditions(study.condition_count()) and combination.covers(row) {
+          any town in study.towns { town.conditions == row }
+        }
+      }
+    }
+  }
+
+  count = study.condition_count()
   grouped = group_towns(study.towns)
 
   // These are sorted so that the order of the table's rows can't affect the answer.
   successes = groups.successes(grouped).sorted()
-  merged = merge.observed_only(study.condition_count(), successes)
+  merged = if settings.allow_unobserved {
+    merge.with_unobserved(count, successes, groups.failures(grouped))
+  } else {
+    merge.observed_only(count, successes)
+  }
+
   chosen = cover.choose(merged, successes, settings.search_steps)
   if not covers_just_the_successes(chosen.patterns, grouped) {
     panic("the combinations miss a success or cover a failure")
+  }
+
+  if not settings.allow_unobserved
+      and not chosen.patterns.all(each => is_fully_observed(count, each, grouped)) {
+    panic("a combination covers an unobserved pattern without permission")
   }
 
   Findings { groups: grouped, merged, cover: chosen }

@@ -2,7 +2,7 @@ import ./study { Town }
 
 type Row = u8 where it < 16
 
-const usual = Settings { search_steps: 100_000 }
+const usual = Settings { allow_unobserved: false, search_steps: 100_000 }
 
 fn study_of(rows: [(Row, Bool)]) -> Study {
   towns =
@@ -18,8 +18,20 @@ test "the combinations cover just the rows where every town succeeded" (rows: Li
   }
 }
 
-test "the order of the towns doesn't matter" (rows: List<(Row, Bool)>) {
-  expect analyze(study_of(rows), usual).cover == analyze(study_of(rows.reversed()), usual).cover
+test "permission never changes how an observed row is treated" (rows: List<(Row, Bool)>) {
+  combinations =
+    analyze(study_of(rows), Settings { ..usual, allow_unobserved: true }).cover.patterns
+  for (row, _) in rows {
+    expect is_covered(combinations, row) == not rows.has((row, false))
+  }
+
+  expect combinations.size <= analyze(study_of(rows), usual).cover.patterns.size
+}
+
+test "the order of the towns doesn't matter" (rows: List<(Row, Bool)>, allow_unobserved: Bool) {
+  settings = Settings { ..usual, allow_unobserved }
+  expect analyze(study_of(rows), settings).cover
+    == analyze(study_of(rows.reversed()), settings).cover
 }
 
 test "the check rejects a covered failure, a covered contradiction and a missed success" {

@@ -18,6 +18,13 @@ pub spec fn is_listed(groups: Groups, town: Town) -> Bool {
 
 pub fn group_towns(towns: [Town]) -> Groups {
   claim every town in towns { is_listed(result, town) }
+  claim every conditions, _ in result {
+    any town in towns { town.conditions == conditions }
+  }
+
+  claim every conditions, group in result {
+    group.is_success() or any town in towns { town.conditions == conditions and not town.worked }
+  }
 
   var groups = Map<u64, Group>()
   for at, town in towns {
@@ -32,6 +39,11 @@ pub fn group_towns(towns: [Town]) -> Groups {
 
 pub fn successes(groups: Groups) -> List<u64> {
   groups.filter_map((conditions, group) => if group.is_success() { conditions } else { none })
+}
+
+// Contradictions are classed as failures too.
+pub fn failures(groups: Groups) -> List<u64> {
+  groups.filter_map((conditions, group) => if group.is_success() { none } else { conditions })
 }
 
 // Two towns with identical conditions but different outcomes are always named in one contradiction.
@@ -61,5 +73,5 @@ test "groups identical towns, wherever they are in the table" {
   ]
   expect groups.values().map(group => group.is_success()) == [true, false, false]
   expect groups.values().map(group => group.is_contradiction()) == [false, true, false]
-  expect successes(groups) == [1]
+  expect successes(groups) == [1] and failures(groups) == [2, 3]
 }

@@ -11,6 +11,7 @@ type Millions = Int where 0 <= it <= Int.max_value() / 1_000_000
 // Finds the short combinations of conditions that accompany a program's success.
 data Options {
   file: cli.FileOrDash,    // a CSV table: the town, its yes-or-no conditions, and then the outcome
+  allow_unobserved: Bool,  // let combinations assume success in patterns that no town has
   list_merged: Bool,       // also list every merged pattern
   effort: Millions = 200,  // search for the smallest set for up to N million steps
 }
@@ -28,7 +29,12 @@ fn main() -> u8 {
   }
 
   parsed = study.parse(input) catch e { return report_error(1, "line {e.line}: {e.message}") }
-  findings = analysis.analyze(parsed, Settings { search_steps: options.effort * 1_000_000 })
+  settings = Settings {
+    allow_unobserved: options.allow_unobserved,
+    search_steps: options.effort * 1_000_000,
+  }
+
+  findings = analysis.analyze(parsed, settings)
   var output = report.write(parsed, findings)
   if options.list_merged { output.add(report.merged_patterns(parsed, findings.merged)) }
   io.with_stdout(printer => printer(output)) catch e {

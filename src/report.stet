@@ -4,6 +4,7 @@ import ./analysis { Findings }
 import ./groups { Groups }
 import ./pattern { Pattern, all_conditions }
 import ./study { Study }
+import ./unobserved { gaps, row_count }
 
 // Names come from the input, so they mustn't be able to start a line or control the terminal.
 fn quoted(name: Str) -> Text { "\"{printf.replace_control_chars(name)}\"" }
@@ -17,7 +18,9 @@ fn town_list(names: [Text]) -> Text {
 
 fn towns_in_words(count: Int) -> Text { count.with_noun("town", "towns") }
 
-fn patterns_in_words(count: Int) -> Text { count.with_noun("pattern", "patterns") }
+fn patterns_in_words(count: i128) -> Text {
+  if count == 1 { "1 pattern" } else { "{count.text().with_commas()} patterns" }
+}
 
 // Returns a clause such as `"mayor" and "rail" are present`, or none if the mask is empty.
 fn clause(study: Study, mask: u64, state: Str) -> Text? {
@@ -68,7 +71,14 @@ fn support(study: Study, combination: Pattern, all_combinations: [Pattern]) -> T
   text
 }
 
-fn combinations(study: Study, findings: Findings) -> Text {
+// The unobserved patterns that a combination covers, as `gaps` describes them.
+type Assumed = List<Pattern>
+
+fn assumed_in_words(study: Study, assumed: [Pattern]) -> Text {
+  patterns_in_words(assumed.sum(gap => row_count(study.condition_count(), gap)))
+}
+
+fn combinations(study: Study, findings: Findings, assumed: [Assumed]) -> Text {
   var text = "COMBINATIONS\n"
   chosen = findings.cover.patterns
   if chosen.is_empty() { return text + "None. No pattern is classed as a success.\n" }
@@ -79,7 +89,7 @@ fn combinations(study: Study, findings: Findings) -> Text {
   text.add("It was chosen from {findings.merged.size.with_noun("merged pattern")}. ")
   text.add(
     if findings.cover.is_smallest {
-      "No smaller set covers the same towns.\n"
+      "No smaller set of them covers those towns.\n"
     } else {
       "The search stopped early, so a higher --effort may find a smaller set.\n"
     }
@@ -87,6 +97,9 @@ fn combinations(study: Study, findings: Findings) -> Text {
   for index, combination in chosen {
     text.add("\n{index + 1}. The program worked {where_clause(study, combination)}.\n")
     text.add(support(study, combination, chosen))
+    if not assumed[index].is_empty() {
+      text.add("   Assumes success in {assumed_in_words(study, assumed[index])} that no town has\n")
+    }
   }
 
   text
@@ -112,11 +125,34 @@ fn contradictions(study: Study, groups: Groups) -> Text {
   text
 }
 
+fn assumptions(study: Study, chosen: [Pattern], assumed: [Assumed]) -> Text {
+  var text = "ASSUMPTIONS\n"
+  if assumed.all(each => each.is_empty()) {
+    return text + "None. No combination covers a pattern that no town has.\n"
+  }
+
+  text.add("No town has these patterns, so there's no evidence that the program works in them.\n")
+  for index, combination in chosen {
+    if assumed[index].is_empty() { continue }
+
+    text.add("\nCombination {index + 1} assumes that it would still work:\n")
+    for gap in assumed[index].sorted_by(each => each.order()) {
+      beyond_combination = Pattern.of(gap.present, gap.fixed & ~combination.fixed)
+      text.add("- {where_clause(study, beyond_combination)} ({assumed_in_words(study, [gap])})\n")
+    }
+  }
+
+  text
+}
+
 pub fn write(study: Study, findings: Findings) -> Text {
+  observed = findings.groups.keys()
+  assumed = findings.cover.patterns.map(each => gaps(study.condition_count(), each, observed))
   sections = [
     summary(study, findings.groups),
-    combinations(study, findings),
+    combinations(study, findings, assumed),
     contradictions(study, findings.groups),
+    assumptions(study, findings.cover.patterns, assumed),
   ]
   sections.join("\n")
 }
