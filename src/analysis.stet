@@ -2,14 +2,15 @@
 import ./cover { Cover }
 import ./groups { Groups, group_towns, is_listed }
 import ./merge
+import ./merged { Merged }
 import ./pattern { Pattern, all_conditions }
 import ./study { Study }
 import ./unobserved { is_fully_observed }
 
-pub data Settings { allow_unobserved: Bool, search_steps: Int }
+pub data Settings { allow_unobserved: Bool, list_merged: Bool, search_steps: Int }
 
 // `cover` has the combinations that are reported.
-pub data Findings { groups: Groups, merged: List<Pattern>, cover: Cover }
+pub data Findings { groups: Groups, merged: Merged, cover: Cover }
 
 fn is_covered(combinations: [Pattern], conditions: u64) -> Bool {
   combinations.any(combination => combination.covers(conditions))
@@ -54,12 +55,12 @@ pub fn analyze(study: Study, settings: Settings) -> Findings {
   // These are sorted so that the order of the table's rows can't affect the answer.
   successes = groups.successes(grouped).sorted()
   merged = if settings.allow_unobserved {
-    merge.with_unobserved(count, successes, groups.failures(grouped))
+    merge.with_unobserved(count, successes, groups.failures(grouped), settings.list_merged)
   } else {
-    merge.observed_only(count, successes)
+    merge.observed_only(count, successes, settings.list_merged)
   }
 
-  chosen = cover.choose(merged, successes, settings.search_steps)
+  chosen = cover.choose(merged, successes.size, settings.search_steps)
   if not covers_just_the_successes(chosen.patterns, grouped) {
     panic("the combinations miss a success or cover a failure")
   }

@@ -2,7 +2,7 @@ import ./study { Town }
 
 type Row = u8 where it < 16
 
-const usual = Settings { allow_unobserved: false, search_steps: 100_000 }
+const usual = Settings { allow_unobserved: false, list_merged: false, search_steps: 100_000 }
 
 fn study_of(rows: [(Row, Bool)]) -> Study {
   towns =
@@ -26,6 +26,15 @@ test "permission never changes how an observed row is treated" (rows: List<(Row,
   }
 
   expect combinations.size <= analyze(study_of(rows), usual).cover.patterns.size
+}
+
+test "keeping every merged pattern doesn't change the choice" (
+  rows: List<(Row, Bool)>,
+  allow_unobserved: Bool,
+) {
+  settings = Settings { ..usual, allow_unobserved }
+  expect analyze(study_of(rows), settings).cover
+    == analyze(study_of(rows), Settings { ..settings, list_merged: true }).cover
 }
 
 test "the order of the towns doesn't matter" (rows: List<(Row, Bool)>, allow_unobserved: Bool) {

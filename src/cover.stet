@@ -1,7 +1,7 @@
 // Chooses a small set of merged patterns that covers every success: the fewest patterns, and among
 // those the fewest conditions. That can take exponential time, so a greedy choice comes first, and
 // a search improves on it for as long as its steps last.
-import ./compare { find_covered }
+import ./merged { Merged }
 import ./pattern { Pattern }
 
 // `is_smallest` is false if the search stopped before it had ruled out every smaller set.
@@ -53,16 +53,8 @@ fn Choice.remove_redundant(edit self, candidates: [Candidate]) {
   }
 }
 
-// Of the patterns that cover just the same successes, only the shortest is worth trying.
-fn candidates_of(merged: [Pattern], successes: [u64]) -> List<Candidate> {
-  var shortest = Map<List<u32>, Pattern>(), covered = List<u32>()
-  for pattern in merged {
-    find_covered(pattern, successes, edit covered)
-    edit best = shortest.get_or_insert(covered, pattern)
-    if pattern.order() < best.order() { best = pattern }
-  }
-
-  var candidates = shortest.map((positions, pattern) => Candidate { pattern, covered: positions })
+fn candidates_of(merged: Merged) -> List<Candidate> {
+  var candidates = merged.shortest.map((covered, pattern) => Candidate { pattern, covered })
   candidates.sort_by(candidate => candidate.pattern.order())
   candidates
 }
@@ -186,11 +178,11 @@ fn Search.explore(edit self, candidates: [Candidate], allowed: [Offer]) {
 }
 
 // Every success has to be in one of the merged patterns.
-pub fn choose(merged: [Pattern], successes: [u64], max_steps: Int) -> Cover {
-  candidates = candidates_of(merged, successes)
+pub fn choose(merged: Merged, success_count: Size, max_steps: Int) -> Cover {
+  candidates = candidates_of(merged)
   var search = Search {
-    current: Choice.new(successes.size),
-    best: choose_greedily(candidates, successes.size),
+    current: Choice.new(success_count),
+    best: choose_greedily(candidates, success_count),
     steps_left: max_steps,
   }
 

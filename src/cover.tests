@@ -2,6 +2,10 @@ import random
 
 const plenty = 1_000_000
 
+fn choose_from(patterns: [Pattern], successes: [u64], max_steps: Int) -> Cover {
+  choose(Merged.of(patterns, successes, list_all: false), successes.size, max_steps)
+}
+
 fn cost_of(patterns: [Pattern]) -> Cost { (patterns.size, patterns.sum(each => each.length())) }
 
 fn covers_all(patterns: [Pattern], successes: [u64]) -> Bool {
@@ -32,7 +36,7 @@ fn random_problem(seed: u64) -> (List<Pattern>, List<u64>) {
 
 test "finds as cheap a set as trying every subset does" (seed: u64) {
   (patterns, successes) = random_problem(seed)
-  cover = choose(patterns, successes, plenty)
+  cover = choose_from(patterns, successes, plenty)
   expect cover.is_smallest and covers_all(cover.patterns, successes)
   expect cost_of(cover.patterns) == cheapest_of_all_subsets(patterns, successes)
 }
@@ -42,7 +46,7 @@ test "a search that's cut short still covers everything, with nothing to spare" 
   steps: u8,
 ) {
   (patterns, successes) = random_problem(seed)
-  cover = choose(patterns, successes, steps)
+  cover = choose_from(patterns, successes, steps)
   expect covers_all(cover.patterns, successes)
   for spare in cover.patterns {
     expect not covers_all(cover.patterns.filter(other => other != spare), successes)
@@ -57,12 +61,12 @@ test "a search that's cut short still covers everything, with nothing to spare" 
 test "the search beats the greedy choice, or says that it stopped" {
   patterns = List.filled_by(5, i => Pattern.of(u64.max_value(), u64(1) << ((i + 3) % 5)))
   successes: List<u64> = [0b01100, 0b101100, 0b01001, 0b10100, 0b110100, 0b10010]
-  hurried = choose(patterns, successes, 0)
+  hurried = choose_from(patterns, successes, 0)
   expect hurried.patterns.size == 3 and not hurried.is_smallest
-  expect choose(patterns, successes, plenty)
+  expect choose_from(patterns, successes, plenty)
     == Cover { patterns: copy patterns[..2], is_smallest: true }
 }
 
 test "no successes need no patterns" {
-  expect choose([], [], plenty) == Cover { patterns: [], is_smallest: true }
+  expect choose_from([], [], plenty) == Cover { patterns: [], is_smallest: true }
 }

@@ -31,12 +31,12 @@ fn main() -> u8 {
   parsed = study.parse(input) catch e { return report_error(1, "line {e.line}: {e.message}") }
   settings = Settings {
     allow_unobserved: options.allow_unobserved,
+    list_merged: options.list_merged,
     search_steps: options.effort * 1_000_000,
   }
 
   findings = analysis.analyze(parsed, settings)
-  var output = report.write(parsed, findings)
-  if options.list_merged { output.add(report.merged_patterns(parsed, findings.merged)) }
+  output = report.write(parsed, findings)
   io.with_stdout(printer => printer(output)) catch e {
     return report_error(3, "the output is incomplete: {e.text()}")
   }

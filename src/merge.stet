@@ -1,7 +1,8 @@
 // Merges patterns that differ in one condition, until none can be merged further. This is the
 // Quine-McCluskey method, and the patterns that are left are its prime implicants.
 import parallel
-import ./compare { fewest_differences, sole_differences }
+import ./compare { fewest_differences, find_covered, sole_differences }
+import ./merged { Merged }
 import ./pattern { Pattern, all_conditions, first_condition }
 import ./study { ConditionCount }
 
@@ -45,10 +46,10 @@ fn merge_peers(fixed: u64, droppable: u64, peers: [u64], edit finished: List<Pat
 }
 
 // Returns the fully merged patterns that cover only these successes, which have to be distinct.
-pub fn observed_only(count: ConditionCount, successes: [u64]) -> List<Pattern> {
+pub fn observed_only(count: ConditionCount, successes: [u64], list_all: Bool) -> Merged {
   var finished = List<Pattern>()
   merge_peers(all_conditions(count), all_conditions(count), successes, edit finished)
-  finished
+  Merged.of(finished, successes, list_all)
 }
 
 // Once unobserved patterns may be merged too, there are far too many to list: 2^40 for a study of
@@ -57,14 +58,14 @@ pub fn observed_only(count: ConditionCount, successes: [u64]) -> List<Pattern> {
 //
 // `kept` is the success's conditions that will stay fixed, and `open` is those still undecided.
 // The others have been merged away.
-fn merge_around(success: u64, kept: u64, open: u64, failures: [u64], edit finished: List<Pattern>) {
+fn merge_around(success: u64, kept: u64, open: u64, failures: [u64], finish: fn(Pattern)) {
   // A condition can only stay if a failure blocks merging across it. Keeping more won't make one.
   pattern = Pattern.of(success, kept)
   if sole_differences(pattern, failures) != kept { return }
 
   // If no failure is in the way, all the open conditions merge away.
   var choices = fewest_differences(pattern, success, open, failures) else {
-    finished.push(pattern)
+    finish(pattern)
     return
   }
 
@@ -75,22 +76,30 @@ fn merge_around(success: u64, kept: u64, open: u64, failures: [u64], edit finish
     condition = first_condition(choices)
     choices ^= condition
     still_open ^= condition
-    merge_around(success, kept | condition, still_open, failures, edit finished)
+    merge_around(success, kept | condition, still_open, failures, finish)
   }
 }
 
 // Returns the fully merged patterns that cover a success and no failure. They may cover rows that
 // are in neither list. The successes have to be distinct.
-pub fn with_unobserved(count: ConditionCount, successes: [u64], failures: [u64]) -> List<Pattern> {
+pub fn with_unobserved(
+  count: ConditionCount,
+  successes: [u64],
+  failures: [u64],
+  list_all: Bool,
+) -> Merged {
   by_success = parallel.filled_by(successes.size, at => {
-    var finished = List<Pattern>()
-    merge_around(successes[at], 0, all_conditions(count), failures, edit finished)
+    var own = Merged.new(list_all), covered = List<u32>()
+    merge_around(successes[at], 0, all_conditions(count), failures, pattern => {
+      // A pattern is found from each success that it covers, and belongs to the first.
+      find_covered(pattern, successes, edit covered)
+      if covered[0] == at { own.add(pattern, covered) }
+    })
 
-    // A pattern is found from each success that it covers, and belongs to the first.
-    finished.filter(pattern => not successes[..at].any(earlier => pattern.covers(earlier)))
+    own
   })
 
-  var merged = List<Pattern>()
-  for patterns in take by_success { merged.append(patterns) }
+  var merged = Merged.new(list_all)
+  for part in by_success { merged.add_all(part) }
   merged
 }

@@ -1,17 +1,19 @@
 import random
 import ./plain
 
-fn spelled(count: Size, patterns: [Pattern]) -> List<Text> {
+fn spelled(count: Size, merged: Merged) -> List<Text> {
+  patterns = merged.listed else panic("the test asked for a list")
+  expect merged.count == patterns.size
   patterns.map(pattern => plain.spell(count, pattern.fixed, pattern.present)).sorted()
 }
 
 fn check_observed(count: ConditionCount, successes: [u64]) {
-  expect spelled(count, observed_only(count, successes))
+  expect spelled(count, observed_only(count, successes, list_all: true))
     == plain.merge_all(successes.map(row => plain.spell_row(count, row)))
 }
 
 test "a textbook example" {
-  expect spelled(4, observed_only(4, [4, 8, 9, 10, 11, 12, 14, 15]))
+  expect spelled(4, observed_only(4, [4, 8, 9, 10, 11, 12, 14, 15], list_all: true))
     == ["--01", "-1-1", "0--1", "001-"]
 }
 
@@ -62,7 +64,7 @@ fn plain_with_unobserved(count: ConditionCount, successes: [u64], failures: [u64
 }
 
 fn check_with_unobserved(count: ConditionCount, successes: [u64], failures: [u64]) {
-  expect spelled(count, with_unobserved(count, successes, failures))
+  expect spelled(count, with_unobserved(count, successes, failures, list_all: true))
     == plain_with_unobserved(count, successes, failures)
 }
 
@@ -95,6 +97,6 @@ test "with unobserved rows, the last of 64 conditions merge as the first do" (se
   rows = rng.sample(List.filled_by(32, row => u64(row)), 16)
   shared = rng.next() >> 5
   wide = rows.map(row => (row << 59) | shared)
-  expect spelled(64, with_unobserved(64, wide[..8], wide[8..]))
+  expect spelled(64, with_unobserved(64, wide[..8], wide[8..], list_all: true))
     == plain_with_unobserved(5, rows[..8], rows[8..]).map(word => "-".repeat(59) + word)
 }

@@ -86,7 +86,7 @@ fn combinations(study: Study, findings: Findings, assumed: [Assumed]) -> Text {
   covered = study.towns.count(town => chosen.any(each => each.covers(town.conditions)))
   text.add("The set below covers {towns_in_words(covered)} where the program worked, ")
   text.add("and none where it failed.\n")
-  text.add("It was chosen from {findings.merged.size.with_noun("merged pattern")}. ")
+  text.add("It was chosen from {findings.merged.count.with_noun("merged pattern")}. ")
   text.add(
     if findings.cover.is_smallest {
       "No smaller set of them covers those towns.\n"
@@ -145,25 +145,25 @@ fn assumptions(study: Study, chosen: [Pattern], assumed: [Assumed]) -> Text {
   text
 }
 
-pub fn write(study: Study, findings: Findings) -> Text {
-  observed = findings.groups.keys()
-  assumed = findings.cover.patterns.map(each => gaps(study.condition_count(), each, observed))
-  sections = [
-    summary(study, findings.groups),
-    combinations(study, findings, assumed),
-    contradictions(study, findings.groups),
-    assumptions(study, findings.cover.patterns, assumed),
-  ]
-  sections.join("\n")
-}
-
-// Returns a section to follow the report.
-pub fn merged_patterns(study: Study, merged: [Pattern]) -> Text {
-  var text = "\nMERGED PATTERNS\n"
+fn merged_patterns(study: Study, merged: [Pattern]) -> Text {
+  var text = "MERGED PATTERNS\n"
   if merged.is_empty() { text.add("None.\n") }
   for pattern in merged.sorted_by(each => each.order()) {
     text.add("- {where_clause(study, pattern)}\n")
   }
 
   text
+}
+
+pub fn write(study: Study, findings: Findings) -> Text {
+  observed = findings.groups.keys()
+  assumed = findings.cover.patterns.map(each => gaps(study.condition_count(), each, observed))
+  var sections: List<Text> = [
+    summary(study, findings.groups),
+    combinations(study, findings, assumed),
+    contradictions(study, findings.groups),
+    assumptions(study, findings.cover.patterns, assumed),
+  ]
+  if findings.merged.listed is some(listed) { sections.push(merged_patterns(study, listed)) }
+  sections.join("\n")
 }
