@@ -81,6 +81,7 @@ test "unobserved patterns are used only with permission, and are then shown" wit
 
         1. The program worked where "mayor" is present.
            Supported by 2 towns: Ash, Bay
+           Under no other combination: all of these
            Assumes success in 2 patterns that no town has
 
         CONTRADICTIONS

@@ -63,12 +63,9 @@ fn support(study: Study, combination: Pattern, all_combinations: [Pattern]) -> T
     }
   }
 
-  var text = "   Supported by {towns_in_words(towns.size)}: {town_list(towns)}\n"
-  if only_here.size < towns.size {
-    text.add("   Under no other combination: {town_list(only_here)}\n")
-  }
-
-  text
+  unshared = if only_here.size == towns.size { "all of these" } else { town_list(only_here) }
+  "   Supported by {towns_in_words(towns.size)}: {town_list(towns)}\n"
+    + "   Under no other combination: {unshared}\n"
 }
 
 // The unobserved patterns that a combination covers, as `gaps` describes them.
