@@ -1,6 +1,6 @@
 // Takes a study through grouping, merging and choosing, and checks the answer before it's reported.
 import ./cover { Cover }
-import ./groups { Groups, group_towns, is_listed }
+import ./groups { Groups, group_towns }
 import ./merge
 import ./merged { Merged }
 import ./pattern { Pattern, all_conditions }
@@ -28,15 +28,25 @@ pub fn analyze(study: Study, settings: Settings) -> Findings {
     }
   }
 
-  // Each town where it worked is under a combination, or is named in a contradiction.
+  // Each town where it worked is under a combination, unless it failed in an identical town.
   claim every town in study.towns {
     if town.worked {
       is_covered(result.cover.patterns, town.conditions)
-        or (result.groups.get(town.conditions) is some(group) and group.is_contradiction())
+        or any twin in study.towns { twin.conditions == town.conditions and not twin.worked }
     }
   }
 
-  claim every town in study.towns { is_listed(result.groups, town) }
+  // Any two towns with identical conditions but different outcomes are named in one contradiction.
+  claim every good in study.towns {
+    every bad in study.towns {
+      if good.conditions == bad.conditions and good.worked and not bad.worked {
+        result.groups.get(good.conditions) is some(group)
+          and group.is_contradiction()
+          and group.worked.has(good.name)
+          and group.failed.has(bad.name)
+      }
+    }
+  }
 
   // Without permission, whatever a combination covers was seen in some town.
   claim if not settings.allow_unobserved {

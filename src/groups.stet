@@ -11,7 +11,7 @@ pub fn Group.is_success(self) -> Bool { @failed.is_empty() }
 
 pub fn Group.is_contradiction(self) -> Bool { not @worked.is_empty() and not @failed.is_empty() }
 
-pub spec fn is_listed(groups: Groups, town: Town) -> Bool {
+spec fn is_listed(groups: Groups, town: Town) -> Bool {
   groups.get(town.conditions) is some(group)
     and if town.worked { group.worked.has(town.name) } else { group.failed.has(town.name) }
 }
@@ -44,17 +44,6 @@ pub fn successes(groups: Groups) -> List<u64> {
 // Contradictions are classed as failures too.
 pub fn failures(groups: Groups) -> List<u64> {
   groups.filter_map((conditions, group) => if group.is_success() { none } else { conditions })
-}
-
-// Two towns with identical conditions but different outcomes are always named in one contradiction.
-pub proof fn no_contradiction_is_missed(towns: [Town], good: Town, bad: Town) {
-  require towns.has(good), towns.has(bad)
-  require good.conditions == bad.conditions, good.worked, not bad.worked
-  claim group_towns(towns).get(good.conditions) is some(group)
-    and group.is_contradiction()
-    and not group.is_success()
-    and group.worked.has(good.name)
-    and group.failed.has(bad.name)
 }
 
 test "groups identical towns, wherever they are in the table" {

@@ -10,9 +10,19 @@ pub fn Pattern.of(conditions: u64, fixed: u64) -> Pattern {
 }
 
 // Returns the mask of all of a study's conditions.
-pub fn all_conditions(count: ConditionCount) -> u64 { u64.max_value() >> (64 - count) }
+pub fn all_conditions(count: ConditionCount) -> u64 {
+  claim every i in 0..64 { (((result >> i) & 1) == 1) == (i < count) }
 
-pub fn Pattern.covers(self, conditions: u64) -> Bool { (conditions & @fixed) == @present }
+  u64.max_value() >> (64 - count)
+}
+
+pub inline fn Pattern.covers(self, conditions: u64) -> Bool {
+  claim result == every i in 0..64 {
+    if ((@fixed >> i) & 1) == 1 { ((conditions >> i) & 1) == ((@present >> i) & 1) }
+  }
+
+  (conditions & @fixed) == @present
+}
 
 // Returns the number of conditions that the pattern names.
 pub fn Pattern.length(self) -> Int { @fixed.count_ones() }
