@@ -15,3 +15,16 @@
 4. A combination that no town has is only relied on if I allow it, and then I'm told which.
 5. Every town where the program worked is under a reported combination, or in a contradiction.
 6. A missing or unclear answer is never guessed.
+
+## Other rules
+- "Smallest" means the fewest combinations, and then the fewest conditions in them. Only one such
+  set is reported, and the order of the table's rows doesn't affect which.
+- Combinations that cover more successful patterns come first. Towns are in the table's order.
+- With `--allow-unobserved`, a merged pattern that no successful town supports is left out, even
+  from `--list-merged`.
+- A combination's assumptions are listed in full, as groups of patterns that don't overlap.
+- Cells may be separated by commas, semicolons, tabs or bars. Empty rows, spaces around a cell and
+  the case of an answer are ignored.
+- A table is refused if it has no header, no towns, a nameless town, condition or outcome, or two
+  towns or two of those columns whose names differ only in case or not at all.
+- Control characters in a name are printed as U+FFFD, and a town's name with a comma is quoted.

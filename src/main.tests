@@ -1,5 +1,5 @@
 // These tests run the real main on a simulated machine.
-import server/scenarios { CommandResult, run_command, start_command }
+import server/scenarios { CommandResult, run_command, start_command, write_file }
 
 const towns = """
   town,mayor,rail,cuts,worked
@@ -149,5 +149,19 @@ test "a reader that goes away ends the tool with 141" with scenarios {
     process = start_command("towns.csv")
     process.close_output()
     expect process.wait_for_exit(1m) == 141
+  })
+}
+
+const example: [u8] = embed "../examples/towns.csv"
+
+test "the README's example" with scenarios {
+  with_tool(() => {
+    write_file("example.csv", example)
+    output = run_command("example.csv --allow-unobserved").stdout
+    expect output.contains("""
+      1. The program worked where "matching funds" and "earlier pilot" are present.
+         Supported by 9 towns:
+      """)
+    expect output.contains("  Worked in: Elmbury\n  Failed in: Claywick\n")
   })
 }
