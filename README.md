@@ -27,7 +27,7 @@ are yes/no, y/n, true/false or 1/0.
 |-|-|
 | `--allow-unobserved` | Lets combinations cover patterns that no town has. They get shorter, and the report lists what each assumes. |
 | `--list-merged` | Also lists every merged pattern. Another set of them may fit as well as the one chosen. |
-| `--effort N` | Searches for the smallest set for up to N million steps. The default, 200, takes under a second. The report says if it wasn't enough. |
+| `--effort N` | Searches for the smallest set for up to N million steps. The default, 200, takes a few seconds at most. The report says if it wasn't enough. |
 
 It exits with 1 for a mistake in the table, 2 for a bad option or an unreadable file, and 3 if the
 output couldn't be written.
