@@ -1,54 +1,115 @@
 // Merges patterns that differ in one condition, until none can be merged further. This is the
 // Quine-McCluskey method, and the patterns that are left are its prime implicants.
+import masks
 import parallel
 import ./compare { fewest_differences, find_covered, sole_differences }
 import ./merged { Merged }
-import ./pattern { Pattern, all_conditions, first_condition }
+import ./pattern { Pattern, all_conditions, each_condition, first_condition, unsigned_order }
 import ./study { ConditionCount }
 
-// Below this many patterns, comparing them all takes less time than sharing out the work.
-const min_peers_for_threads = 512
+// Below this many patterns, merging them takes less time than sharing out the work.
+const min_peers_for_threads = 2048
 
-// Returns, for each of the peers, the conditions in which it has a partner to merge with.
-fn partner_masks(fixed: u64, peers: [u64]) -> List<u64> {
-  if peers.size < min_peers_for_threads {
-    peers.map(peer => sole_differences(Pattern.of(peer, fixed), peers))
-  } else {
-    parallel.map(peers, peer => sole_differences(Pattern.of(peer, fixed), peers))
+// A pattern among others that fix the same conditions. `partners` has each condition in which it
+// alone differs from one of them.
+data Peer { present: u64, partners: u64 }
+
+// Returns every second condition of the mask.
+fn alternate_conditions(mask: u64) -> u64 {
+  var rest = mask, chosen: u64 = 0
+  while rest != 0 {
+    chosen |= first_condition(rest)
+    rest = masks.clear_first_set_bit(masks.clear_first_set_bit(rest))
   }
+
+  chosen
+}
+
+// Finds the partners among the peers that agree on the `shared` conditions.
+fn compare_within(shared: u64, edit peers: [Peer]) {
+  peers.sort_by_int(peer => Int.wrap(peer.present & shared))
+  rows = peers.map(peer => peer.present)
+  var start: Size = 0
+  for run in rows.chunks_by(row => row & shared) {
+    for edit peer in peers[start..start + run.size] {
+      peer.partners |= sole_differences(Pattern.of(peer.present, u64.max_value()), run)
+    }
+
+    start += run.size
+  }
+}
+
+// Two rows that differ in one condition agree on one half of the conditions or on the other, so
+// those that agree on neither needn't be compared. The result is in the rows' order.
+fn with_partners(rows: [u64]) -> List<Peer> {
+  var varying: u64 = 0
+  for row in rows { varying |= row ^ rows[0] }
+
+  var peers = rows.map(present => Peer { present, partners: 0 })
+  half = alternate_conditions(varying)
+  compare_within(half, edit peers)
+  compare_within(varying ^ half, edit peers)
+  peers.sort_by_int(peer => unsigned_order(peer.present))
+  peers
+}
+
+// Merges each pair of peers that differ in just this condition. The peers are sorted, so those with
+// the condition come in the same order as their partners without it. A merged pattern has a partner
+// wherever both of its halves had one.
+fn merge_across(condition: u64, peers: [Peer]) -> List<Peer> {
+  pair_count = peers.count(peer => (peer.partners & condition) != 0) / 2
+
+  // Every peer is stored, and then overwritten if it isn't wanted, which saves a branch.
+  var merged = List.filled(pair_count + 1, Peer { present: 0, partners: 0 })
+  var upper_partners = List.filled(pair_count + 1, u64(0))
+  var lower: Size = 0, upper: Size = 0
+  for peer in peers {
+    merged[lower] = peer
+    upper_partners[upper] = peer.partners
+    lower += Int((peer.partners & condition & ~peer.present) != 0)
+    upper += Int((peer.partners & condition & peer.present) != 0)
+  }
+
+  merged.truncate(pair_count)
+  for at, edit peer in merged { peer.partners &= upper_partners[at] & ~condition }
+  merged
 }
 
 // Only patterns that fix the same conditions can merge, and `peers` is all those that fix `fixed`.
 // Merging them across one condition gives all those that fix the rest. So each set of conditions
 // need only be reached once, by dropping them in order, and no pattern is ever made twice.
 // `droppable` is the conditions that come after the last one dropped.
-fn merge_peers(fixed: u64, droppable: u64, peers: [u64], edit finished: List<Pattern>) {
-  partners = partner_masks(fixed, peers)
+fn merge_peers(fixed: u64, droppable: u64, peers: [Peer], edit finished: List<Pattern>) {
   var mergeable: u64 = 0
-  for at, peer in peers {
-    if partners[at] == 0 { finished.push(Pattern.of(peer, fixed)) }
-    mergeable |= partners[at]
+  for peer in peers {
+    if peer.partners == 0 { finished.push(Pattern.of(peer.present, fixed)) }
+    mergeable |= peer.partners
   }
 
-  var later = mergeable & droppable, merged = List<u64>()
-  while later != 0 {
-    condition = first_condition(later)
-    later ^= condition
-
-    // Of each pair, the one without the condition stands for both.
-    merged.clear()
-    for at, peer in peers {
-      if (partners[at] & ~peer & condition) != 0 { merged.push(peer) }
-    }
-
-    merge_peers(fixed ^ condition, later, merged, edit finished)
+  conditions = each_condition(mergeable & droppable)
+  if peers.size < min_peers_for_threads {
+    for condition in conditions { merge_further(fixed, condition, peers, edit finished) }
+    return
   }
+
+  parts = parallel.map(conditions, condition => {
+    var part = List<Pattern>()
+    merge_further(fixed, condition, peers, edit part)
+    part
+  })
+
+  for part in parts { finished.extend(part) }
+}
+
+fn merge_further(fixed: u64, condition: u64, peers: [Peer], edit finished: List<Pattern>) {
+  later = ~(condition | (condition - 1))
+  merge_peers(fixed ^ condition, later, merge_across(condition, peers), edit finished)
 }
 
 // Returns the fully merged patterns that cover only these successes, which have to be distinct.
 pub fn observed_only(count: ConditionCount, successes: [u64], list_all: Bool) -> Merged {
   var finished = List<Pattern>()
-  merge_peers(all_conditions(count), all_conditions(count), successes, edit finished)
+  merge_peers(all_conditions(count), all_conditions(count), with_partners(successes), edit finished)
   Merged.of(finished, successes, list_all)
 }
 

@@ -1,5 +1,10 @@
 import random
 import ./plain
+import ./plain_masks
+
+fn listed(merged: Merged) -> List<Pattern> {
+  (merged.listed else panic("the test asked for a list")).sorted_by(each => each.order())
+}
 
 fn spelled(count: Size, merged: Merged) -> List<Text> {
   patterns = merged.listed else panic("the test asked for a list")
@@ -49,10 +54,15 @@ test "merges across the last of 64 conditions" {
   check_observed(64, [0, 1, top, top | 1, top | 3])
 }
 
-test "equals the plain version when the comparisons are shared between threads" {
+test "equals the plain version on some hundreds of rows" {
   var rng = random.new(1)
-  rows = rng.sample(List.filled_by(1 << 12, row => u64(row)), min_peers_for_threads + 3)
-  check_observed(12, rows)
+  check_observed(12, rng.sample(List.filled_by(1 << 12, row => u64(row)), 515))
+}
+
+test "equals the mask-by-mask version when the merging is shared between threads" {
+  var rng = random.new(1)
+  rows = rng.sample(List.filled_by(1 << 13, row => u64(row)), min_peers_for_threads + 3)
+  expect listed(observed_only(13, rows, list_all: true)) == plain_masks.observed_only(13, rows)
 }
 
 fn plain_with_unobserved(count: ConditionCount, successes: [u64], failures: [u64]) -> List<Text> {

@@ -32,3 +32,17 @@ pub fn Pattern.order(self) -> (Int, u64, u64) { (@length(), @fixed, @present) }
 
 // Returns a mask with only the first of these conditions, or 0 if there are none.
 pub inline fn first_condition(mask: u64) -> u64 { mask & (0 -% mask) }
+
+// Returns a mask for each of these conditions, in order.
+pub fn each_condition(mask: u64) -> List<u64> {
+  var conditions = List<u64>(), rest = mask
+  while rest != 0 {
+    conditions.push(first_condition(rest))
+    rest ^= first_condition(rest)
+  }
+
+  conditions
+}
+
+// Returns an Int that sorts as the mask does.
+pub inline fn unsigned_order(mask: u64) -> Int { Int.wrap(mask ^ (u64(1) << 63)) }
