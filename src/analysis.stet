@@ -4,6 +4,7 @@ import ./groups { Groups, group_towns }
 import ./merge
 import ./merged { Merged }
 import ./pattern { Pattern, all_conditions }
+import ./rows { Rows }
 import ./study { Study }
 import ./unobserved { is_fully_observed }
 
@@ -65,12 +66,12 @@ pub fn analyze(study: Study, settings: Settings) -> Findings {
   // These are sorted so that the order of the table's rows can't affect the answer.
   successes = groups.successes(grouped).sorted()
   merged = if settings.allow_unobserved {
-    merge.with_unobserved(count, successes, groups.failures(grouped), settings.list_merged)
+    merge.with_unobserved(successes, groups.failures(grouped), settings.list_merged)
   } else {
     merge.observed_only(count, successes, settings.list_merged)
   }
 
-  chosen = cover.choose(merged, successes.size, settings.search_steps)
+  chosen = cover.choose(merged.shortest, Rows.of(count, successes), settings.search_steps)
   if not covers_just_the_successes(chosen.patterns, grouped) {
     panic("the combinations miss a success or cover a failure")
   }

@@ -1,8 +1,8 @@
 // Chooses a small set of merged patterns that covers every success: the fewest patterns, and among
 // those the fewest conditions. That can take exponential time, so a greedy choice comes first, and
 // a search improves on it for as long as its steps last.
-import ./merged { Merged }
 import ./pattern { Pattern }
+import ./rows { Rows }
 
 // `is_smallest` is false if the search stopped before it had ruled out every smaller set.
 pub data Cover { patterns: List<Pattern>, is_smallest: Bool }
@@ -51,12 +51,6 @@ fn Choice.remove_redundant(edit self, candidates: [Candidate]) {
       @remove_at(candidates, at)
     }
   }
-}
-
-fn candidates_of(merged: Merged) -> List<Candidate> {
-  var candidates = merged.shortest.map((covered, pattern) => Candidate { pattern, covered })
-  candidates.sort_by(candidate => candidate.pattern.order())
-  candidates
 }
 
 // What a candidate would add to a choice.
@@ -177,9 +171,10 @@ fn Search.explore(edit self, candidates: [Candidate], allowed: [Offer]) {
   }
 }
 
-// Every success has to be in one of the merged patterns.
-pub fn choose(merged: Merged, success_count: Size, max_steps: Int) -> Cover {
-  candidates = candidates_of(merged)
+// The patterns have to be sorted, and every success has to be in one of them.
+pub fn choose(patterns: [Pattern], successes: Rows, max_steps: Int) -> Cover {
+  candidates = patterns.map(pattern => Candidate { pattern, covered: successes.covered(pattern) })
+  success_count = successes.masks.size
   var search = Search {
     current: Choice.new(success_count),
     best: choose_greedily(candidates, success_count),

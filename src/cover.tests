@@ -1,9 +1,10 @@
 import random
+import ./plain_masks
 
 const plenty = 1_000_000
 
 fn choose_from(patterns: [Pattern], successes: [u64], max_steps: Int) -> Cover {
-  choose(Merged.of(patterns, successes, list_all: false), successes.size, max_steps)
+  choose(plain_masks.shortest(patterns, successes), Rows.of(64, successes), max_steps)
 }
 
 fn cost_of(patterns: [Pattern]) -> Cost { (patterns.size, patterns.sum(each => each.length())) }

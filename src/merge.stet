@@ -2,8 +2,9 @@
 // Quine-McCluskey method, and the patterns that are left are its prime implicants.
 import masks
 import parallel
-import ./compare { fewest_differences, find_covered, sole_differences }
-import ./merged { Merged }
+import ./around { merge_around }
+import ./compare { sole_differences }
+import ./merged { Collector, Merged }
 import ./pattern { Pattern, all_conditions, each_condition, first_condition, unsigned_order }
 import ./study { ConditionCount }
 
@@ -32,7 +33,7 @@ fn compare_within(shared: u64, edit peers: [Peer]) {
   var start: Size = 0
   for run in rows.chunks_by(row => row & shared) {
     for edit peer in peers[start..start + run.size] {
-      peer.partners |= sole_differences(Pattern.of(peer.present, u64.max_value()), run)
+      peer.partners |= sole_differences(peer.present, run)
     }
 
     start += run.size
@@ -110,57 +111,22 @@ fn merge_further(fixed: u64, condition: u64, peers: [Peer], edit finished: List<
 pub fn observed_only(count: ConditionCount, successes: [u64], list_all: Bool) -> Merged {
   var finished = List<Pattern>()
   merge_peers(all_conditions(count), all_conditions(count), with_partners(successes), edit finished)
-  Merged.of(finished, successes, list_all)
-}
-
-// Once unobserved patterns may be merged too, there are far too many to list: 2^40 for a study of
-// 40 conditions. But then every partner is available unless it holds a failure, so a pattern can
-// be compared with the failures instead, starting from a success.
-//
-// `kept` is the success's conditions that will stay fixed, and `open` is those still undecided.
-// The others have been merged away.
-fn merge_around(success: u64, kept: u64, open: u64, failures: [u64], finish: fn(Pattern)) {
-  // A condition can only stay if a failure blocks merging across it. Keeping more won't make one.
-  pattern = Pattern.of(success, kept)
-  if sole_differences(pattern, failures) != kept { return }
-
-  // If no failure is in the way, all the open conditions merge away.
-  var choices = fewest_differences(pattern, success, open, failures) else {
-    finish(pattern)
-    return
-  }
-
-  // One of the choices has to stay, to keep that failure out. Keep each in turn, and then merge
-  // across it, so that no pattern is made twice.
-  var still_open = open
-  while choices != 0 {
-    condition = first_condition(choices)
-    choices ^= condition
-    still_open ^= condition
-    merge_around(success, kept | condition, still_open, failures, finish)
-  }
+  Merged.of(finished, list_all)
 }
 
 // Returns the fully merged patterns that cover a success and no failure. They may cover rows that
 // are in neither list. The successes have to be distinct.
-pub fn with_unobserved(
-  count: ConditionCount,
-  successes: [u64],
-  failures: [u64],
-  list_all: Bool,
-) -> Merged {
-  by_success = parallel.filled_by(successes.size, at => {
-    var own = Merged.new(list_all), covered = List<u32>()
-    merge_around(successes[at], 0, all_conditions(count), failures, pattern => {
-      // A pattern is found from each success that it covers, and belongs to the first.
-      find_covered(pattern, successes, edit covered)
-      if covered[0] == at { own.add(pattern, covered) }
-    })
+pub fn with_unobserved(successes: [u64], failures: [u64], list_all: Bool) -> Merged {
+  if successes.is_empty() { return Merged.of([], list_all) }
+  if failures.is_empty() {
+    return Merged.of([Pattern { fixed: 0, present: 0 }], list_all)
+  }
 
-    own
+  parts = parallel.filled_by(successes.size, at => {
+    var found = Collector.new(successes[at], list_all)
+    merge_around(successes, at, failures, edit found)
+    found.finish()
   })
 
-  var merged = Merged.new(list_all)
-  for part in by_success { merged.add_all(part) }
-  merged
+  Merged.join(parts, list_all)
 }

@@ -2,8 +2,9 @@ import random
 import ./plain
 import ./plain_masks
 
-fn listed(merged: Merged) -> List<Pattern> {
-  (merged.listed else panic("the test asked for a list")).sorted_by(each => each.order())
+fn check_against_masks(merged: Merged, expected: [Pattern], successes: [u64]) {
+  shortest = plain_masks.shortest(expected, successes)
+  expect merged == Merged { count: expected.size, listed: copy expected, shortest }
 }
 
 fn spelled(count: Size, merged: Merged) -> List<Text> {
@@ -62,7 +63,8 @@ test "equals the plain version on some hundreds of rows" {
 test "equals the mask-by-mask version when the merging is shared between threads" {
   var rng = random.new(1)
   rows = rng.sample(List.filled_by(1 << 13, row => u64(row)), min_peers_for_threads + 3)
-  expect listed(observed_only(13, rows, list_all: true)) == plain_masks.observed_only(13, rows)
+  merged = observed_only(13, rows, list_all: true)
+  expect merged.listed == plain_masks.observed_only(13, rows) and merged.listed == merged.shortest
 }
 
 fn plain_with_unobserved(count: ConditionCount, successes: [u64], failures: [u64]) -> List<Text> {
@@ -74,7 +76,7 @@ fn plain_with_unobserved(count: ConditionCount, successes: [u64], failures: [u64
 }
 
 fn check_with_unobserved(count: ConditionCount, successes: [u64], failures: [u64]) {
-  expect spelled(count, with_unobserved(count, successes, failures, list_all: true))
+  expect spelled(count, with_unobserved(successes, failures, list_all: true))
     == plain_with_unobserved(count, successes, failures)
 }
 
@@ -107,6 +109,24 @@ test "with unobserved rows, the last of 64 conditions merge as the first do" (se
   rows = rng.sample(List.filled_by(32, row => u64(row)), 16)
   shared = rng.next() >> 5
   wide = rows.map(row => (row << 59) | shared)
-  expect spelled(64, with_unobserved(64, wide[..8], wide[8..], list_all: true))
+  expect spelled(64, with_unobserved(wide[..8], wide[8..], list_all: true))
     == plain_with_unobserved(5, rows[..8], rows[8..]).map(word => "-".repeat(59) + word)
+}
+
+// Nine conditions vary, anywhere in the mask, so that there can be many rows but few patterns.
+test "with unobserved rows, equals the mask-by-mask version on larger tables" (
+  count: ConditionCount,
+  seed: u64,
+) {
+  var rng = random.new(seed), varying: u64 = 0
+  for _ in 0..9 { varying |= u64(1) << rng.below(count) }
+  base = rng.next() & all_conditions(count)
+  rows = Set.of(List.filled_by(rng.below(160), _ => base ^ (rng.next() & varying))).keys()
+  split = rng.below(rows.size + 1)
+  (successes, failures) = (rows[..split], rows[split..])
+  check_against_masks(
+    with_unobserved(successes, failures, list_all: true),
+    plain_masks.with_unobserved(count, successes, failures),
+    successes,
+  )
 }

@@ -42,3 +42,41 @@ pub fn observed_only(count: ConditionCount, successes: [u64]) -> List<Pattern> {
   merge_peers(all_conditions(count), all_conditions(count), successes, edit finished)
   finished.sorted_by(pattern => pattern.order())
 }
+
+// Returns the shortest pattern for each set of successes that some pattern covers.
+pub fn shortest(patterns: [Pattern], successes: [u64]) -> List<Pattern> {
+  var seen = Set<List<u64>>(), found = List<Pattern>()
+  for pattern in patterns.sorted_by(each => each.order()) {
+    if seen.add(successes.filter(row => pattern.covers(row))) { found.push(pattern) }
+  }
+
+  found
+}
+
+fn merge_around(success: u64, kept: u64, open: u64, failures: [u64], edit found: List<Pattern>) {
+  // A condition can only stay if a failure blocks merging across it. Keeping more won't make one.
+  pattern = Pattern.of(success, kept)
+  if sole_differences(pattern, failures) != kept { return }
+
+  // If no failure is in the way, all the open conditions merge away.
+  in_the_way = failures.filter(row => pattern.covers(row)).map(row => (row ^ success) & open)
+  var choices = in_the_way.min_by(mask => mask.count_ones()) else return found.push(pattern)
+  var still_open = open
+  while choices != 0 {
+    condition = first_condition(choices)
+    choices ^= condition
+    still_open ^= condition
+    merge_around(success, kept | condition, still_open, failures, edit found)
+  }
+}
+
+pub fn with_unobserved(count: ConditionCount, successes: [u64], failures: [u64]) -> List<Pattern> {
+  var found = List<Pattern>()
+  for success in successes {
+    merge_around(success, 0, all_conditions(count), failures, edit found)
+  }
+
+  found.sort_by(pattern => pattern.order())
+  found.dedup()
+  found
+}

@@ -145,9 +145,7 @@ fn assumptions(study: Study, chosen: [Pattern], assumed: [Assumed]) -> Text {
 fn merged_patterns(study: Study, merged: [Pattern]) -> Text {
   var text = "MERGED PATTERNS\n"
   if merged.is_empty() { text.add("None.\n") }
-  for pattern in merged.sorted_by(each => each.order()) {
-    text.add("- {where_clause(study, pattern)}\n")
-  }
+  for pattern in merged { text.add("- {where_clause(study, pattern)}\n") }
 
   text
 }

@@ -1,0 +1,99 @@
+// Merges around one success, when unobserved patterns may be merged too. There are far too many of
+// those to list: 2^40 for a study of 40 conditions. But then every partner is available unless it
+// holds a failure, so a pattern can be compared with the failures instead.
+//
+// `kept` is the success's conditions that will stay fixed, and `open` is those still undecided.
+// The others have been merged away. A pattern belongs to the first success that it covers, so it
+// has to keep out the earlier successes as well as the failures.
+import ./compare { fewest_differences, shared_differences }
+import ./merged { Collector }
+import ./pattern { first_condition }
+
+// The rows that still matter to a pattern, each as the conditions in which it differs from the
+// success.
+data Nearby {
+  // The pattern covers these.
+  failures: List<u64> = [],
+  earlier: List<u64> = [],
+  later: List<u64> = [],
+
+  // For each kept condition, the failures that it alone keeps out. If there were none, the pattern
+  // could merge across it.
+  blockers: List<List<u64>> = [],
+}
+
+inline fn keep_matching(rows: [u64], condition: u64, wanted: u64, edit kept: List<u64>) {
+  kept.clear()
+  for row in rows {
+    if (row & condition) == wanted { kept.push(row) }
+  }
+}
+
+// Sets `next` to the rows that matter once the condition is kept too.
+simd fn Nearby.keep(self, condition: u64, edit next: Nearby) {
+  keep_matching(@failures, condition, 0, edit next.failures)
+  keep_matching(@earlier, condition, 0, edit next.earlier)
+  keep_matching(@later, condition, 0, edit next.later)
+
+  next.blockers.grow_to(@blockers.size + 1, [])
+  for at, rows in @blockers { keep_matching(rows, condition, 0, edit next.blockers[at]) }
+  keep_matching(@failures, condition, condition, edit next.blockers[@blockers.size])
+}
+
+// Returns the conditions that would keep out a failure, and leave each kept one a blocker.
+fn Nearby.useful_conditions(self) -> u64 {
+  var useful: u64 = 0
+  for row in @failures { useful |= row }
+  for rows in @blockers { useful &= ~shared_differences(rows) }
+  useful
+}
+
+fn Nearby.spread_after(self, condition: u64) -> u64 {
+  var spread: u64 = 0
+  for row in @later {
+    spread |= if (row & condition) == 0 { row } else { 0 }
+  }
+
+  spread
+}
+
+fn merge_from(kept: u64, undecided: u64, nearby: Nearby, edit found: Collector) {
+  var open = undecided & nearby.useful_conditions()
+
+  // A condition that keeps out all the failures finishes a pattern, so it's in no longer one.
+  finishing = open & shared_differences(nearby.failures)
+  open ^= finishing
+  var own = finishing & shared_differences(nearby.earlier)
+  while own != 0 {
+    condition = first_condition(own)
+    own ^= condition
+    found.add(kept | condition, nearby.spread_after(condition))
+  }
+
+  // One of the choices has to stay, to keep some row out. Keep each in turn, and then merge across
+  // it, so that no pattern is made twice.
+  var choices =
+    fewest_differences(nearby.earlier, open, fewest_differences(nearby.failures, open, open))
+  var next = Nearby {}
+  while choices != 0 {
+    condition = first_condition(choices)
+    choices ^= condition
+    open ^= condition
+    nearby.keep(condition, edit next)
+    merge_from(kept | condition, open, next, edit found)
+  }
+}
+
+// Finds the fully merged patterns in which `successes[at]` is the first success.
+pub fn merge_around(successes: [u64], at: Size, failures: [u64], edit found: Collector) {
+  require not failures.is_empty()
+
+  success = successes[at]
+  nearby = Nearby {
+    failures: failures.map(row => row ^ success),
+    earlier: successes[..at].map(row => row ^ success),
+    later: successes[at + 1..].map(row => row ^ success),
+  }
+
+  merge_from(0, u64.max_value(), nearby, edit found)
+}
