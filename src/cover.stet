@@ -1,189 +1,139 @@
 // Chooses a small set of merged patterns that covers every success: the fewest patterns, and among
 // those the fewest conditions. That can take exponential time, so a greedy choice comes first, and
 // a search improves on it for as long as its steps last.
+import ./board { Board }
+import ./bound { Cost, is_promising }
 import ./pattern { Pattern }
 import ./rows { Rows }
 
 // `is_smallest` is false if the search stopped before it had ruled out every smaller set.
 pub data Cover { patterns: List<Pattern>, is_smallest: Bool }
 
-// `covered` has the positions of the successes that the pattern covers.
-data Candidate { pattern: Pattern, covered: List<u32> }
+// Some candidates, by id, in the order that they were chosen.
+data Choice { ids: List<u32> = [], cost: Cost = Cost {} }
 
-// The number of patterns, and then the number of conditions in them.
-type Cost = (Int, Int)
-
-// A choice that's being built. `times_covered` has a count for each success.
-data Choice { chosen: List<u32> = [], times_covered: List<u32>, uncovered: Int, length: Int = 0 }
-
-fn Choice.new(success_count: Size) -> Choice {
-  Choice { times_covered: List.filled(success_count, u32(0)), uncovered: success_count }
+fn Choice.add(edit self, board: Board, id: u32) {
+  @ids.push(id)
+  @cost.patterns += 1
+  @cost.length += board.candidates[id].length()
 }
 
-fn Choice.cost(self) -> Cost { (@chosen.size, @length) }
-
-// Returns how many more successes the candidate would cover.
-fn Choice.gain(self, candidate: Candidate) -> Int {
-  candidate.covered.count(success => @times_covered[success] == 0)
+fn Choice.remove_at(edit self, board: Board, at: Size) {
+  @cost.patterns -= 1
+  @cost.length -= board.candidates[@ids.remove(at)].length()
 }
 
-fn Choice.add(edit self, candidates: [Candidate], id: u32) {
-  @chosen.push(id)
-  @length += candidates[id].pattern.length()
-  for success in candidates[id].covered {
-    if @times_covered[success] == 0 { @uncovered -= 1 }
-    @times_covered[success] += 1
+fn Choice.remove_redundant(edit self, board: Board) {
+  covered = @ids.map(id => board.successes.covered(board.candidates[id]))
+  var times_covered = List.filled(board.successes.masks.size, u32(0))
+  for successes in covered {
+    for success in successes { times_covered[success] += 1 }
   }
-}
 
-fn Choice.remove_at(edit self, candidates: [Candidate], at: Size) {
-  id = @chosen.remove(at)
-  @length -= candidates[id].pattern.length()
-  for success in candidates[id].covered {
-    @times_covered[success] -= 1
-    if @times_covered[success] == 0 { @uncovered += 1 }
-  }
-}
-
-fn Choice.remove_redundant(edit self, candidates: [Candidate]) {
-  for at in reverse 0..@chosen.size {
-    if candidates[@chosen[at]].covered.all(success => @times_covered[success] > 1) {
-      @remove_at(candidates, at)
+  for at, successes in reverse covered {
+    if successes.all(success => times_covered[success] > 1) {
+      for success in successes { times_covered[success] -= 1 }
+      @remove_at(board, at)
     }
   }
 }
 
-// What a candidate would add to a choice.
-data Offer { id: u32, gain: Int }
+// Keeps taking the first of the candidates that cover the most of what's left.
+fn choose_greedily(edit board: Board) -> Choice {
+  var choice = Choice {}, ids = List<u32>()
+  while board.uncovered_count() > 0 {
+    top = board.top_gain(0, board.candidates.size)
+    if top == 0 { panic("every success is in some merged pattern") }
 
-// Candidates are sorted with the shortest first, so a tie goes to the shorter one.
-fn is_better(a: Offer, b: Offer) -> Bool { a.gain > b.gain or (a.gain == b.gain and a.id < b.id) }
+    // Gains only fall, so no other candidate can come level with these.
+    ids.clear()
+    board.find_gains(0, board.candidates.size, top, top, edit ids)
+    for id in ids {
+      if board.gains[id] < top { continue }
 
-// Keeps taking the candidate that covers the most of what's left. Gains only fall, so an offer is
-// only brought up to date when it reaches the top of the heap.
-fn choose_greedily(candidates: [Candidate], success_count: Size) -> Choice {
-  var choice = Choice.new(success_count)
-  var offers = Heap.of(
-    List.filled_by(candidates.size, id => Offer { id: u32(id), gain: candidates[id].covered.size }),
-    is_better,
-  )
-  while choice.uncovered > 0 {
-    offer = offers.pop(is_better) else panic("every success is in some merged pattern")
-    gain = choice.gain(candidates[offer.id])
-    if gain == offer.gain {
-      choice.add(candidates, offer.id)
-    } else if gain > 0 {
-      offers.push(Offer { ..offer, gain }, is_better)
+      choice.add(board, id)
+      _ = board.cover(id)
     }
   }
 
-  choice.remove_redundant(candidates)
+  board.clear()
+  choice.remove_redundant(board)
   choice
 }
 
-// A bound adds up fractions, as multiples of one over this. They're rounded down, to keep it safe.
-const whole = 1 << 20
-
-// What's on offer for one uncovered success: how many candidates cover it, and its least possible
-// share of the cost of one, if that cost is split among all the successes that it gains.
-data Prospect { offers: Int = 0, pattern_share: Int = whole, length_share: Int = 64 * whole }
-
-// A branch-and-bound search. A step is one look at a success, so the answer never depends on the
-// speed of the machine.
-data Search { current: Choice, best: Choice, steps_left: Int, is_cut_short: Bool = false }
-
-// Returns the offers of the allowed candidates that still gain something, and what they mean for
-// each success.
-fn Search.survey(
-  edit self,
-  candidates: [Candidate],
-  allowed: [Offer],
-) -> (List<Offer>, List<Prospect>) {
-  var offers = List<Offer>(), prospects = List.filled(@current.times_covered.size, Prospect {})
-  @steps_left -= prospects.size
-  for earlier in allowed {
-    candidate = candidates[earlier.id]
-    @steps_left -= candidate.covered.size
-    gain = @current.gain(candidate)
-    if gain == 0 { continue }
-
-    offers.push(Offer { id: earlier.id, gain })
-    pattern_share = whole / gain
-    length_share = pattern_share * candidate.pattern.length()
-    for success in candidate.covered {
-      edit prospect = prospects[success]
-      prospect.offers += 1
-      prospect.pattern_share = min(prospect.pattern_share, pattern_share)
-      prospect.length_share = min(prospect.length_share, length_share)
-    }
-  }
-
-  (offers, prospects)
+// A branch-and-bound search. Its steps are counted by a rule, so the answer never depends on the
+// speed of the machine: bounding a choice costs a step for each success, and one for each success
+// of each candidate that was on offer when the choice was made. The total of those candidates'
+// sizes is their weight.
+data Search {
+  current: Choice = Choice {},
+  best: Choice,
+  steps_left: Int,
+  is_cut_short: Bool = false,
 }
 
-// Returns the uncovered success with the fewest offers, or none if no way of finishing the current
-// choice could beat the best one.
-fn Search.next_success(self, prospects: [Prospect]) -> u32? {
-  var patterns = 0, length = 0, rarest = 0, fewest = Int.max_value()
-  for success, prospect in prospects {
-    if @current.times_covered[success] > 0 { continue }
-
-    patterns += prospect.pattern_share
-    length += prospect.length_share
-    if prospect.offers < fewest { (rarest, fewest) = (success, prospect.offers) }
-  }
-
-  bound =
-    (@current.chosen.size + patterns.ceil_div(whole), @current.length + length.ceil_div(whole))
-  if bound < @best.cost() { u32(rarest) } else { none }
+fn Search.pay_for_bound(edit self, board: Board, weight: Int) {
+  @steps_left -= board.successes.masks.size + weight
 }
 
-// Tries each way of finishing the current choice with the allowed candidates.
-fn Search.explore(edit self, candidates: [Candidate], allowed: [Offer]) {
-  if @current.uncovered == 0 {
-    if @current.cost() < @best.cost() {
-      @best = @current
-      @best.remove_redundant(candidates)
-    }
+// What's left to spend before the current choice would cost as much as the best one.
+fn Search.budget(self) -> Cost { @best.cost.minus(@current.cost) }
 
-    return
+fn Search.keep_if_better(edit self, board: Board) {
+  if @current.cost < @best.cost {
+    @best = @current
+    @best.remove_redundant(board)
   }
+}
 
-  var (offers, prospects) = @survey(candidates, allowed)
-  success = @next_success(prospects) else return
-
-  // One of the branches has to be chosen. They go last, with the best at the end, so that each is
-  // left out of the later branches once everything with it has been tried.
-  var branches = offers.filter(offer => candidates[offer.id].covered.has(success))
-  branches.sort_with((a, b) => is_better(b, a))
-  offers.retain(offer => not candidates[offer.id].covered.has(success))
-  others = offers.size
-  offers.append(branches)
-  for at in reverse others..offers.size {
+// Tries each way of finishing the current choice. `weight` is that of the candidates that still
+// gain something, and aren't left out.
+simd fn Search.explore(edit self, edit board: Board, weight: Int) {
+  // One of the branches has to be chosen. Each is left out of the later ones, since by then
+  // everything with it has been tried.
+  branches = board.branches(board.rarest_success())
+  var on_offer = weight, tried: Size = 0, uncounted: Size = 0
+  for id in branches {
     if @steps_left <= 0 {
       @is_cut_short = true
       return
     }
 
-    @current.add(candidates, offers[at].id)
-    @explore(candidates, offers[..at])
-    @current.remove_at(candidates, @current.chosen.size - 1)
+    gain = board.gains[id]
+    board.leave_out(id)
+    tried += 1
+    on_offer -= board.sizes[id]
+    @current.add(board, id)
+    if gain == board.uncovered_count() {
+      @keep_if_better(board)
+    } else {
+      @pay_for_bound(board, on_offer)
+      spent = board.cover(id)
+      if is_promising(board, @budget()) {
+        for earlier in branches[uncounted..tried] { board.count_offer(earlier, -1) }
+        uncounted = tried
+        @explore(edit board, on_offer - spent)
+        if @is_cut_short { return }
+      }
+
+      board.uncover(gain)
+    }
+
+    @current.remove_at(board, @current.ids.size - 1)
   }
+
+  for id in branches { board.put_back(id) }
+  for id in branches[..uncounted] { board.count_offer(id, 1) }
 }
 
 // The patterns have to be sorted, and every success has to be in one of them.
 pub fn choose(patterns: [Pattern], successes: Rows, max_steps: Int) -> Cover {
-  candidates = patterns.map(pattern => Candidate { pattern, covered: successes.covered(pattern) })
-  success_count = successes.masks.size
-  var search = Search {
-    current: Choice.new(success_count),
-    best: choose_greedily(candidates, success_count),
-    steps_left: max_steps,
-  }
+  var board = Board.new(patterns, successes)
+  var search = Search { best: choose_greedily(edit board), steps_left: max_steps }
+  weight = board.sizes.sum(size => Int(size))
+  search.pay_for_bound(board, weight)
+  if is_promising(board, search.budget()) { search.explore(edit board, weight) }
 
-  search.explore(candidates, List.filled_by(candidates.size, id => Offer { id: u32(id), gain: 0 }))
-
-  var best = search.best.chosen.map(id => candidates[id])
-  best.sort_by(candidate => (-candidate.covered.size, candidate.pattern.order()))
-  Cover { patterns: best.map(each => each.pattern), is_smallest: not search.is_cut_short }
+  best = search.best.ids.sorted_by(id => (-board.sizes[id], id))
+  Cover { patterns: best.map(id => patterns[id]), is_smallest: not search.is_cut_short }
 }

@@ -1,4 +1,6 @@
 import random
+import ./merge
+import ./plain_cover
 import ./plain_masks
 
 const plenty = 1_000_000
@@ -7,7 +9,9 @@ fn choose_from(patterns: [Pattern], successes: [u64], max_steps: Int) -> Cover {
   choose(plain_masks.shortest(patterns, successes), Rows.of(64, successes), max_steps)
 }
 
-fn cost_of(patterns: [Pattern]) -> Cost { (patterns.size, patterns.sum(each => each.length())) }
+fn cost_of(patterns: [Pattern]) -> Cost {
+  Cost { patterns: patterns.size, length: patterns.sum(each => each.length()) }
+}
 
 fn covers_all(patterns: [Pattern], successes: [u64]) -> Bool {
   successes.all(success => patterns.any(pattern => pattern.covers(success)))
@@ -70,4 +74,59 @@ test "the search beats the greedy choice, or says that it stopped" {
 
 test "no successes need no patterns" {
   expect choose_from([], [], plenty) == Cover { patterns: [], is_smallest: true }
+}
+
+// Returns the candidates and the successes of a random table.
+fn random_table(
+  seed: u64,
+  count: Int,
+  towns: Size,
+  allow_unobserved: Bool,
+) -> (List<Pattern>, List<u64>) {
+  var rng = random.new(seed)
+  rows = Set.of(List.filled_by(towns, _ => rng.next() >> (64 - count))).keys()
+  split = rows.size / 3 + rng.below(rows.size / 2 + 1)
+  successes = rows[..split].sorted()
+  merged = if allow_unobserved {
+    merge.with_unobserved(successes, rows[split..], list_all: false)
+  } else {
+    merge.observed_only(count, successes, list_all: false)
+  }
+
+  (merged.shortest, successes)
+}
+
+fn check_against_plain(count: Int, patterns: [Pattern], successes: [u64], max_steps: Int) {
+  expect choose(patterns, Rows.of(count, successes), max_steps)
+    == plain_cover.choose(patterns, successes, max_steps)
+}
+
+test "chooses as the plain search does, wherever that's cut short" (
+  seed: u64,
+  steps: u16,
+  allow_unobserved: Bool,
+) {
+  count = if allow_unobserved { 9 } else { 6 }
+  (patterns, successes) = random_table(seed, count, 50, allow_unobserved)
+  check_against_plain(count, patterns, successes, 4 * Int(steps))
+}
+
+// The plain search is cut short with one step fewer than it needs, and so the real one has to be.
+test "counts just as many steps as the plain search" (seed: u64, allow_unobserved: Bool) {
+  count = if allow_unobserved { 8 } else { 5 }
+  (patterns, successes) = random_table(seed, count, 30, allow_unobserved)
+  rows = Rows.of(count, successes)
+  var too_few = -1, enough = 1 << 18
+  while too_few + 1 < enough {
+    steps = (too_few + enough) / 2
+    if choose(patterns, rows, steps).is_smallest { enough = steps } else { too_few = steps }
+  }
+
+  check_against_plain(count, patterns, successes, too_few)
+  check_against_plain(count, patterns, successes, enough)
+}
+
+test "chooses as the plain search does among hundreds of successes" {
+  (patterns, successes) = random_table(each(1, 2), 10, each(400, 900), each(false, true))
+  check_against_plain(10, patterns, successes, each(0, 40_000, 600_000))
 }

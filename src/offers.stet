@@ -1,0 +1,181 @@
+// Says which candidates cover each success, and updates their gains as it's covered. A candidate's
+// id is its position in the list of patterns.
+import masks
+import parallel
+import cpu/simd512
+import ./pattern { Pattern }
+import ./rows { Rows }
+
+// With up to this many successes, a bit for each is smaller than a list, and a count fits a byte.
+const max_successes_for_bits = 255
+
+// A tile has a bit for each of this many candidates. Lists of gains are padded to whole tiles.
+const tile_size = 512
+
+type Tile = [u64; 8]
+
+pub type Offers =
+  // For each run of `tile_size` candidates, there's a tile for each success.
+  | bits(success_count: Size, tiles: List<Tile>)
+  // A success's candidates are those from its start in `ids` up to the next one's.
+  | lists(starts: List<Size>, ids: List<u32>)
+
+// Sets each success's tile to say which of these patterns cover it.
+simd fn fill_tiles(patterns: [Pattern], successes: Rows, edit tiles: [Tile]) {
+  simd512.enable()
+
+  // For each condition and each answer to it, these are the patterns that rule that answer out.
+  var ruling_out = [[[u64(0); 8]; 2]; 64], unused = [u64.max_value(); 8]
+  for at, pattern in patterns {
+    bit = u64(1) << (at % 64)
+    unused[at / 64] ^= bit
+    var fixed = pattern.fixed
+    while fixed != 0 {
+      condition = masks.first_set_bit(fixed)
+      fixed = masks.clear_first_set_bit(fixed)
+      ruling_out[condition][Int((~pattern.present >> condition) & 1)][at / 64] |= bit
+    }
+  }
+
+  for at, success in successes.masks {
+    var ruled_out = copy unused
+    for condition in 0..successes.condition_count {
+      answer = Int((success >> condition) & 1)
+      for k in 0..8 { ruled_out[k] |= ruling_out[condition][answer][k] }
+    }
+
+    for k in 0..8 { tiles[at][k] = ~ruled_out[k] }
+  }
+}
+
+fn as_bits(patterns: [Pattern], successes: Rows) -> Offers {
+  success_count = successes.masks.size
+  var tiles = List.filled(patterns.size.ceil_div(tile_size) * success_count, [u64(0); 8])
+  tiles.parallel_chunks(success_count, (start, edit part) => {
+    fill_tiles(patterns.chunk_up_to(start / success_count, tile_size), successes, edit part)
+  })
+
+  :bits(success_count, tiles)
+}
+
+fn as_lists(patterns: [Pattern], successes: Rows) -> Offers {
+  batches = parallel.map(patterns.chunks(4096).list(), batch => {
+    var covered = List<u32>()
+    ends = batch.map(pattern => {
+      successes.add_covered(pattern, edit covered)
+      covered.size
+    })
+
+    (covered, ends)
+  })
+
+  // Each start is moved down from the end of its success's part, as that's filled from the back.
+  var starts = List<Size>.filled(successes.masks.size + 1, 0)
+  for (covered, _) in batches {
+    for success in covered { starts[success] += 1 }
+  }
+
+  for at in 1..starts.size { starts[at] += starts[at - 1] }
+
+  var ids = List.filled(starts[starts.size - 1], u32(0)), id = patterns.size
+  for (covered, ends) in reverse batches {
+    for at in reverse 0..ends.size {
+      id -= 1
+      for success in covered[if at == 0 { 0 } else { ends[at - 1] }..ends[at]] {
+        starts[success] -= 1
+        ids[starts[success]] = u32(id)
+      }
+    }
+  }
+
+  :lists(starts, ids)
+}
+
+pub fn Offers.new(patterns: [Pattern], successes: Rows) -> Offers {
+  if 1 <= successes.masks.size <= max_successes_for_bits {
+    as_bits(patterns, successes)
+  } else {
+    as_lists(patterns, successes)
+  }
+}
+
+// Returns the size for a list that has a number for each candidate.
+pub fn padded(candidate_count: Size) -> Size { candidate_count.round_up(tile_size) }
+
+// Visits the candidates that cover the success, in order.
+pub inline fn Offers.for_each(self, success: Size, visit: fn(u32)) {
+  match self {
+    :lists(starts, ids) => for id in ids[starts[success]..starts[success + 1]] { visit(id) }
+    :bits(success_count, tiles) => for run in 0..tiles.size / success_count {
+      for at, word in tiles[run * success_count + success] {
+        var rest = word
+        while rest != 0 {
+          visit(u32(run * tile_size + at * 64 + masks.first_set_bit(rest)))
+          rest = masks.clear_first_set_bit(rest)
+        }
+      }
+    }
+  }
+}
+
+// Returns how many candidates cover each success.
+pub simd fn Offers.counts(self) -> List<u32> {
+  simd512.enable()
+  match self {
+    :lists(starts, _) => List.filled_by(starts.size - 1, at => u32(starts[at + 1] - starts[at]))
+    :bits(success_count, tiles) => {
+      var counts = List.filled(success_count, u32(0))
+      for run in tiles.chunks(success_count) {
+        for success, tile in run { counts[success] += u32(tile.sum(word => word.count_ones())) }
+      }
+
+      counts
+    }
+  }
+}
+
+// Adds `change` to a candidate's gain for each of these successes that it covers. Returns the total
+// of the sizes of those whose gain falls to 0.
+pub simd fn Offers.adjust(
+  self,
+  successes: [u32],
+  change: i32,
+  sizes: [i32],
+  edit gains: [i32],
+) -> Int {
+  simd512.enable()
+  var spent = 0
+  match self {
+    :lists(starts, ids) => for success in successes {
+      for id in ids[starts[success]..starts[success + 1]] {
+        gains[id] += change
+        if gains[id] == 0 { spent += sizes[id] }
+      }
+    }
+    :bits(success_count, tiles) => for run in 0..tiles.size / success_count {
+      var counts = [[u8(0); 64]; 8]
+      for success in successes {
+        tile = tiles[run * success_count + success]
+        for at in 0..8 {
+          for k in 0..64 { counts[at][k] = counts[at][k] +% u8((tile[at] >> k) & 1) }
+        }
+      }
+
+      edit run_gains = gains.chunk(run, tile_size)
+      run_sizes = sizes.chunk(run, tile_size)
+      var run_spent: i32 = 0
+      for at in 0..8 {
+        for k in 0..64 {
+          gain = run_gains[at * 64 + k] +% change *% i32(counts[at][k])
+          run_gains[at * 64 + k] = gain
+          run_spent = run_spent
+            +% if (gain == 0) & (counts[at][k] != 0) { run_sizes[at * 64 + k] } else { 0 }
+        }
+      }
+
+      spent += run_spent
+    }
+  }
+
+  spent
+}
