@@ -15,6 +15,9 @@ const covered_mark = u32(1) << 31
 pub type Board {
   // These are sorted, so a lower id wins a tie.
   pub readonly candidates: [Pattern],
+
+  // Where each run of candidates of one length ends.
+  pub readonly length_ends: List<Size>,
   pub readonly successes: read Rows,
   pub readonly offers: Offers,
 
@@ -30,13 +33,31 @@ pub type Board {
   scratch: List<u32> = [],
 }
 
+fn length_ends(sorted: [Pattern]) -> List<Size> {
+  var ends = List<Size>(), end: Size = 0
+  while sorted.get(end) is some(first) {
+    end = sorted.partition_point(pattern => pattern.length() <= first.length())
+    ends.push(end)
+  }
+
+  ends
+}
+
 pub fn Board.new(candidates: [Pattern], successes: read Rows) -> Board {
   offers = Offers.new(candidates, successes)
   var sizes = List.filled(padded(candidates.size), i32(0))
   var gains = List.filled(sizes.size, i32(0))
   _ = offers.adjust(List.filled_by(successes.masks.size, at => u32(at)), 1, sizes, edit gains)
   sizes.copy_from(gains)
-  Board { candidates, successes, offer_counts: offers.counts(), offers, sizes, gains }
+  Board {
+    candidates,
+    length_ends: length_ends(candidates),
+    successes,
+    offer_counts: offers.counts(),
+    offers,
+    sizes,
+    gains,
+  }
 }
 
 pub fn Board.uncovered_count(self) -> Size { @offer_counts.size - @covered.size }

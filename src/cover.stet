@@ -1,16 +1,22 @@
 // Chooses a small set of merged patterns that covers every success: the fewest patterns, and among
 // those the fewest conditions. That can take exponential time, so a greedy choice comes first, and
 // a search improves on it for as long as its steps last.
+import cpu/simd512
 import ./board { Board }
 import ./bound { Cost, is_promising }
 import ./pattern { Pattern }
 import ./rows { Rows }
+import ./survey { Survey, max_surveyed }
 
 // `is_smallest` is false if the search stopped before it had ruled out every smaller set.
 pub data Cover { patterns: List<Pattern>, is_smallest: Bool }
 
 // Some candidates, by id, in the order that they were chosen.
 data Choice { ids: List<u32> = [], cost: Cost = Cost {} }
+
+inline fn cost_of_one(board: Board, id: u32) -> Cost {
+  Cost { patterns: 1, length: board.candidates[id].length() }
+}
 
 fn Choice.add(edit self, board: Board, id: u32) {
   @ids.push(id)
@@ -79,21 +85,35 @@ fn Search.pay_for_bound(edit self, board: Board, weight: Int) {
 // What's left to spend before the current choice would cost as much as the best one.
 fn Search.budget(self) -> Cost { @best.cost.minus(@current.cost) }
 
-fn Search.keep_if_better(edit self, board: Board) {
-  if @current.cost < @best.cost {
+// `last` finishes the current choice.
+inline fn Search.keep_if_better(edit self, board: Board, last: u32) {
+  if cost_of_one(board, last) < @budget() {
     @best = @current
+    @best.add(board, last)
     @best.remove_redundant(board)
   }
+}
+
+// A survey takes longer to make than a few branches take to bound one at a time.
+const min_branches_for_survey = 8
+
+fn survey_if_worthwhile(board: Board, branch_count: Size) -> Survey? {
+  is_worthwhile =
+    branch_count >= min_branches_for_survey and board.uncovered_count() <= max_surveyed
+  if is_worthwhile { Survey.new(board) } else { none }
 }
 
 // Tries each way of finishing the current choice. `weight` is that of the candidates that still
 // gain something, and aren't left out.
 simd fn Search.explore(edit self, edit board: Board, weight: Int) {
+  simd512.enable()
+
   // One of the branches has to be chosen. Each is left out of the later ones, since by then
   // everything with it has been tried.
   branches = board.branches(board.rarest_success())
-  var on_offer = weight, tried: Size = 0, uncounted: Size = 0
-  for id in branches {
+  var survey = survey_if_worthwhile(board, branches.size)
+  var on_offer = weight, uncounted: Size = 0
+  for at, id in branches {
     if @steps_left <= 0 {
       @is_cut_short = true
       return
@@ -101,29 +121,37 @@ simd fn Search.explore(edit self, edit board: Board, weight: Int) {
 
     gain = board.gains[id]
     board.leave_out(id)
-    tried += 1
     on_offer -= board.sizes[id]
-    @current.add(board, id)
     if gain == board.uncovered_count() {
-      @keep_if_better(board)
-    } else {
-      @pay_for_bound(board, on_offer)
-      spent = board.cover(id)
-      if is_promising(board, @budget()) {
-        for earlier in branches[uncounted..tried] { board.count_offer(earlier, -1) }
-        uncounted = tried
-        @explore(edit board, on_offer - spent)
-        if @is_cut_short { return }
-      }
-
-      board.uncover(gain)
+      @keep_if_better(board, id)
+      continue
     }
 
-    @current.remove_at(board, @current.ids.size - 1)
+    @pay_for_bound(board, on_offer)
+    budget = @budget().minus(cost_of_one(board, id))
+    if edit survey is some(known) and not known.is_promising(board, id, budget) { continue }
+
+    spent = board.cover(id)
+    if survey is not none or is_promising(board, budget) {
+      for earlier in branches[uncounted..at] { board.count_offer(earlier, -1) }
+      uncounted = at
+      @current.add(board, id)
+      @explore(edit board, on_offer - spent)
+      if @is_cut_short { return }
+      @current.remove_at(board, @current.ids.size - 1)
+    }
+
+    board.uncover(gain)
   }
 
   for id in branches { board.put_back(id) }
   for id in branches[..uncounted] { board.count_offer(id, 1) }
+}
+
+fn is_root_promising(board: Board, budget: Cost) -> Bool {
+  var survey =
+    survey_if_worthwhile(board, board.candidates.size) else return is_promising(board, budget)
+  survey.is_promising(board, none, budget)
 }
 
 // The patterns have to be sorted, and every success has to be in one of them.
@@ -132,7 +160,7 @@ pub fn choose(patterns: [Pattern], successes: Rows, max_steps: Int) -> Cover {
   var search = Search { best: choose_greedily(edit board), steps_left: max_steps }
   weight = board.sizes.sum(size => Int(size))
   search.pay_for_bound(board, weight)
-  if is_promising(board, search.budget()) { search.explore(edit board, weight) }
+  if is_root_promising(board, search.budget()) { search.explore(edit board, weight) }
 
   best = search.best.ids.sorted_by(id => (-board.sizes[id], id))
   Cover { patterns: best.map(id => patterns[id]), is_smallest: not search.is_cut_short }
