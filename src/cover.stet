@@ -148,6 +148,23 @@ simd fn Search.explore(edit self, edit board: Board, weight: Int) {
   for id in branches[..uncounted] { board.count_offer(id, 1) }
 }
 
+// Among thousands of successes, the steps usually run out before the search has finished even its
+// first choice. This follows that choice without bounding it on the way. A bound never falls as a
+// choice grows, so if the last one is promising, so were the rest, and the search would end there.
+fn Search.runs_out_on_first_choice(self, edit board: Board, weight: Int) -> Bool {
+  var trial = copy self, on_offer = weight
+  while trial.steps_left > 0 and board.uncovered_count() > 0 {
+    id = board.branches(board.rarest_success())[0]
+    trial.current.add(board, id)
+    trial.pay_for_bound(board, on_offer - board.sizes[id])
+    on_offer -= board.cover(id)
+  }
+
+  runs_out = board.uncovered_count() > 0 and is_promising(board, trial.budget())
+  board.clear()
+  runs_out
+}
+
 fn is_root_promising(board: Board, budget: Cost) -> Bool {
   var survey =
     survey_if_worthwhile(board, board.candidates.size) else return is_promising(board, budget)
@@ -160,7 +177,11 @@ pub fn choose(patterns: [Pattern], successes: Rows, max_steps: Int) -> Cover {
   var search = Search { best: choose_greedily(edit board), steps_left: max_steps }
   weight = board.sizes.sum(size => Int(size))
   search.pay_for_bound(board, weight)
-  if is_root_promising(board, search.budget()) { search.explore(edit board, weight) }
+  if successes.masks.size > max_surveyed and search.runs_out_on_first_choice(edit board, weight) {
+    search.is_cut_short = true
+  } else if is_root_promising(board, search.budget()) {
+    search.explore(edit board, weight)
+  }
 
   best = search.best.ids.sorted_by(id => (-board.sizes[id], id))
   Cover { patterns: best.map(id => patterns[id]), is_smallest: not search.is_cut_short }

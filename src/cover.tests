@@ -130,3 +130,21 @@ test "chooses as the plain search does among hundreds of successes" {
   (patterns, successes) = random_table(each(1, 2), 10, each(400, 900), each(false, true))
   check_against_plain(10, patterns, successes, each(0, 40_000, 600_000))
 }
+
+test "if the steps run out on the first choice, the whole search stops there too" {
+  (patterns, successes) = random_table(each(1, 2, 3), 9, 900, allow_unobserved: false)
+  expect successes.size > 100
+  rows = Rows.of(9, successes)
+  var board = Board.new(patterns, rows)
+  weight = board.sizes.sum(size => Int(size))
+  best = choose_greedily(edit board)
+  expect Search { best, steps_left: 0 }.runs_out_on_first_choice(edit board, weight)
+  for steps in 0..120_000 by 7000 {
+    var search = Search { best, steps_left: steps }
+    if not search.runs_out_on_first_choice(edit board, weight) { continue }
+
+    var searched = copy board
+    search.explore(edit searched, weight)
+    expect search.is_cut_short and search.best == best
+  }
+}
