@@ -66,7 +66,7 @@ pub fn analyze(study: Study, settings: Settings) -> Findings {
   // These are sorted so that the order of the table's rows can't affect the answer.
   successes = groups.successes(grouped).sorted()
   merged = if settings.allow_unobserved {
-    merge.with_unobserved(successes, groups.failures(grouped), settings.list_merged)
+    merge.with_unobserved(count, successes, groups.failures(grouped), settings.list_merged)
   } else {
     merge.observed_only(count, successes, settings.list_merged)
   }

@@ -5,13 +5,14 @@
 // `kept` is the success's conditions that will stay fixed, and `open` is those still undecided.
 // The others have been merged away. A pattern belongs to the first success that it covers, so it
 // has to keep out the earlier successes as well as the failures.
+import ./batches { Batches, max_rows }
 import ./compare { fewest_differences, shared_differences }
 import ./merged { Collector }
 import ./pattern { first_condition }
 
 // The rows that still matter to a pattern, each as the conditions in which it differs from the
 // success.
-data Nearby {
+pub data Nearby {
   // The pattern covers these.
   failures: List<u64> = [],
   earlier: List<u64> = [],
@@ -22,11 +23,16 @@ data Nearby {
   blockers: List<List<u64>> = [],
 }
 
+// Every row is stored, and then overwritten if it isn't wanted, which saves a branch.
 inline fn keep_matching(rows: [u64], condition: u64, wanted: u64, edit kept: List<u64>) {
-  kept.clear()
+  kept.grow_to(rows.size, 0)
+  var count: Size = 0
   for row in rows {
-    if (row & condition) == wanted { kept.push(row) }
+    kept[count] = row
+    count += Int((row & condition) == wanted)
   }
+
+  kept.truncate(count)
 }
 
 // Sets `next` to the rows that matter once the condition is kept too.
@@ -57,7 +63,18 @@ fn Nearby.spread_after(self, condition: u64) -> u64 {
   spread
 }
 
-fn merge_from(kept: u64, undecided: u64, nearby: Nearby, edit found: Collector) {
+fn Nearby.fits_in_batches(self) -> Bool {
+  max(@failures.size, max(@earlier.size, @later.size)) <= max_rows
+    and @blockers.all(rows => rows.size <= max_rows)
+}
+
+simd fn merge_from<lanes>(
+  kept: u64,
+  undecided: u64,
+  nearby: Nearby,
+  edit batches: Batches<lanes>,
+  edit found: Collector,
+) {
   var open = undecided & nearby.useful_conditions()
 
   // A condition that keeps out all the failures finishes a pattern, so it's in no longer one.
@@ -74,18 +91,24 @@ fn merge_from(kept: u64, undecided: u64, nearby: Nearby, edit found: Collector) 
   // it, so that no pattern is made twice.
   var choices =
     fewest_differences(nearby.earlier, open, fewest_differences(nearby.failures, open, open))
+  if choices == 0 { return }
+  if nearby.fits_in_batches() {
+    return batches.merge(kept, open, choices, nearby, edit found)
+  }
+
   var next = Nearby {}
   while choices != 0 {
     condition = first_condition(choices)
     choices ^= condition
     open ^= condition
     nearby.keep(condition, edit next)
-    merge_from(kept | condition, open, next, edit found)
+    merge_from(kept | condition, open, next, edit batches, edit found)
   }
 }
 
-// Finds the fully merged patterns in which `successes[at]` is the first success.
-pub fn merge_around(successes: [u64], at: Size, failures: [u64], edit found: Collector) {
+// Finds the fully merged patterns in which `successes[at]` is the first success. There has to be
+// a lane for each condition.
+pub fn merge_around<lanes>(successes: [u64], at: Size, failures: [u64], edit found: Collector) {
   require not failures.is_empty()
 
   success = successes[at]
@@ -95,5 +118,6 @@ pub fn merge_around(successes: [u64], at: Size, failures: [u64], edit found: Col
     later: successes[at + 1..].map(row => row ^ success),
   }
 
-  merge_from(0, u64.max_value(), nearby, edit found)
+  var batches = Batches<lanes>()
+  merge_from(0, u64.max_value(), nearby, edit batches, edit found)
 }

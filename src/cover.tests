@@ -88,7 +88,7 @@ fn random_table(
   split = rows.size / 3 + rng.below(rows.size / 2 + 1)
   successes = rows[..split].sorted()
   merged = if allow_unobserved {
-    merge.with_unobserved(successes, rows[split..], list_all: false)
+    merge.with_unobserved(count, successes, rows[split..], list_all: false)
   } else {
     merge.observed_only(count, successes, list_all: false)
   }

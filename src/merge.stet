@@ -116,7 +116,12 @@ pub fn observed_only(count: ConditionCount, successes: [u64], list_all: Bool) ->
 
 // Returns the fully merged patterns that cover a success and no failure. They may cover rows that
 // are in neither list. The successes have to be distinct.
-pub fn with_unobserved(successes: [u64], failures: [u64], list_all: Bool) -> Merged {
+pub fn with_unobserved(
+  count: ConditionCount,
+  successes: [u64],
+  failures: [u64],
+  list_all: Bool,
+) -> Merged {
   if successes.is_empty() { return Merged.of([], list_all) }
   if failures.is_empty() {
     return Merged.of([Pattern { fixed: 0, present: 0 }], list_all)
@@ -124,7 +129,12 @@ pub fn with_unobserved(successes: [u64], failures: [u64], list_all: Bool) -> Mer
 
   parts = parallel.filled_by(successes.size, at => {
     var found = Collector.new(successes[at], list_all)
-    merge_around(successes, at, failures, edit found)
+    match count {
+      1..=32 => merge_around<32>(successes, at, failures, edit found)
+      33..=48 => merge_around<48>(successes, at, failures, edit found)
+      else => merge_around<64>(successes, at, failures, edit found)
+    }
+
     found.finish()
   })
 

@@ -76,7 +76,7 @@ fn plain_with_unobserved(count: ConditionCount, successes: [u64], failures: [u64
 }
 
 fn check_with_unobserved(count: ConditionCount, successes: [u64], failures: [u64]) {
-  expect spelled(count, with_unobserved(successes, failures, list_all: true))
+  expect spelled(count, with_unobserved(count, successes, failures, list_all: true))
     == plain_with_unobserved(count, successes, failures)
 }
 
@@ -109,7 +109,7 @@ test "with unobserved rows, the last of 64 conditions merge as the first do" (se
   rows = rng.sample(List.filled_by(32, row => u64(row)), 16)
   shared = rng.next() >> 5
   wide = rows.map(row => (row << 59) | shared)
-  expect spelled(64, with_unobserved(wide[..8], wide[8..], list_all: true))
+  expect spelled(64, with_unobserved(64, wide[..8], wide[8..], list_all: true))
     == plain_with_unobserved(5, rows[..8], rows[8..]).map(word => "-".repeat(59) + word)
 }
 
@@ -125,7 +125,7 @@ test "with unobserved rows, equals the mask-by-mask version on larger tables" (
   split = rng.below(rows.size + 1)
   (successes, failures) = (rows[..split], rows[split..])
   check_against_masks(
-    with_unobserved(successes, failures, list_all: true),
+    with_unobserved(count, successes, failures, list_all: true),
     plain_masks.with_unobserved(count, successes, failures),
     successes,
   )

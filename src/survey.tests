@@ -7,7 +7,7 @@ test "agrees with the board's own bound, for every branch and on both sides of a
   var rng = random.new(seed)
   rows = rng.sample(List.filled_by(256, row => u64(row)), 20 + rng.below(70))
   successes = Rows.of(8, rows[10..])
-  candidates = merge.with_unobserved(rows[10..], rows[..10], list_all: false).shortest
+  candidates = merge.with_unobserved(8, rows[10..], rows[..10], list_all: false).shortest
   var board = Board.new(candidates, successes), survey = Survey.new(board)
   for id in board.branches(board.rarest_success()) {
     gain = board.gains[id]
