@@ -5,32 +5,70 @@ import ./merge
 import ./merged { Merged }
 import ./pattern { Pattern, all_conditions }
 import ./rows { Rows }
-import ./study { Study }
-import ./unobserved { is_fully_observed }
+import ./study { ConditionCount, Study }
+import ./unobserved { row_count }
 
 pub data Settings { allow_unobserved: Bool, list_merged: Bool, search_steps: Int }
 
-// `cover` has the combinations that are reported.
-pub data Findings { groups: Groups, merged: Merged, cover: Cover }
+pub data Findings {
+  groups: Groups,
+  merged: Merged,
 
-fn is_covered(combinations: [Pattern], conditions: u64) -> Bool {
-  combinations.any(combination => combination.covers(conditions))
+  // The combinations that are reported.
+  cover: Cover,
+
+  // The groups under each of those, and how many of them each group is under.
+  covered: List<List<u32>>,
+  times_covered: List<u32>,
 }
 
-fn covers_just_the_successes(combinations: [Pattern], grouped: Groups) -> Bool {
-  grouped.all((conditions, group) => is_covered(combinations, conditions) == group.is_success())
+fn Findings.new(take grouped: Groups, take merged: Merged, take chosen: Cover) -> Findings {
+  covered = chosen.patterns.map(combination => grouped.rows.covered(combination))
+  var times_covered = List.filled(grouped.groups.size, u32(0))
+  for under_one in covered {
+    for group in under_one { times_covered[group] += 1 }
+  }
+
+  Findings { groups: grouped, merged, cover: chosen, covered, times_covered }
+}
+
+fn Findings.covers_just_the_successes(self) -> Bool {
+  var is_right = true
+  for at, group in @groups.groups { is_right &= (@times_covered[at] > 0) == group.is_success() }
+  is_right
+}
+
+// Tests that some town has each row that a combination covers.
+pub fn Findings.is_all_observed(self, count: ConditionCount) -> Bool {
+  for at, combination in @cover.patterns {
+    if @covered[at].size < row_count(count, combination) { return false }
+  }
+
+  true
+}
+
+spec fn is_covered(combinations: [Pattern], conditions: u64) -> Bool {
+  any combination in combinations { combination.covers(conditions) }
+}
+
+spec fn is_in_one_contradiction(grouped: Groups, good: Int, bad: Int) -> Bool {
+  any at in 0..grouped.groups.size {
+    grouped.groups[at].is_contradiction()
+      and grouped.towns_of(at).has(u32(good))
+      and grouped.towns_of(at).has(u32(bad))
+  }
 }
 
 pub fn analyze(study: Study, settings: Settings) -> Findings {
   // No combination covers a town where the program failed.
-  claim every town in study.towns {
+  tested claim every town in study.towns {
     if not town.worked {
       every combination in result.cover.patterns { not combination.covers(town.conditions) }
     }
   }
 
   // Each town where it worked is under a combination, unless it failed in an identical town.
-  claim every town in study.towns {
+  tested claim every town in study.towns {
     if town.worked {
       is_covered(result.cover.patterns, town.conditions)
         or any twin in study.towns { twin.conditions == town.conditions and not twin.worked }
@@ -38,19 +76,18 @@ pub fn analyze(study: Study, settings: Settings) -> Findings {
   }
 
   // Any two towns with identical conditions but different outcomes are named in one contradiction.
-  claim every good in study.towns {
-    every bad in study.towns {
-      if good.conditions == bad.conditions and good.worked and not bad.worked {
-        result.groups.get(good.conditions) is some(group)
-          and group.is_contradiction()
-          and group.worked.has(good.name)
-          and group.failed.has(bad.name)
+  tested claim every good in 0..study.towns.size {
+    every bad in 0..study.towns.size {
+      if study.towns[good].conditions == study.towns[bad].conditions
+          and study.towns[good].worked
+          and not study.towns[bad].worked {
+        is_in_one_contradiction(result.groups, good, bad)
       }
     }
   }
 
   // Without permission, whatever a combination covers was seen in some town.
-  claim if not settings.allow_unobserved {
+  tested claim if not settings.allow_unobserved {
     every combination in result.cover.patterns {
       every row: u64 {
         if row <= all_conditions(study.condition_count()) and combination.covers(row) {
@@ -61,25 +98,30 @@ pub fn analyze(study: Study, settings: Settings) -> Findings {
   }
 
   count = study.condition_count()
-  grouped = group_towns(study.towns)
+  grouped = group_towns(count, study.towns)
 
   // These are sorted so that the order of the table's rows can't affect the answer.
-  successes = groups.successes(grouped).sorted()
+  successes = grouped.classed(as_success: true).sorted()
   merged = if settings.allow_unobserved {
-    merge.with_unobserved(count, successes, groups.failures(grouped), settings.list_merged)
+    merge.with_unobserved(
+      count,
+      successes,
+      grouped.classed(as_success: false),
+      settings.list_merged,
+    )
   } else {
     merge.observed_only(count, successes, settings.list_merged)
   }
 
   chosen = cover.choose(merged.shortest, Rows.of(count, successes), settings.search_steps)
-  if not covers_just_the_successes(chosen.patterns, grouped) {
+  findings = Findings.new(grouped, merged, chosen)
+  if not findings.covers_just_the_successes() {
     panic("the combinations miss a success or cover a failure")
   }
 
-  if not settings.allow_unobserved
-      and not chosen.patterns.all(each => is_fully_observed(count, each, grouped)) {
+  if not settings.allow_unobserved and not findings.is_all_observed(count) {
     panic("a combination covers an unobserved pattern without permission")
   }
 
-  Findings { groups: grouped, merged, cover: chosen }
+  findings
 }

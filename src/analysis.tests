@@ -13,7 +13,7 @@ fn study_of(rows: [(Row, Bool)]) -> Study {
 test "the combinations cover just the rows where every town succeeded" (rows: List<(Row, Bool)>) {
   combinations = analyze(study_of(rows), usual).cover.patterns
   for row in 0..16 {
-    expect is_covered(combinations, u64(row))
+    expect combinations.any(each => each.covers(u64(row)))
       == (rows.has((u8(row), true)) and not rows.has((u8(row), false)))
   }
 }
@@ -22,7 +22,7 @@ test "permission never changes how an observed row is treated" (rows: List<(Row,
   combinations =
     analyze(study_of(rows), Settings { ..usual, allow_unobserved: true }).cover.patterns
   for (row, _) in rows {
-    expect is_covered(combinations, row) == not rows.has((row, false))
+    expect combinations.any(each => each.covers(row)) == not rows.has((row, false))
   }
 
   expect combinations.size <= analyze(study_of(rows), usual).cover.patterns.size
@@ -43,10 +43,28 @@ test "the order of the towns doesn't matter" (rows: List<(Row, Bool)>, allow_uno
     == analyze(study_of(rows.reversed()), settings).cover
 }
 
+fn findings_with(combinations: [Pattern]) -> Findings {
+  grouped = group_towns(4, study_of([(1, true), (3, false), (5, true), (5, false)]).towns)
+  chosen = Cover { patterns: copy combinations, is_smallest: true }
+  Findings.new(grouped, Merged.of([], list_all: false), chosen)
+}
+
 test "the check rejects a covered failure, a covered contradiction and a missed success" {
-  grouped = group_towns(study_of([(1, true), (3, false), (5, true), (5, false)]).towns)
-  expect covers_just_the_successes([Pattern.of(1, 0b111)], grouped)
-  expect not covers_just_the_successes([Pattern.of(1, 0b101)], grouped)
-  expect not covers_just_the_successes([Pattern.of(1, 0b011)], grouped)
-  expect not covers_just_the_successes([], grouped)
+  expect findings_with([Pattern.of(1, 0b111)]).covers_just_the_successes()
+  expect not findings_with([Pattern.of(1, 0b101)]).covers_just_the_successes()
+  expect not findings_with([Pattern.of(1, 0b011)]).covers_just_the_successes()
+  expect not findings_with([]).covers_just_the_successes()
+}
+
+test "the check finds a combination that covers an unobserved row" (fixed: Row, present: Row) {
+  combination = Pattern.of(present, fixed)
+  rows = List.filled_by(16, row => u64(row)).filter(row => combination.covers(row))
+  expect findings_with([Pattern.of(1, 0b1101), combination]).is_all_observed(4)
+    == rows.all(row => row is 1 | 3 | 5)
+}
+
+test "one town doesn't observe all of 2^64 rows" {
+  grouped = group_towns(64, study_of([(5, true)]).towns)
+  everything = Cover { patterns: [Pattern { fixed: 0, present: 0 }], is_smallest: true }
+  expect not Findings.new(grouped, Merged.of([], list_all: false), everything).is_all_observed(64)
 }

@@ -1,53 +1,72 @@
 // Groups the towns that have identical conditions, and classes each group by its outcomes.
-import ./study { Town }
+import ./rows { Rows }
+import ./study { ConditionCount, Town }
 
-// `worked` and `failed` are the names of the towns with each outcome.
-pub data Group { worked: List<Text> = [], failed: List<Text> = [] }
+// `worked` and `failed` say whether any of its towns had each outcome.
+pub data Group { last_town: u32, worked: Bool = false, failed: Bool = false }
 
-// The key is the conditions that a group's towns share.
-pub type Groups = Map<u64, Group>
+// Towns and groups are known by their positions. Groups are in the order of their first towns.
+pub type Groups {
+  // The conditions that each group's towns share.
+  pub readonly rows: Rows,
+  pub readonly groups: List<Group>,
 
-pub fn Group.is_success(self) -> Bool { @failed.is_empty() }
-
-pub fn Group.is_contradiction(self) -> Bool { not @worked.is_empty() and not @failed.is_empty() }
-
-spec fn is_listed(groups: Groups, town: Town) -> Bool {
-  groups.get(town.conditions) is some(group)
-    and if town.worked { group.worked.has(town.name) } else { group.failed.has(town.name) }
+  // For each town, the one before it in its group, or itself if it's the first.
+  previous_towns: List<u32>,
 }
 
-pub fn group_towns(towns: [Town]) -> Groups {
-  claim every town in towns { is_listed(result, town) }
-  claim every conditions, _ in result {
-    any town in towns { town.conditions == conditions }
-  }
+pub fn Group.is_success(self) -> Bool { not @failed }
 
-  claim every conditions, group in result {
-    group.is_success() or any town in towns { town.conditions == conditions and not town.worked }
-  }
+pub fn Group.is_contradiction(self) -> Bool { @worked and @failed }
 
-  var groups = Map<u64, Group>()
+pub fn group_towns(count: ConditionCount, towns: [Town]) -> Groups {
+  var rows = Rows.new(count, towns.size), groups = List<Group>()
+  var previous_towns = List.filled(towns.size, u32(0))
   for at, town in towns {
-    invariant every done in towns[..at] { is_listed(groups, done) }
+    position = rows.add(town.conditions)
+    if position == groups.size { groups.push(Group { last_town: u32(at) }) }
 
-    edit group = groups.get_or_insert(town.conditions, Group {})
-    if town.worked { group.worked.push(town.name) } else { group.failed.push(town.name) }
+    edit group = groups[position]
+    previous_towns[at] = replace(edit group.last_town, u32(at))
+    group.worked |= town.worked
+    group.failed |= not town.worked
   }
 
-  groups
+  Groups { rows, groups, previous_towns }
 }
 
-pub fn successes(groups: Groups) -> List<u64> {
-  groups.filter_map((conditions, group) => if group.is_success() { conditions } else { none })
+// Visits the group's towns, from the last to the first.
+pub inline fn Groups.for_each_town(self, group: Size, visit: fn(u32)) {
+  var town = @groups[group].last_town
+  loop {
+    visit(town)
+    if @previous_towns[town] == town { return }
+    town = @previous_towns[town]
+  }
 }
 
-// Contradictions are classed as failures too.
-pub fn failures(groups: Groups) -> List<u64> {
-  groups.filter_map((conditions, group) => if group.is_success() { none } else { conditions })
+pub fn Groups.towns_of(self, group: Size) -> List<u32> {
+  var towns = List<u32>()
+  @for_each_town(group, town => towns.push(town))
+  towns.reverse()
+  towns
+}
+
+// Returns the conditions of the successes, or those of the failures. Contradictions are classed as
+// failures too.
+pub fn Groups.classed(self, as_success: Bool) -> List<u64> {
+  var found = List.filled(@groups.size, u64(0)), count: Size = 0
+  for at, group in @groups {
+    found[count] = @rows.masks[at]
+    count += Int(group.is_success() == as_success)
+  }
+
+  found.truncate(count)
+  found
 }
 
 test "groups identical towns, wherever they are in the table" {
-  groups = group_towns([
+  grouped = group_towns(2, [
     Town { name: "Ash", conditions: 1, worked: true },
     Town { name: "Bay", conditions: 2, worked: true },
     Town { name: "Cove", conditions: 3, worked: false },
@@ -55,12 +74,8 @@ test "groups identical towns, wherever they are in the table" {
     Town { name: "Elm", conditions: 2, worked: false },
   ])
 
-  expect groups.values() == [
-    Group { worked: ["Ash", "Dale"] },
-    Group { worked: ["Bay"], failed: ["Elm"] },
-    Group { failed: ["Cove"] },
-  ]
-  expect groups.values().map(group => group.is_success()) == [true, false, false]
-  expect groups.values().map(group => group.is_contradiction()) == [false, true, false]
-  expect successes(groups) == [1] and failures(groups) == [2, 3]
+  expect List.filled_by(3, group => grouped.towns_of(group)) == [[0, 3], [1, 4], [2]]
+  expect grouped.groups.map(group => group.is_success()) == [true, false, false]
+  expect grouped.groups.map(group => group.is_contradiction()) == [false, true, false]
+  expect grouped.classed(as_success: true) == [1] and grouped.classed(as_success: false) == [2, 3]
 }

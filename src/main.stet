@@ -36,8 +36,7 @@ fn main() -> u8 {
   }
 
   findings = analysis.analyze(parsed, settings)
-  output = report.write(parsed, findings)
-  io.with_stdout(printer => printer(output)) catch e {
+  io.with_stdout(printer => report.write(parsed, findings, printer)) catch e {
     return report_error(3, "the output is incomplete: {e.text()}")
   }
 

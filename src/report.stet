@@ -1,20 +1,19 @@
 // Puts the findings into sentences.
+import masks
 import printf
 import ./analysis { Findings }
 import ./groups { Groups }
-import ./pattern { Pattern, all_conditions }
+import ./pattern { Pattern, all_conditions, sort_patterns }
 import ./study { Study }
 import ./unobserved { gaps, row_count }
+
+// The report is passed on in pieces of about this size, so it's never all in memory.
+const piece_size = 1 << 15
 
 // Names come from the input, so they mustn't be able to start a line or control the terminal.
 fn quoted(name: Str) -> Text { "\"{printf.replace_control_chars(name)}\"" }
 
-// A town's name only needs quotes if it could be mistaken for two.
-fn town_list(names: [Text]) -> Text {
-  names
-    .map(name => if name.has(',') { quoted(name) } else { printf.replace_control_chars(name) })
-    .join(", ")
-}
+const needs_no_care = ascii_set_where(c => c is ' '..='~' and c != ',')
 
 fn towns_in_words(count: Int) -> Text { count.with_noun("town", "towns") }
 
@@ -22,69 +21,112 @@ fn patterns_in_words(count: i128) -> Text {
   if count == 1 { "1 pattern" } else { "{count.text().with_commas()} patterns" }
 }
 
-// Returns a clause such as `"mayor" and "rail" are present`, or none if the mask is empty.
-fn clause(study: Study, mask: u64, state: Str) -> Text? {
-  var names = List<Text>()
-  for index, name in study.conditions {
-    if ((mask >> index) & 1) == 1 { names.push(quoted(name)) }
-  }
+// The part of the report that's yet to be passed on. `conditions` has their names, quoted.
+type Page { study: read Study, conditions: List<Text>, text: Text = "" }
 
-  last = try names.pop()
-  if names.is_empty() { "{last} is {state}" } else { "{names.join(", ")} and {last} are {state}" }
+fn Page.new(study: read Study) -> Page {
+  Page { study, conditions: study.conditions.map(name => quoted(name)) }
 }
 
-fn where_clause(study: Study, pattern: Pattern) -> Text {
-  present = clause(study, pattern.present, "present")
-  absent = clause(study, pattern.fixed & ~pattern.present, "absent")
-  match (present, absent) {
-    (some(first), some(second)) => "where {first}, and {second}"
-    (some(only), none) | (none, some(only)) => "where {only}"
-    (none, none) => "whatever the conditions"
+inline fn Page.add(edit self, words: Str) { @text.add(words) }
+
+inline fn Page.send_if_full<E>(edit self, send: fn([u8]) fails E) {
+  if @text.size < piece_size { return }
+
+  send(@text)
+  @text.clear()
+}
+
+// A town's name only needs quotes if it could be mistaken for two.
+fn Page.add_towns(edit self, towns: [u32]) {
+  for at, town in towns {
+    if at > 0 { @add(", ") }
+
+    name = @study.towns[town].name
+    if name.skip(0, needs_no_care) == name.size {
+      @add(name)
+    } else {
+      @add(if name.has(',') { quoted(name) } else { printf.replace_control_chars(name) })
+    }
   }
 }
 
-fn summary(study: Study, groups: Groups) -> Text {
-  worked = study.towns.count(town => town.worked)
-  "The program worked in {worked.with_commas()} of {towns_in_words(study.towns.size)}, "
-    + "going by the column {quoted(study.outcome)}.\n"
-    + "The table has {patterns_in_words(groups.size)} of "
-    + "{study.conditions.size.with_noun("condition", "conditions")}.\n"
+// Adds words such as `"mayor" and "rail" are`.
+fn Page.add_subject(edit self, mask: u64) {
+  require mask != 0
+
+  var rest = mask
+  while not rest.is_power_of_two() {
+    @text.add(@conditions[masks.first_set_bit(rest)])
+    rest = masks.clear_first_set_bit(rest)
+    if rest.is_power_of_two() { @add(" and ") } else { @add(", ") }
+  }
+
+  @text.add(@conditions[masks.first_set_bit(rest)])
+  if rest == mask { @add(" is") } else { @add(" are") }
+}
+
+fn Page.add_where(edit self, pattern: Pattern) {
+  if pattern.fixed == 0 { return @add("whatever the conditions") }
+
+  @add("where ")
+  absent = pattern.fixed & ~pattern.present
+  if pattern.present != 0 {
+    @add_subject(pattern.present)
+    @add(if absent == 0 { " present" } else { " present, and " })
+  }
+
+  if absent != 0 {
+    @add_subject(absent)
+    @add(" absent")
+  }
+}
+
+fn Page.add_summary(edit self, grouped: Groups) {
+  worked = @study.towns.count(town => town.worked)
+  @add("The program worked in {worked.with_commas()} of {towns_in_words(@study.towns.size)}, ")
+  @add("going by the column {quoted(@study.outcome)}.\n")
+  @add("The table has {patterns_in_words(grouped.groups.size)} of ")
+  @add("{@conditions.size.with_noun("condition", "conditions")}.\n")
 }
 
 // Lists the towns that a combination covers, and those of them that no other one does.
-fn support(study: Study, combination: Pattern, all_combinations: [Pattern]) -> Text {
-  var towns = List<Text>(), only_here = List<Text>()
-  for town in study.towns {
-    if not combination.covers(town.conditions) { continue }
+fn Page.add_support(edit self, findings: Findings, covered: [u32]) {
+  var towns = List<u32>(), only_here = List<u32>()
+  for group in covered {
+    findings.groups.for_each_town(group, town => {
+      towns.push(town)
+      if findings.times_covered[group] == 1 { only_here.push(town) }
+    })
+  }
 
-    towns.push(town.name)
-    if all_combinations.count(each => each.covers(town.conditions)) == 1 {
-      only_here.push(town.name)
+  towns.sort()
+  @add("   Supported by {towns_in_words(towns.size)}: ")
+  @add_towns(towns)
+  @add("\n   Under no other combination: ")
+  if only_here.size == towns.size { return @add("all of these\n") }
+
+  only_here.sort()
+  @add_towns(only_here)
+  @add("\n")
+}
+
+fn Page.add_combinations<E>(edit self, findings: Findings, send: fn([u8]) fails E) {
+  @add("\nCOMBINATIONS\n")
+  chosen = findings.cover.patterns
+  if chosen.is_empty() { return @add("None. No pattern is classed as a success.\n") }
+
+  var town_count = 0
+  for group, times in findings.times_covered {
+    if times > 0 {
+      findings.groups.for_each_town(group, _ => { town_count += 1 })
     }
   }
 
-  unshared = if only_here.size == towns.size { "all of these" } else { town_list(only_here) }
-  "   Supported by {towns_in_words(towns.size)}: {town_list(towns)}\n"
-    + "   Under no other combination: {unshared}\n"
-}
-
-// The unobserved patterns that a combination covers, as `gaps` describes them.
-type Assumed = List<Pattern>
-
-fn assumed_in_words(study: Study, assumed: [Pattern]) -> Text {
-  patterns_in_words(assumed.sum(gap => row_count(study.condition_count(), gap)))
-}
-
-fn combinations(study: Study, findings: Findings, assumed: [Assumed]) -> Text {
-  var text = "COMBINATIONS\n"
-  chosen = findings.cover.patterns
-  if chosen.is_empty() { return text + "None. No pattern is classed as a success.\n" }
-
-  covered = study.towns.count(town => chosen.any(each => each.covers(town.conditions)))
-  text.add("The set below covers {towns_in_words(covered)} where the program worked, ")
-  text.add("and none where it failed.\n")
-  text.add("It was chosen from {findings.merged.count.with_noun("merged pattern")}. ")
-  text.add(
+  @add("The set below covers {towns_in_words(town_count)} where the program worked, ")
+  @add("and none where it failed.\n")
+  @add("It was chosen from {findings.merged.count.with_noun("merged pattern")}. ")
+  @add(
     if findings.cover.is_smallest {
       "No smaller set of them covers those towns.\n"
     } else {
@@ -92,73 +134,87 @@ fn combinations(study: Study, findings: Findings, assumed: [Assumed]) -> Text {
     }
   )
   for index, combination in chosen {
-    text.add("\n{index + 1}. The program worked {where_clause(study, combination)}.\n")
-    text.add(support(study, combination, chosen))
-    if not assumed[index].is_empty() {
-      text.add("   Assumes success in {assumed_in_words(study, assumed[index])} that no town has\n")
-    }
-  }
+    @text.add("\n{index + 1}. The program worked ")
+    @add_where(combination)
+    @add(".\n")
 
-  text
+    covered = findings.covered[index]
+    @add_support(findings, covered)
+    assumed = row_count(@study.condition_count(), combination) - covered.size
+    if assumed > 0 {
+      @add("   Assumes success in {patterns_in_words(assumed)} that no town has\n")
+    }
+
+    @send_if_full(send)
+  }
 }
 
-fn contradictions(study: Study, groups: Groups) -> Text {
-  var text = "CONTRADICTIONS\n"
-  if not groups.any((_, group) => group.is_contradiction()) {
-    return text + "None. No two towns have identical conditions but different outcomes.\n"
+fn Page.add_contradictions<E>(edit self, grouped: Groups, send: fn([u8]) fails E) {
+  @add("\nCONTRADICTIONS\n")
+  if not grouped.groups.any(group => group.is_contradiction()) {
+    return @add("None. No two towns have identical conditions but different outcomes.\n")
   }
 
-  text.add("These towns have identical conditions but different outcomes. Their patterns are\n")
-  text.add("classed as failures, so the successes among them are left unexplained.\n")
-  for conditions, group in groups {
+  @add("These towns have identical conditions but different outcomes. Their patterns are\n")
+  @add("classed as failures, so the successes among them are left unexplained.\n")
+  for at, group in grouped.groups {
     if not group.is_contradiction() { continue }
 
-    pattern = Pattern.of(conditions, all_conditions(study.condition_count()))
-    text.add("\n- Outcomes differ {where_clause(study, pattern)}.\n")
-    text.add("  Worked in: {town_list(group.worked)}\n")
-    text.add("  Failed in: {town_list(group.failed)}\n")
+    towns = grouped.towns_of(at)
+    @add("\n- Outcomes differ ")
+    @add_where(Pattern.of(grouped.rows.masks[at], all_conditions(@study.condition_count())))
+    @add(".\n  Worked in: ")
+    @add_towns(towns.filter(town => @study.towns[town].worked))
+    @add("\n  Failed in: ")
+    @add_towns(towns.filter(town => not @study.towns[town].worked))
+    @add("\n")
+    @send_if_full(send)
   }
-
-  text
 }
 
-fn assumptions(study: Study, chosen: [Pattern], assumed: [Assumed]) -> Text {
-  var text = "ASSUMPTIONS\n"
-  if assumed.all(each => each.is_empty()) {
-    return text + "None. No combination covers a pattern that no town has.\n"
+fn Page.add_assumptions<E>(edit self, findings: Findings, send: fn([u8]) fails E) {
+  @add("\nASSUMPTIONS\n")
+  count = @study.condition_count()
+  if findings.is_all_observed(count) {
+    return @add("None. No combination covers a pattern that no town has.\n")
   }
 
-  text.add("No town has these patterns, so there's no evidence that the program works in them.\n")
-  for index, combination in chosen {
-    if assumed[index].is_empty() { continue }
+  @add("No town has these patterns, so there's no evidence that the program works in them.\n")
+  endings =
+    List.filled_by(count + 1, length => " ({patterns_in_words(i128(1) << (count - length))})\n")
+  for index, combination in findings.cover.patterns {
+    inside = findings.covered[index].map(group => findings.groups.rows.masks[group])
+    var assumed = gaps(count, combination, inside)
+    if assumed.is_empty() { continue }
 
-    text.add("\nCombination {index + 1} assumes that it would still work:\n")
-    for gap in assumed[index].sorted_by(each => each.order()) {
-      beyond_combination = Pattern.of(gap.present, gap.fixed & ~combination.fixed)
-      text.add("- {where_clause(study, beyond_combination)} ({assumed_in_words(study, [gap])})\n")
+    @add("\nCombination {index + 1} assumes that it would still work:\n")
+    sort_patterns(edit assumed)
+    for gap in assumed {
+      @add("- ")
+      @add_where(Pattern.of(gap.present, gap.fixed & ~combination.fixed))
+      @add(endings[gap.length()])
+      @send_if_full(send)
     }
   }
-
-  text
 }
 
-fn merged_patterns(study: Study, merged: [Pattern]) -> Text {
-  var text = "MERGED PATTERNS\n"
-  if merged.is_empty() { text.add("None.\n") }
-  for pattern in merged { text.add("- {where_clause(study, pattern)}\n") }
-
-  text
+fn Page.add_merged_patterns<E>(edit self, merged: [Pattern], send: fn([u8]) fails E) {
+  @add("\nMERGED PATTERNS\n")
+  if merged.is_empty() { @add("None.\n") }
+  for pattern in merged {
+    @add("- ")
+    @add_where(pattern)
+    @add("\n")
+    @send_if_full(send)
+  }
 }
 
-pub fn write(study: Study, findings: Findings) -> Text {
-  observed = findings.groups.keys()
-  assumed = findings.cover.patterns.map(each => gaps(study.condition_count(), each, observed))
-  var sections: List<Text> = [
-    summary(study, findings.groups),
-    combinations(study, findings, assumed),
-    contradictions(study, findings.groups),
-    assumptions(study, findings.cover.patterns, assumed),
-  ]
-  if findings.merged.listed is some(listed) { sections.push(merged_patterns(study, listed)) }
-  sections.join("\n")
+pub fn write<E>(study: Study, findings: Findings, send: fn([u8]) fails E) {
+  var page = Page.new(study)
+  page.add_summary(findings.groups)
+  page.add_combinations(findings, send)
+  page.add_contradictions(findings.groups, send)
+  page.add_assumptions(findings, send)
+  if findings.merged.listed is some(listed) { page.add_merged_patterns(listed, send) }
+  send(page.text)
 }

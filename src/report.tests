@@ -1,7 +1,33 @@
-const four_conditions = Study { conditions: ["a", "b", "c", "d"], outcome: "worked", towns: [] }
+import random
+import ./analysis { Settings, analyze }
+import ./plain_report
+import ./study { Town }
+
+fn study_of(conditions: [Text], towns: [plain_report.Town]) -> Study {
+  Study {
+    conditions: copy conditions,
+    outcome: "worked",
+    towns: towns.map(town => Town {
+      name: town.name,
+      conditions: town.conditions,
+      worked: town.worked,
+    }),
+  }
+}
 
 fn words(fixed: u64, present: u64) -> Text {
-  where_clause(four_conditions, Pattern { fixed, present })
+  four_conditions = study_of(["a", "b", "c", "d"], [])
+  var page = Page.new(four_conditions)
+  page.add_where(Pattern { fixed, present })
+  page.text
+}
+
+fn town_list(names: [Text]) -> Text {
+  named =
+    study_of(["a"], names.map(name => plain_report.Town { name, conditions: 0, worked: true }))
+  var page = Page.new(named)
+  page.add_towns(List.filled_by(names.size, town => u32(town)))
+  page.text
 }
 
 test "a pattern reads as a clause" {
@@ -15,4 +41,43 @@ test "a name can't pass for two, start a line or control the terminal" {
   expect town_list(["Ash", "Bay, East", "Cove\n\u{1b}[2J"])
     == "Ash, \"Bay, East\", Cove\u{fffd}\u{fffd}[2J"
   expect quoted("a\nb") == "\"a\u{fffd}b\""
+}
+
+fn check_against_plain(seed: u64, count: Int, town_count: Size, settings: Settings) {
+  var rng = random.new(seed)
+  oddities: List<Text> = [
+    "",
+    "",
+    "",
+    ", b",
+    "é",
+    "\t",
+    "\u{7f}",
+    "\u{202e}",
+    "\"",
+    " of a very long name indeed",
+  ]
+  conditions = List.filled_by(count, at => "c{at}{oddities[rng.below(oddities.size)]}")
+  towns = List.filled_by(town_count, at => plain_report.Town {
+    name: "t{at}{oddities[rng.below(oddities.size)]}",
+    conditions: rng.next() >> (64 - count),
+    worked: rng.chance(0.6),
+  })
+
+  tuned = study_of(conditions, towns)
+  findings = analyze(tuned, settings)
+  var report = List<u8>()
+  write(tuned, findings, piece => report.extend(piece))
+  plain = plain_report.Study { conditions, outcome: "worked", towns }
+  expect report.utf8_lossy() == plain_report.write(plain, findings.merged, findings.cover)
+}
+
+test "equals the plain report" (seed: u64, size: u8, allow_unobserved: Bool, list_merged: Bool) {
+  settings = Settings { allow_unobserved, list_merged, search_steps: 1000 }
+  check_against_plain(seed, 1 + Int(size) % 8, 1 + Int(size) / 8, settings)
+}
+
+test "equals the plain report when it takes several pieces" {
+  settings = Settings { allow_unobserved: true, list_merged: true, search_steps: 1000 }
+  check_against_plain(1, 64, 4, settings)
 }

@@ -51,6 +51,8 @@ inline fn Rows.slot_of(self, row: u64) -> Size {
 
 // Adds the row if it's new, and returns its position.
 pub inline fn Rows.add(edit self, row: u64) -> u32 {
+  require row <= all_conditions(@condition_count)
+
   slot = @slot_of(row)
   if @slots[slot] == 0 {
     @masks.push(row)

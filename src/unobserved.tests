@@ -1,5 +1,3 @@
-import ./groups { Group }
-
 test "the gaps hold each unobserved row of a pattern once, and nothing else" (
   observed_bits: u32,
   fixed: u8,
@@ -9,14 +7,12 @@ test "the gaps hold each unobserved row of a pattern once, and nothing else" (
   observed = rows.filter(row => ((observed_bits >> Int(row)) & 1) == 1)
   pattern = Pattern.of(present, fixed & 31)
   missing = rows.filter(row => pattern.covers(row) and not observed.has(row))
-  found = gaps(5, pattern, observed)
+  found = gaps(5, pattern, observed.filter(row => pattern.covers(row)))
   for row in rows {
     expect found.count(gap => gap.covers(row)) == Int(missing.has(row))
   }
 
   expect found.sum(gap => row_count(5, gap)) == missing.size
-  expect is_fully_observed(5, pattern, Map.of(observed, row => (row, Group {})))
-    == missing.is_empty()
 }
 
 test "one town leaves all but one of 2^64 rows unobserved" {
@@ -24,5 +20,4 @@ test "one town leaves all but one of 2^64 rows unobserved" {
   found = gaps(64, everything, [5])
   expect found.size == 64
   expect found.sum(gap => row_count(64, gap)) == u64.max_value()
-  expect not is_fully_observed(64, everything, Map.of_pairs([(u64(5), Group {})]))
 }
