@@ -61,26 +61,26 @@ spec fn is_in_one_contradiction(grouped: Groups, good: Int, bad: Int) -> Bool {
 
 pub fn analyze(study: Study, settings: Settings) -> Findings {
   // No combination covers a town where the program failed.
-  tested claim every town in study.towns {
+  tested claim every town in study.towns.all {
     if not town.worked {
       every combination in result.cover.patterns { not combination.covers(town.conditions) }
     }
   }
 
   // Each town where it worked is under a combination, unless it failed in an identical town.
-  tested claim every town in study.towns {
+  tested claim every town in study.towns.all {
     if town.worked {
       is_covered(result.cover.patterns, town.conditions)
-        or any twin in study.towns { twin.conditions == town.conditions and not twin.worked }
+        or any twin in study.towns.all { twin.conditions == town.conditions and not twin.worked }
     }
   }
 
   // Any two towns with identical conditions but different outcomes are named in one contradiction.
-  tested claim every good in 0..study.towns.size {
-    every bad in 0..study.towns.size {
-      if study.towns[good].conditions == study.towns[bad].conditions
-          and study.towns[good].worked
-          and not study.towns[bad].worked {
+  tested claim every good in 0..study.towns.all.size {
+    every bad in 0..study.towns.all.size {
+      if study.towns.all[good].conditions == study.towns.all[bad].conditions
+          and study.towns.all[good].worked
+          and not study.towns.all[bad].worked {
         is_in_one_contradiction(result.groups, good, bad)
       }
     }
@@ -91,14 +91,14 @@ pub fn analyze(study: Study, settings: Settings) -> Findings {
     every combination in result.cover.patterns {
       every row: u64 {
         if row <= all_conditions(study.condition_count()) and combination.covers(row) {
-          any town in study.towns { town.conditions == row }
+          any town in study.towns.all { town.conditions == row }
         }
       }
     }
   }
 
   count = study.condition_count()
-  grouped = group_towns(count, study.towns)
+  grouped = group_towns(count, study.towns.all)
 
   // These are sorted so that the order of the table's rows can't affect the answer.
   successes = grouped.classed(as_success: true).sorted()

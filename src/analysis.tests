@@ -1,12 +1,12 @@
-import ./study { Town }
+import ./study { Town, Towns }
 
 type Row = u8 where it < 16
 
 const usual = Settings { allow_unobserved: false, list_merged: false, search_steps: 100_000 }
 
 fn study_of(rows: [(Row, Bool)]) -> Study {
-  towns =
-    List.filled_by(rows.size, i => Town { name: "t{i}", conditions: rows[i].0, worked: rows[i].1 })
+  var towns = Towns()
+  for at, (conditions, worked) in rows { towns.add("t{at}", Town { conditions, worked }) }
   Study { conditions: ["a", "b", "c", "d"], outcome: "worked", towns }
 }
 
@@ -44,7 +44,7 @@ test "the order of the towns doesn't matter" (rows: List<(Row, Bool)>, allow_uno
 }
 
 fn findings_with(combinations: [Pattern]) -> Findings {
-  grouped = group_towns(4, study_of([(1, true), (3, false), (5, true), (5, false)]).towns)
+  grouped = group_towns(4, study_of([(1, true), (3, false), (5, true), (5, false)]).towns.all)
   chosen = Cover { patterns: copy combinations, is_smallest: true }
   Findings.new(grouped, Merged.of([], list_all: false), chosen)
 }
@@ -64,7 +64,7 @@ test "the check finds a combination that covers an unobserved row" (fixed: Row, 
 }
 
 test "one town doesn't observe all of 2^64 rows" {
-  grouped = group_towns(64, study_of([(5, true)]).towns)
+  grouped = group_towns(64, study_of([(5, true)]).towns.all)
   everything = Cover { patterns: [Pattern { fixed: 0, present: 0 }], is_smallest: true }
   expect not Findings.new(grouped, Merged.of([], list_all: false), everything).is_all_observed(64)
 }

@@ -67,11 +67,11 @@ pub fn Groups.classed(self, as_success: Bool) -> List<u64> {
 
 test "groups identical towns, wherever they are in the table" {
   grouped = group_towns(2, [
-    Town { name: "Ash", conditions: 1, worked: true },
-    Town { name: "Bay", conditions: 2, worked: true },
-    Town { name: "Cove", conditions: 3, worked: false },
-    Town { name: "Dale", conditions: 1, worked: true },
-    Town { name: "Elm", conditions: 2, worked: false },
+    Town { conditions: 1, worked: true },
+    Town { conditions: 2, worked: true },
+    Town { conditions: 3, worked: false },
+    Town { conditions: 1, worked: true },
+    Town { conditions: 2, worked: false },
   ])
 
   expect List.filled_by(3, group => grouped.towns_of(group)) == [[0, 3], [1, 4], [2]]

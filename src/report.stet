@@ -42,7 +42,7 @@ fn Page.add_towns(edit self, towns: [u32]) {
   for at, town in towns {
     if at > 0 { @add(", ") }
 
-    name = @study.towns[town].name
+    name = @study.towns.name(town)
     if name.skip(0, needs_no_care) == name.size {
       @add(name)
     } else {
@@ -83,8 +83,8 @@ fn Page.add_where(edit self, pattern: Pattern) {
 }
 
 fn Page.add_summary(edit self, grouped: Groups) {
-  worked = @study.towns.count(town => town.worked)
-  @add("The program worked in {worked.with_commas()} of {towns_in_words(@study.towns.size)}, ")
+  worked = @study.towns.all.count(town => town.worked)
+  @add("The program worked in {worked.with_commas()} of {towns_in_words(@study.towns.all.size)}, ")
   @add("going by the column {quoted(@study.outcome)}.\n")
   @add("The table has {patterns_in_words(grouped.groups.size)} of ")
   @add("{@conditions.size.with_noun("condition", "conditions")}.\n")
@@ -164,9 +164,9 @@ fn Page.add_contradictions<E>(edit self, grouped: Groups, send: fn([u8]) fails E
     @add("\n- Outcomes differ ")
     @add_where(Pattern.of(grouped.rows.masks[at], all_conditions(@study.condition_count())))
     @add(".\n  Worked in: ")
-    @add_towns(towns.filter(town => @study.towns[town].worked))
+    @add_towns(towns.filter(town => @study.towns.all[town].worked))
     @add("\n  Failed in: ")
-    @add_towns(towns.filter(town => not @study.towns[town].worked))
+    @add_towns(towns.filter(town => not @study.towns.all[town].worked))
     @add("\n")
     @send_if_full(send)
   }

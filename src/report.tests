@@ -1,18 +1,15 @@
 import random
 import ./analysis { Settings, analyze }
 import ./plain_report
-import ./study { Town }
+import ./study { Town, Towns }
 
 fn study_of(conditions: [Text], towns: [plain_report.Town]) -> Study {
-  Study {
-    conditions: copy conditions,
-    outcome: "worked",
-    towns: towns.map(town => Town {
-      name: town.name,
-      conditions: town.conditions,
-      worked: town.worked,
-    }),
+  var added = Towns()
+  for town in towns {
+    added.add(town.name, Town { conditions: town.conditions, worked: town.worked })
   }
+
+  Study { conditions: copy conditions, outcome: "worked", towns: added }
 }
 
 fn words(fixed: u64, present: u64) -> Text {

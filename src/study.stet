@@ -2,6 +2,7 @@
 // each one between them is a condition.
 import csv
 import unicode
+import ./scan
 
 // A condition mask is one word, with a bit for each condition.
 pub const max_conditions = 64
@@ -9,13 +10,49 @@ pub const max_conditions = 64
 pub type ConditionCount = Int where 1 <= it <= max_conditions
 
 // Bit i of `conditions` is set if the town has the study's condition i.
-pub data Town { name: Text, conditions: u64, worked: Bool }
+pub data Town { conditions: u64, worked: Bool }
 
-pub data Study { conditions: List<Text>, outcome: Text, towns: List<Town> }
+// The table's rows, in order. The names are run together, and `name_ends` says where each ends.
+pub type Towns {
+  pub readonly all: List<Town> = [],
+  pub readonly names: Text = "",
+  name_ends: List<Size> = [],
+}
+
+pub Towns is Equal
+
+pub fn Towns.new() -> Towns { Towns {} }
+
+pub inline fn Towns.name(self, town: Size) -> Str {
+  @names[if town == 0 { 0 } else { @name_ends[town - 1] }..@name_ends[town]]
+}
+
+pub inline fn Towns.add(edit self, name: Str, town: Town) {
+  @all.push(town)
+  @names.add(name)
+  @name_ends.push(@names.size)
+}
+
+pub fn Towns.reserve(edit self, count: Size, name_bytes: Size) {
+  @all.reserve_exact(count)
+  @names.reserve(name_bytes)
+  @name_ends.reserve_exact(count)
+}
+
+pub fn Towns.add_all(edit self, more: Towns) {
+  @all.extend(more.all)
+  for end in more.name_ends { @name_ends.push(@names.size + end) }
+  @names.add(more.names)
+}
+
+pub data Study { conditions: List<Text>, outcome: Text, towns: Towns }
 
 pub data Invalid { line: Int, message: Text }
 
 pub fn Study.condition_count(self) -> ConditionCount { @conditions.size }
+
+// These are the words that `answer_of` knows.
+pub const answer_words: List<Text> = ["yes", "y", "true", "1", "no", "n", "false", "0"]
 
 table answer_of(word: Str) -> Bool? {
   "yes" or "y" or "true" or "1" => true
@@ -24,7 +61,7 @@ table answer_of(word: Str) -> Bool? {
 }
 
 // Returns the cells of the next row that isn't empty, without the spaces around them.
-fn next_row(edit reader: csv.Reader) -> List<Text>? {
+pub fn next_row(edit reader: csv.Reader) -> List<Text>? {
   loop {
     has_row = reader.next() catch e { fail Invalid { line: e.line, message: "{e.kind.message()}" } }
     if not has_row { return none }
@@ -66,7 +103,7 @@ fn parse_answer(cell: Str, column: Str, line: Int) -> Bool {
     else fail Invalid { line, message: "\"{column}\" must be yes or no, but is \"{cell}\"" }
 }
 
-fn parse_town(header: [Text], cells: [Text], line: Int) -> Town {
+pub fn parse_town(header: [Text], cells: [Text], line: Int) -> Town {
   require 3 <= header.size <= max_conditions + 2
 
   if cells.size != header.size {
@@ -81,7 +118,7 @@ fn parse_town(header: [Text], cells: [Text], line: Int) -> Town {
     if parse_answer(cells[column], header[column], line) { conditions |= u64(1) << (column - 1) }
   }
 
-  Town { name: cells[0], conditions, worked: parse_answer(cells[last], header[last], line) }
+  Town { conditions, worked: parse_answer(cells[last], header[last], line) }
 }
 
 fn decode(input: [u8]) -> Str {
@@ -92,24 +129,42 @@ fn decode(input: [u8]) -> Str {
   fail Invalid { line: index + 1, message: "the text isn't UTF-8" }
 }
 
+// Reads the rows one by one, and stops at the first mistake.
+fn read_towns_plainly(edit reader: csv.Reader, header: [Text]) -> Towns {
+  var towns = Towns(), names = Set<Text>()
+  while next_row(edit reader) is some(cells) {
+    town = parse_town(header, cells, reader.line)
+    if not names.add(unicode.name_key(cells[0])) {
+      fail Invalid { line: reader.line, message: "two towns are named \"{cells[0]}\"" }
+    }
+
+    towns.add(cells[0], town)
+  }
+
+  towns
+}
+
+// Returns the lines after the row that the reader has just read.
+fn rest_of(text: Str, reader: csv.Reader) -> Str {
+  var start: Size = 0
+  for _ in 0..reader.line + reader.row.sum(cell => cell.count("\n")) {
+    start = scan.next_line(text, start)
+  }
+
+  text[start..]
+}
+
 pub fn parse(input: [u8]) -> Study {
   text = decode(input)
-  var reader = csv.reader(text, csv.guess_separator(text))
+  separator = csv.guess_separator(text)
+  var reader = csv.reader(text, separator)
   header = next_row(edit reader) else fail Invalid { line: 1, message: "the table is empty" }
   header_line = reader.line
   check_header(header, header_line)
 
-  var towns = List<Town>(), names = Set<Text>()
-  while next_row(edit reader) is some(cells) {
-    town = parse_town(header, cells, reader.line)
-    if not names.add(unicode.name_key(town.name)) {
-      fail Invalid { line: reader.line, message: "two towns are named \"{town.name}\"" }
-    }
-
-    towns.push(town)
-  }
-
-  if towns.is_empty() {
+  towns = scan.read_towns(rest_of(text, reader), header, separator)
+    else read_towns_plainly(edit reader, header)
+  if towns.all.is_empty() {
     fail Invalid { line: header_line, message: "no towns follow the header" }
   }
 

@@ -1,3 +1,4 @@
+import random
 import tasks
 
 fn refusal(input: [u8]) -> Text {
@@ -11,14 +12,12 @@ fn table_with_conditions(count: Size) -> Text {
 }
 
 test "reads the conditions and outcome of each town" {
-  expect parse("town,mayor,rail,worked\nAsh,yes,no,yes\nBay,0,1,0\n") == Study {
-    conditions: ["mayor", "rail"],
-    outcome: "worked",
-    towns: [
-      Town { name: "Ash", conditions: 0b01, worked: true },
-      Town { name: "Bay", conditions: 0b10, worked: false },
-    ],
-  }
+  var towns = Towns()
+  towns.add("Ash", Town { conditions: 0b01, worked: true })
+  towns.add("Bay", Town { conditions: 0b10, worked: false })
+  expect parse("town,mayor,rail,worked\nAsh,yes,no,yes\nBay,0,1,0\n")
+    == Study { conditions: ["mayor", "rail"], outcome: "worked", towns }
+  expect towns.name(0) == "Ash" and towns.name(1) == "Bay"
 }
 
 test "reads what spreadsheets write" {
@@ -52,7 +51,7 @@ test "says what's wrong with a table, and where" {
 }
 
 test "a mask holds 64 conditions" {
-  expect parse(table_with_conditions(64)).towns[0].conditions == u64(1) << 63
+  expect parse(table_with_conditions(64)).towns.all[0].conditions == u64(1) << 63
   expect refusal(table_with_conditions(65))
     == "1: there are 65 conditions, and at most 64 can be compared"
 }
@@ -62,4 +61,86 @@ test "damaged input is read or refused, with no panic or hang" (position: u16, n
   index = Int(position) % input.size
   if new_byte is some(byte) { input[index] = byte } else { input.truncate(index) }
   _ = tasks.isolated(limits: tasks.Limits { cpu: :total(1s) }, () => refusal(input))
+}
+
+// The quick reader may give up on a valid table only if `may_give_up`.
+fn check_quick_reader(text: Str, separator: csv.Separator, may_give_up: Bool) {
+  var reader = csv.reader(text, separator)
+  header = next_row(edit reader) else panic("the table has a header")
+  quick = scan.read_towns(rest_of(text, reader), header, separator)
+  plain = read_towns_plainly(edit reader, header) catch _ {
+    expect quick is none
+    return
+  }
+
+  expect quick == plain or (quick is none and may_give_up)
+}
+
+fn random_table(edit rng: random.Rng, count: ConditionCount, towns: Size, separator: Char) -> Text {
+  answers = answer_words + ["Yes", "NO", "TRUE", "fAlSe", "Y", "N"]
+  names: List<Text> = ["Ash", "a", "St Mary's", "Éze", "x".repeat(61), " padded ", "\u{feff}b"]
+  var text = "\n\"the\ntown\""
+  for column in 0..=count { text.add("{separator}c{column}") }
+  for town in 0..towns {
+    text.add(if rng.chance(0.5) { "\n" } else if rng.chance(0.9) { "\r\n" } else { "\n\n" })
+    name = "{names[rng.below(names.size)]}{town}"
+    text.add(if rng.chance(0.1) { "\"{name}, west\"" } else { name })
+    for _ in 0..=count { text.add("{separator}{answers[rng.below(answers.size)]}") }
+  }
+
+  text
+}
+
+test "the quick reader agrees with the plain one" (count: ConditionCount, seed: u64) {
+  var rng = random.new(seed)
+  separator = ",;\t|".bytes[rng.below(4)]
+  check_quick_reader(
+    random_table(edit rng, count, 12, Char(separator)),
+    separator,
+    may_give_up: false,
+  )
+}
+
+test "the quick reader takes no damaged table that the plain one refuses" (seed: u64) {
+  var rng = random.new(seed)
+  bytes = random_table(edit rng, 1 + rng.below(24), 8, ',').into_bytes()
+  body = bytes.find_bytes("c1") else panic("the header has a second condition")
+  for _ in 0..20 {
+    var damaged = copy bytes
+    at = body + 100 + rng.below(max(bytes.size - body - 100, 1))
+    if at >= bytes.size { continue }
+
+    byte = "\0\u{11}\u{19} \",\r\n9IyYe".bytes[rng.below(13)]
+    match rng.below(3) {
+      0 => damaged[at] = byte
+      1 => damaged.insert(at, byte)
+      else => damaged.remove(at)
+    }
+
+    if damaged.utf8() is some(text) { check_quick_reader(text, ',', may_give_up: true) }
+  }
+}
+
+test "two towns have one name, whichever way each is read" {
+  (first, second) = each(
+    ("Ash Vale 1", "aSH vALE 1"),
+    ("Ash", " \u{a0}ASH"),
+    ("\"Ash\"", "ash"),
+    ("k", "\u{212a}"),
+    ("é", "E\u{301}"),
+  )
+  others = List.filled_by(20, town => "t{town},1,1\n").join("")
+  expect refusal("town,a,worked\n{first},1,1\n{second},0,0\n{others}").starts_with("3: two towns")
+}
+
+// The quick reader relies on this to hash a simple name without making its key.
+test "the key of a printable ASCII name is its lower case" {
+  for byte in ' '..='~' {
+    name = "a{Char(u8(byte))}{Char(u8(byte))}b"
+    expect unicode.name_key(name) == name.lower_ascii()
+  }
+}
+
+test "a name with a line break is left to the plain reader" {
+  expect parse("town,a,worked\n\"Ash\nBay,1,1\n\",0,1\n").towns.name(0) == "Ash\nBay,1,1"
 }
