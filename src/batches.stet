@@ -4,7 +4,8 @@
 import masks
 import cpu/simd512
 import ./around { Nearby }
-import ./merged { Collector }
+import ./merged { Collector, Found }
+import ./pattern { all_conditions }
 
 pub const max_rows = 32
 
@@ -50,7 +51,12 @@ data Tables<lanes> {
 }
 
 // Scratch space, which is kept from one call to the next. `levels` is indexed by length.
-pub type Batches<lanes> { tables: Tables<lanes>, levels: List<Level>, finishes: List<Finish> }
+pub type Batches<lanes> {
+  tables: Tables<lanes>,
+  levels: List<Level>,
+  finishes: List<Finish>,
+  patterns: List<Found> = [],
+}
 
 pub fn Batches.new<lanes>() -> Batches<lanes> {
   no_rows = [u64.max_value(); max_rows + 1]
@@ -67,10 +73,11 @@ pub fn Batches.new<lanes>() -> Batches<lanes> {
   }
 }
 
-inline fn lanes_where<lanes>(test: fn(Int) -> Bool) -> u64 {
+// Returns a bit for each lane whose set is empty. Sixteen lanes at a time is what vectorizes best.
+inline fn empty_lanes<lanes>(set_in: fn(Int) -> u32) -> u64 {
   var found: u64 = 0
-  for k in 0..lanes {
-    found |= if test(k) { u64(1) << k } else { 0 }
+  for part in 0..lanes / 16 {
+    found |= u64(masks.bitmask_x16(k => set_in(16 * part + k) == 0)) << (16 * part)
   }
 
   found
@@ -132,12 +139,12 @@ simd fn keep_choices<lanes>(
       for k in 0..lanes { fewest[k] = min(fewest[k], after & columns[k]) }
     }
 
-    useful = parent.open & lanes_where<lanes>(k => fewest[k] != 0)
-    last = useful & lanes_where<lanes>(k => (failures & failure_columns[k]) == 0)
+    useful = parent.open & ~empty_lanes<lanes>(k => fewest[k])
+    last = useful & empty_lanes<lanes>(k => failures & failure_columns[k])
     kept = parent.kept | bit
     earlier = parent.earlier & tables.earlier_columns[condition]
     later = parent.later & tables.later_columns[condition]
-    own = last & lanes_where<lanes>(k => (earlier & tables.earlier_columns[k]) == 0)
+    own = last & empty_lanes<lanes>(k => earlier & tables.earlier_columns[k])
 
     // Both are always stored, and then overwritten if they aren't wanted.
     finishes[finish_count] = Finish { kept, last: own, earlier, later }
@@ -191,23 +198,28 @@ simd fn find_choices<lanes>(tables: Tables<lanes>, edit partials: [Partial]) -> 
   count
 }
 
-simd fn collect<lanes>(
+// Sets `patterns` to the finished ones, and returns their number.
+simd fn spell_out<lanes>(
   later_columns: [u32; lanes],
   edit finishes: [Finish],
-  edit found: Collector,
-) {
+  edit patterns: List<Found>,
+) -> Size {
   simd512.enable()
+  count = finishes.sum(finish => finish.last.count_ones())
+  patterns.grow_to(count, Found {})
   var at: Size = 0
-  while at < finishes.size {
+  for edit pattern in patterns[..count] {
     edit finish = finishes[at]
     condition = masks.first_set_bit(finish.last)
     finish.last = masks.clear_first_set_bit(finish.last)
     at += Int(finish.last == 0)
 
     later = finish.later & later_columns[condition]
-    spread = lanes_where<lanes>(k => (later & ~later_columns[k]) != 0)
-    found.add(finish.kept | (u64(1) << condition), spread)
+    pattern.fixed = finish.kept | (u64(1) << condition)
+    pattern.spread = all_conditions(lanes) ^ empty_lanes<lanes>(k => later & ~later_columns[k])
   }
+
+  count
 }
 
 fn Batches.make_level<lanes>(edit self, length: Size) {
@@ -231,7 +243,8 @@ fn Batches.finish_level<lanes>(edit self, length: Size, count: Size, edit found:
       edit @levels[length + 1],
       edit @finishes,
     )
-    collect(@tables.later_columns, edit @finishes[..finish_count], edit found)
+    finished = spell_out(@tables.later_columns, edit @finishes[..finish_count], edit @patterns)
+    found.add(@patterns[..finished])
     unfinished = find_choices(@tables, edit @levels[length + 1].partials[..child_count])
     if unfinished > 0 { @finish_level(length + 1, unfinished, edit found) }
   }

@@ -135,9 +135,12 @@ pub simd fn Board.find_gains(
   edit ids: List<u32>,
 ) {
   simd512.enable()
-  for at in start.round_down(64)..end by 64 {
-    gains = @gains[at..at + 64]
-    var hits = masks.bitmask_x64(k => (gains[k] >= low) & (gains[k] <= high))
+
+  // One unsigned comparison tests both ends of the range.
+  width = u32(high - low)
+  for at in start.round_down(32)..end by 32 {
+    gains = @gains[at..at + 32]
+    var hits = u64(masks.bitmask_x32(k => u32.wrap(gains[k] -% low) <= width))
     while hits != 0 {
       id = at + masks.first_set_bit(hits)
       hits = masks.clear_first_set_bit(hits)

@@ -1,7 +1,8 @@
 // Collects the fully merged patterns. Sixty towns can have hundreds of millions of them, so unless
 // they're all to be listed, only those that could be in a smallest set are kept.
-import ./pattern { Pattern, sort_patterns }
+import ./pattern { Pattern }
 import ./rows { golden_ratio }
+import ./sorting { sorted_patterns }
 
 // Both lists are sorted by `Pattern.order`.
 pub data Merged {
@@ -15,10 +16,10 @@ pub data Merged {
 }
 
 // No two of these patterns may cover the same successes.
-pub fn Merged.of(take patterns: List<Pattern>, list_all: Bool) -> Merged {
-  sort_patterns(edit patterns)
-  listed = if list_all { copy patterns } else { none }
-  Merged { count: patterns.size, listed, shortest: patterns }
+pub fn Merged.of(patterns: [Pattern], list_all: Bool) -> Merged {
+  shortest = sorted_patterns(patterns)
+  listed = if list_all { copy shortest } else { none }
+  Merged { count: patterns.size, listed, shortest }
 }
 
 pub fn Merged.join(parts: [Merged], list_all: Bool) -> Merged {
@@ -29,19 +30,17 @@ pub fn Merged.join(parts: [Merged], list_all: Bool) -> Merged {
     if part.listed is some(patterns) { listed.extend(patterns) }
   }
 
-  sort_patterns(edit listed)
-  sort_patterns(edit shortest)
   Merged {
     count: parts.sum(part => part.count),
-    listed: if list_all { listed } else { none },
-    shortest,
+    listed: if list_all { sorted_patterns(listed) } else { none },
+    shortest: sorted_patterns(shortest),
   }
 }
 
 // `spread` is the conditions in which the successes under a pattern differ. Among the patterns that
 // cover one success, those with the same spread cover the same successes. A slot that fixes no
 // condition is empty.
-data Slot { spread: u64 = 0, fixed: u64 = 0 }
+pub data Found { spread: u64 = 0, fixed: u64 = 0 }
 
 // Collects the merged patterns that belong to one success.
 pub type Collector {
@@ -50,7 +49,7 @@ pub type Collector {
   listed: List<Pattern>?,
 
   // A hash table with the shortest pattern for each spread. Its size is a power of two.
-  slots: List<Slot> = List.filled(64, Slot {}),
+  slots: List<Found> = List.filled(64, Found {}),
   used: Size = 0,
 }
 
@@ -58,53 +57,68 @@ pub fn Collector.new(success: u64, list_all: Bool) -> Collector {
   Collector { success, listed: if list_all { List<Pattern>() } else { none } }
 }
 
+inline fn home_of(slots: [Found], spread: u64) -> Size {
+  Int((spread *% golden_ratio).mul_high(u64(slots.size)))
+}
+
 // Returns the slot that has the spread, or else the empty one where it belongs.
-inline fn slot_of(slots: [Slot], spread: u64) -> Size {
-  var at = Int((spread *% golden_ratio).mul_high(u64(slots.size)))
+inline fn slot_of(slots: [Found], spread: u64) -> Size {
+  var at = home_of(slots, spread)
   while (slots[at].fixed != 0) & (slots[at].spread != spread) { at = (at + 1) & (slots.size - 1) }
   at
 }
 
 fn Collector.grow(edit self) {
-  smaller = replace(edit @slots, List.filled(4 * @slots.size, Slot {}))
+  smaller = replace(edit @slots, List.filled(4 * @slots.size, Found {}))
   for slot in smaller {
     if slot.fixed != 0 { @slots[slot_of(@slots, slot.spread)] = slot }
   }
 }
 
-// Adds the pattern that agrees with the success on the `fixed` conditions.
-pub inline fn Collector.add(edit self, fixed: u64, spread: u64) {
-  require fixed != 0
+// Adds the patterns that agree with the success on each of the `fixed` masks, which can't be 0.
+pub simd fn Collector.add(edit self, patterns: [Found]) {
+  @count += patterns.size
+  if edit @listed is some(listed) {
+    for pattern in patterns { listed.push(Pattern.of(@success, pattern.fixed)) }
+  }
 
-  @count += 1
-  if edit @listed is some(listed) { listed.push(Pattern.of(@success, fixed)) }
+  while 2 * (@used + patterns.size) > @slots.size { @grow() }
 
-  at = slot_of(@slots, spread)
-  held = @slots[at].fixed
+  edit slots = @slots[..]
+  for pattern in patterns { slots.prefetch(home_of(slots, pattern.spread)) }
 
-  // This compares the lengths, and breaks a tie as `Pattern.order` does.
-  is_first = (held == 0) | (fixed.count_ones() < held.count_ones() + Int(fixed < held))
-  @slots[at] = Slot { spread, fixed: if is_first { fixed } else { held } }
-  @used += Int(held == 0)
-  if 2 * @used > @slots.size { @grow() }
+  var used = @used
+  for Found { spread, fixed } in patterns {
+    edit slot = slots[slot_of(slots, spread)]
+    held = slot.fixed
+
+    // This compares the lengths, and breaks a tie as `Pattern.order` does.
+    is_first = (held == 0) | (fixed.count_ones() < held.count_ones() + Int(fixed < held))
+    slot.spread = spread
+    slot.fixed = if is_first { fixed } else { held }
+    used += Int(held == 0)
+  }
+
+  @used = used
 }
 
 // Returns a part for `Merged.join`, which isn't sorted yet.
 pub fn Collector.finish(take self) -> Merged {
-  var shortest = List<Pattern>()
-  shortest.reserve_exact(@used)
+  var shortest = List.filled(@used + 1, Pattern { fixed: 0, present: 0 }), count: Size = 0
   for slot in @slots {
-    if slot.fixed != 0 { shortest.push(Pattern.of(@success, slot.fixed)) }
+    shortest[count] = Pattern.of(@success, slot.fixed)
+    count += Int(slot.fixed != 0)
   }
 
+  shortest.truncate(count)
   Merged { count: @count, listed: take @listed, shortest }
 }
 
 test "counts every pattern, and keeps the shortest for each set of successes" (list_all: Bool) {
   var first = Collector.new(1, list_all), second = Collector.new(2, list_all)
-  for fixed in [u64(0b0111), 0b0110, 0b0011, 0b0101] { first.add(fixed, 0) }
-  first.add(0b0001, 0b0010)
-  second.add(0b1010, 0)
+  for fixed in [u64(0b0111), 0b0110, 0b0011, 0b0101] { first.add([Found { fixed }]) }
+  first.add([Found { fixed: 0b0001, spread: 0b0010 }])
+  second.add([Found { fixed: 0b1010 }])
 
   merged = Merged.join([first.finish(), second.finish()], list_all)
   expect merged.count == 6

@@ -25,10 +25,10 @@ simd fn fill_tiles(patterns: [Pattern], successes: Rows, edit tiles: [Tile]) {
   simd512.enable()
 
   // For each condition and each answer to it, these are the patterns that rule that answer out.
-  var ruling_out = [[[u64(0); 8]; 2]; 64], unused = [u64.max_value(); 8]
+  var ruling_out = [[[u64(0); 8]; 2]; 64], used = [u64(0); 8]
   for at, pattern in patterns {
     bit = u64(1) << (at % 64)
-    unused[at / 64] ^= bit
+    used[at / 64] |= bit
     var fixed = pattern.fixed
     while fixed != 0 {
       condition = masks.first_set_bit(fixed)
@@ -38,13 +38,13 @@ simd fn fill_tiles(patterns: [Pattern], successes: Rows, edit tiles: [Tile]) {
   }
 
   for at, success in successes.masks {
-    var ruled_out = copy unused
+    var ruled_out = [u64(0); 8]
     for condition in 0..successes.condition_count {
       answer = Int((success >> condition) & 1)
       for k in 0..8 { ruled_out[k] |= ruling_out[condition][answer][k] }
     }
 
-    for k in 0..8 { tiles[at][k] = ~ruled_out[k] }
+    for k in 0..8 { tiles[at][k] = used[k] & ~ruled_out[k] }
   }
 }
 
@@ -134,10 +134,13 @@ pub simd fn Offers.counts(self) -> List<u32> {
   }
 }
 
-// Adds `change` to a candidate's gain for each of these successes that it covers. Returns the total
-// of the sizes of those whose gain falls to 0.
-pub simd fn Offers.adjust(
-  self,
+// Runs of tiles are shared among cores in parts of this many.
+const runs_per_part = 64
+
+// `tiles` has the runs that `sizes` and `gains` are for.
+simd fn adjust_by_tiles(
+  tiles: [Tile],
+  success_count: Size,
   successes: [u32],
   change: i32,
   sizes: [i32],
@@ -145,37 +148,70 @@ pub simd fn Offers.adjust(
 ) -> Int {
   simd512.enable()
   var spent = 0
-  match self {
-    :lists(starts, ids) => for success in successes {
-      for id in ids[starts[success]..starts[success + 1]] {
-        gains[id] += change
-        if gains[id] == 0 { spent += sizes[id] }
-      }
-    }
-    :bits(success_count, tiles) => for run in 0..tiles.size / success_count {
-      var counts = [[u8(0); 64]; 8]
-      for success in successes {
-        tile = tiles[run * success_count + success]
-        for at in 0..8 {
-          for k in 0..64 { counts[at][k] = counts[at][k] +% u8((tile[at] >> k) & 1) }
-        }
-      }
-
-      edit run_gains = gains.chunk(run, tile_size)
-      run_sizes = sizes.chunk(run, tile_size)
-      var run_spent: i32 = 0
+  for run in 0..gains.size / tile_size {
+    // A byte holds any count, and neither a gain nor a run's total can overflow.
+    var counts = [[u8(0); 64]; 8], run_spent: i32 = 0
+    for success in successes {
+      tiles.prefetch((run + 4) * success_count + success)
+      tile = tiles[run * success_count + success]
       for at in 0..8 {
+        word = tile[at]
         for k in 0..64 {
-          gain = run_gains[at * 64 + k] +% change *% i32(counts[at][k])
-          run_gains[at * 64 + k] = gain
-          run_spent = run_spent
-            +% if (gain == 0) & (counts[at][k] != 0) { run_sizes[at * 64 + k] } else { 0 }
+          counts[at][k] = if ((word >> k) & 1) == 1 { counts[at][k] +% 1 } else { counts[at][k] }
         }
       }
-
-      spent += run_spent
     }
+
+    edit run_gains = gains.chunk(run, tile_size)
+    run_sizes = sizes.chunk(run, tile_size)
+    for at in 0..8 {
+      for k in 0..64 {
+        before = run_gains[at * 64 + k]
+        after = before +% change *% i32(counts[at][k])
+        run_gains[at * 64 + k] = after
+        run_spent = run_spent
+          +% if (after == 0) & (before != 0) { run_sizes[at * 64 + k] } else { 0 }
+      }
+    }
+
+    spent += run_spent
   }
 
   spent
+}
+
+// Adds `change` to a candidate's gain for each of these successes that it covers. Returns the total
+// of the sizes of those whose gain falls to 0.
+pub fn Offers.adjust(self, successes: [u32], change: i32, sizes: [i32], edit gains: [i32]) -> Int {
+  match self {
+    :lists(starts, ids) => {
+      var spent = 0
+      for success in successes {
+        for id in ids[starts[success]..starts[success + 1]] {
+          gains[id] += change
+          spent += sizes[id] & -i32(Int(gains[id] == 0))
+        }
+      }
+
+      spent
+    }
+    :bits(success_count, tiles) => {
+      part_size = runs_per_part * tile_size
+      bounds =
+        List.filled_by(gains.size.ceil_div(part_size) + 1, at => min(at * part_size, gains.size))
+      parallel
+        .map_parts(edit gains, bounds, (at, edit part) => {
+          own_tiles = tiles[at * runs_per_part * success_count..]
+          adjust_by_tiles(
+            own_tiles,
+            success_count,
+            successes,
+            change,
+            sizes[bounds[at]..],
+            edit part,
+          )
+        })
+        .sum()
+    }
+  }
 }

@@ -1,5 +1,4 @@
 // A pattern requires some conditions to be present and some to be absent, and ignores the rest.
-import parallel
 import ./study { ConditionCount }
 
 // `fixed` has a bit for each condition that matters, and `present` for each that has to be there.
@@ -47,8 +46,3 @@ pub fn each_condition(mask: u64) -> List<u64> {
 
 // Returns an Int that sorts as the mask does.
 pub inline fn unsigned_order(mask: u64) -> Int { Int.wrap(mask ^ (u64(1) << 63)) }
-
-// Sorts by `Pattern.order`.
-pub fn sort_patterns(edit patterns: [Pattern]) {
-  parallel.sort_by(edit patterns, pattern => pattern.order())
-}

@@ -3,7 +3,8 @@ import masks
 import printf
 import ./analysis { Findings }
 import ./groups { Groups }
-import ./pattern { Pattern, all_conditions, sort_patterns }
+import ./pattern { Pattern, all_conditions }
+import ./sorting { sorted_patterns }
 import ./study { Study }
 import ./unobserved { gaps, row_count }
 
@@ -184,12 +185,11 @@ fn Page.add_assumptions<E>(edit self, findings: Findings, send: fn([u8]) fails E
     List.filled_by(count + 1, length => " ({patterns_in_words(i128(1) << (count - length))})\n")
   for index, combination in findings.cover.patterns {
     inside = findings.covered[index].map(group => findings.groups.rows.masks[group])
-    var assumed = gaps(count, combination, inside)
+    assumed = gaps(count, combination, inside)
     if assumed.is_empty() { continue }
 
     @add("\nCombination {index + 1} assumes that it would still work:\n")
-    sort_patterns(edit assumed)
-    for gap in assumed {
+    for gap in sorted_patterns(assumed) {
       @add("- ")
       @add_where(Pattern.of(gap.present, gap.fixed & ~combination.fixed))
       @add(endings[gap.length()])

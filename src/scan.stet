@@ -6,16 +6,15 @@ import parallel
 import unicode
 import cpu/simd512
 import ./rows { Rows, golden_ratio }
-import ./study { Town, Towns, answer_words, next_row, parse_town }
+import ./study { Town, Towns, next_row, parse_town }
 
 // Each core takes about this many bytes at a time.
 const chunk_size = 1 << 18
 
-// Separators are found in this many bytes at once, and then a word may be read from the last.
+// This many bytes are compared at once.
 const window = 64
-const margin = window + 8
 
-// Puts ASCII letters in lower case. Other bytes may change too, but never to a letter or a digit.
+// Puts ASCII letters in lower case. Some other bytes change too.
 inline fn fold_case(word: u64) -> u64 { word | ((word & 0x4040_4040_4040_4040) >> 1) }
 
 inline fn first_bytes(word: u64, count: Int) -> u64 {
@@ -24,39 +23,7 @@ inline fn first_bytes(word: u64, count: Int) -> u64 {
   word & (u64.max_value() >> (64 - 8 * count))
 }
 
-// The answers that may be followed by some ending, each as a word with its ending. No two have the
-// same size and the same low bits in their first byte.
-type Spellings = [u64; 128]
-
-inline fn slot_of(word: u64, size: Int) -> Size {
-  require 1 <= size <= 8
-
-  Int(word & 15) + 16 * (size - 1)
-}
-
-fn spellings_with(ending: Str) -> Spellings {
-  // This isn't UTF-8, so it's in no table.
-  var spellings = [u64.max_value(); 128]
-  for answer in answer_words {
-    spelled = "{answer}{ending}"
-    word = spelled.bytes.load_le64_padded()
-    spellings[slot_of(word, spelled.size)] = word
-  }
-
-  spellings
-}
-
-// A bit for the low bits of each byte that a yes can start with.
-const starts_yes: u64 = (1 << ('y' & 15)) | (1 << ('t' & 15)) | (1 << ('1' & 15))
-
-// `inner` is for a condition's cell, and the others are for the outcome's.
-data Layout {
-  header: [Text],
-  separator: csv.Separator,
-  inner: Spellings,
-  before_lf: Spellings,
-  before_cr_lf: Spellings,
-}
+data Layout { header: [Text], separator: csv.Separator }
 
 // Names that have the same `unicode.name_key` get the same hash, if each is that key or is ASCII.
 // The name is the first `size` bytes, and may be read past.
@@ -73,17 +40,9 @@ inline fn name_hash(bytes: [u8], size: Size) -> u64 {
 
 data Part { towns: Towns = Towns(), name_hashes: List<u64> = [] }
 
-// Returns a bit for each separator or LF in the window that starts at `at`.
-inline fn cell_ends(bytes: [u8], at: Size, separator: u8) -> u64 {
-  if at + margin > bytes.size { return 0 }
-
-  ahead = bytes[at..at + window]
-  masks.bitmask_x64(k => (ahead[k] == separator) | (ahead[k] == '\n'))
-}
-
 // Returns the size of the name at `start`, or 0 if it would need more than copying.
 inline fn simple_name_size(bytes: [u8], start: Size, separator: u8) -> Size {
-  if start + margin > bytes.size { return 0 }
+  if start + window > bytes.size { return 0 }
 
   ahead = bytes[start..start + window]
   size = masks.first_set_bit(masks.bitmask_x64(k => {
@@ -95,36 +54,67 @@ inline fn simple_name_size(bytes: [u8], start: Size, separator: u8) -> Size {
   if is_simple { size } else { 0 }
 }
 
+inline fn places_of(ahead: [u8; window], byte: u8) -> u64 {
+  masks.bitmask_x64(k => ahead[k] == byte)
+}
+
+// Returns the places where a yes starts, and then a no, that runs up to one of the `ends`. These
+// are the words that `study.answer_of` knows.
+inline fn find_answers(ahead: [u8; window], ends: u64) -> (u64, u64) {
+  var lower = [u8(0); window]
+  for k in 0..window { lower[k] = ahead[k] | 0x20 }
+  (a, e, f, l) =
+    (places_of(lower, 'a'), places_of(lower, 'e'), places_of(lower, 'f'), places_of(lower, 'l'))
+  (n, o, r, s) =
+    (places_of(lower, 'n'), places_of(lower, 'o'), places_of(lower, 'r'), places_of(lower, 's'))
+  (t, u, y) = (places_of(lower, 't'), places_of(lower, 'u'), places_of(lower, 'y'))
+
+  yes = ((y | places_of(ahead, '1')) & (ends >> 1))
+    | (y & (e >> 1) & (s >> 2) & (ends >> 3))
+    | (t & (r >> 1) & (u >> 2) & (e >> 3) & (ends >> 4))
+  no = ((n | places_of(ahead, '0')) & (ends >> 1))
+    | (n & (o >> 1) & (ends >> 2))
+    | (f & (a >> 1) & (l >> 2) & (s >> 3) & (e >> 4) & (ends >> 5))
+  (yes, no)
+}
+
 // Reads a line of bare answers from `start`. Returns the town, and where the next line starts.
 inline fn simple_answers(bytes: [u8], start: Size, layout: Layout) -> (Town, Size)? {
-  var base = start, cell = start, ends = cell_ends(bytes, start, layout.separator)
-  var conditions: u64 = 0, mistakes: u64 = 0, bit: u64 = 1, cells_left = layout.header.size - 1
-  loop {
-    if ends == 0 {
-      (base, ends) = (cell, cell_ends(bytes, cell, layout.separator))
-      if ends == 0 { return none }
+  // The conditions are shifted in, so the first ends up highest.
+  var at = start, reversed: u64 = 0, count = 0
+  while at + window <= bytes.size {
+    var ahead = [u8(0); window]
+    for k in 0..window { ahead[k] = bytes[at + k] }
+    line_feeds = places_of(ahead, '\n')
+    in_line = line_feeds ^ (line_feeds -% 1)
+    separators = places_of(ahead, layout.separator) & in_line
+    (yes, no) =
+      find_answers(ahead, separators | line_feeds | (places_of(ahead, '\r') & (line_feeds >> 1)))
+
+    // A cell that doesn't end in this window is left for the next.
+    cell_ends = separators | (line_feeds & in_line)
+    if cell_ends == 0 { return none }
+
+    starts = ((separators <<% 1) | 1) & (u64.max_value() >> cell_ends.leading_zeros())
+    if (starts & ~(yes | no)) != 0 { return none }
+
+    var rest = starts
+    for _ in 0..separators.count_ones() {
+      reversed = (reversed <<% 1) | u64(Int((rest & (0 -% rest) & yes) != 0))
+      rest = masks.clear_first_set_bit(rest)
     }
 
-    next = base + masks.first_set_bit(ends) + 1
-    ends = masks.clear_first_set_bit(ends)
+    count += separators.count_ones()
+    at += cell_ends.bit_width()
+    if line_feeds != 0 {
+      if count != layout.header.size - 2 { return none }
 
-    // A longer cell is cut short of its ending, and so matches nothing.
-    size = min(next - cell, 8)
-    word = fold_case(first_bytes(bytes.load_le64(cell), size))
-    slot = slot_of(word, size)
-    is_yes = ((starts_yes >> Int(word & 15)) & 1) == 1
-    cells_left -= 1
-    if cells_left == 0 {
-      is_answer = (word == layout.before_lf[slot]) | (word == layout.before_cr_lf[slot])
-      if mistakes != 0 or not is_answer { return none }
-
-      return (Town { conditions, worked: is_yes }, next)
+      town = Town { conditions: reversed.reverse_bits() >> (64 - count), worked: (rest & yes) != 0 }
+      return (town, at)
     }
-
-    mistakes |= word ^ layout.inner[slot]
-    conditions |= if is_yes { bit } else { 0 }
-    (cell, bit) = (next, bit <<% 1)
   }
+
+  none
 }
 
 // Reads one line as `study` would. Returns false if that fails.
@@ -166,14 +156,7 @@ pub fn next_line(text: Str, at: Size) -> Size {
 
 // `body` is the lines after the header. Returns none if it gives up.
 pub fn read_towns(body: Str, header: [Text], separator: csv.Separator) -> Towns? {
-  layout = Layout {
-    header,
-    separator,
-    inner: spellings_with("{Char(separator)}"),
-    before_lf: spellings_with("\n"),
-    before_cr_lf: spellings_with("\r\n"),
-  }
-
+  layout = Layout { header, separator }
   var bounds: List<Size> = [0], end: Size = 0
   while end < body.size {
     end = next_line(body, min(end + chunk_size, body.size))

@@ -51,9 +51,7 @@ pub data Invalid { line: Int, message: Text }
 
 pub fn Study.condition_count(self) -> ConditionCount { @conditions.size }
 
-// These are the words that `answer_of` knows.
-pub const answer_words: List<Text> = ["yes", "y", "true", "1", "no", "n", "false", "0"]
-
+// `scan` looks for these words too.
 table answer_of(word: Str) -> Bool? {
   "yes" or "y" or "true" or "1" => true
   "no" or "n" or "false" or "0" => false
@@ -154,9 +152,15 @@ fn rest_of(text: Str, reader: csv.Reader) -> Str {
   text[start..]
 }
 
+const other_separators = ascii_set(";\t|")
+
+fn guess_separator(text: Str) -> csv.Separator {
+  if text.find_in(other_separators) is none { ',' } else { csv.guess_separator(text) }
+}
+
 pub fn parse(input: [u8]) -> Study {
   text = decode(input)
-  separator = csv.guess_separator(text)
+  separator = guess_separator(text)
   var reader = csv.reader(text, separator)
   header = next_row(edit reader) else fail Invalid { line: 1, message: "the table is empty" }
   header_line = reader.line

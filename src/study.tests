@@ -77,7 +77,9 @@ fn check_quick_reader(text: Str, separator: csv.Separator, may_give_up: Bool) {
 }
 
 fn random_table(edit rng: random.Rng, count: ConditionCount, towns: Size, separator: Char) -> Text {
-  answers = answer_words + ["Yes", "NO", "TRUE", "fAlSe", "Y", "N"]
+  answers: List<Text> = [
+    "yes", "y", "true", "1", "no", "n", "false", "0", "Yes", "NO", "TRUE", "fAlSe", "Y", "N",
+  ]
   names: List<Text> = ["Ash", "a", "St Mary's", "Éze", "x".repeat(61), " padded ", "\u{feff}b"]
   var text = "\n\"the\ntown\""
   for column in 0..=count { text.add("{separator}c{column}") }
