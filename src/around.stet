@@ -7,7 +7,7 @@
 // has to keep out the earlier successes as well as the failures.
 import ./batches { Batches, max_rows }
 import ./compare { fewest_differences, shared_differences }
-import ./merged { Collector, Found }
+import ./merged { Collector }
 import ./pattern { first_condition }
 
 // The rows that still matter to a pattern, each as the conditions in which it differs from the
@@ -84,7 +84,7 @@ simd fn merge_from<lanes>(
   while own != 0 {
     condition = first_condition(own)
     own ^= condition
-    found.add([Found { fixed: kept | condition, spread: nearby.spread_after(condition) }])
+    found.add_one(kept | condition, nearby.spread_after(condition))
   }
 
   // One of the choices has to stay, to keep some row out. Keep each in turn, and then merge across

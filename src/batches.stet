@@ -244,7 +244,7 @@ fn Batches.finish_level<lanes>(edit self, length: Size, count: Size, edit found:
       edit @finishes,
     )
     finished = spell_out(@tables.later_columns, edit @finishes[..finish_count], edit @patterns)
-    found.add(@patterns[..finished])
+    found.add(edit @patterns[..finished])
     unfinished = find_choices(@tables, edit @levels[length + 1].partials[..child_count])
     if unfinished > 0 { @finish_level(length + 1, unfinished, edit found) }
   }

@@ -44,19 +44,16 @@ fn length_ends(sorted: [Pattern]) -> List<Size> {
 }
 
 pub fn Board.new(candidates: [Pattern], successes: read Rows) -> Board {
-  offers = Offers.new(candidates, successes)
   var sizes = List.filled(padded(candidates.size), i32(0))
-  var gains = List.filled(sizes.size, i32(0))
-  _ = offers.adjust(List.filled_by(successes.masks.size, at => u32(at)), 1, sizes, edit gains)
-  sizes.copy_from(gains)
+  offers = Offers.new(candidates, successes, edit sizes)
   Board {
     candidates,
     length_ends: length_ends(candidates),
     successes,
     offer_counts: offers.counts(),
     offers,
+    gains: sizes,
     sizes,
-    gains,
   }
 }
 

@@ -1,9 +1,11 @@
 // The vector loops, which compare one pattern with many condition masks at a time.
 import masks
+import cpu/simd512
 import ./pattern { Pattern }
 
 // Returns each condition that is the only difference between the row and one of the others.
 pub simd fn sole_differences(row: u64, others: [u64]) -> u64 {
+  simd512.enable()
   var found: u64 = 0
   for other in others {
     differences = other ^ row

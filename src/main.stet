@@ -22,12 +22,13 @@ fn report_error(exit_code: u8, message: Str) -> u8 {
   io.report(exit_code, "conditions: {system.unquoted_line(message)}")
 }
 
+fn read_input(file: Path?) -> List<u8> {
+  if file is some(path) { io.read(path) } else { io.stdin().read_all() }
+}
+
 fn main() -> u8 {
   options = cli.read<Options>("conditions") catch e { return cli.report(e) }
-  input = io.reader_or_stdin(options.file.path()).read_all() catch e {
-    return report_error(2, "{e}")
-  }
-
+  input = read_input(options.file.path()) catch e { return report_error(2, "{e}") }
   parsed = study.parse(input) catch e { return report_error(1, "line {e.line}: {e.message}") }
   settings = Settings {
     allow_unobserved: options.allow_unobserved,

@@ -1,56 +1,50 @@
 // Merges patterns that differ in one condition, until none can be merged further. This is the
 // Quine-McCluskey method, and the patterns that are left are its prime implicants.
-import masks
 import parallel
 import ./around { merge_around }
 import ./compare { sole_differences }
 import ./merged { Collector, Merged }
-import ./pattern { Pattern, all_conditions, each_condition, first_condition, unsigned_order }
+import ./pattern { Pattern, all_conditions, each_condition, first_condition }
 import ./study { ConditionCount }
 
 // Below this many patterns, merging them takes less time than sharing out the work.
-const min_peers_for_threads = 2048
+const min_peers_for_threads = 1024
 
 // A pattern among others that fix the same conditions. `partners` has each condition in which it
 // alone differs from one of them.
 data Peer { present: u64, partners: u64 }
 
-// Returns every second condition of the mask.
-fn alternate_conditions(mask: u64) -> u64 {
-  var rest = mask, chosen: u64 = 0
-  while rest != 0 {
-    chosen |= first_condition(rest)
-    rest = masks.clear_first_set_bit(masks.clear_first_set_bit(rest))
-  }
-
-  chosen
-}
-
-// Finds the partners among the peers that agree on the `shared` conditions.
-fn compare_within(shared: u64, edit peers: [Peer]) {
-  peers.sort_by_int(peer => Int.wrap(peer.present & shared))
-  rows = peers.map(peer => peer.present)
-  var start: Size = 0
+// Returns the partners of each row among those that agree with it on the `shared` conditions, which
+// have to be next to it.
+fn partners_within(shared: u64, rows: [u64]) -> List<u64> {
+  var partners = List<u64>()
   for run in rows.chunks_by(row => row & shared) {
-    for edit peer in peers[start..start + run.size] {
-      peer.partners |= sole_differences(peer.present, run)
-    }
-
-    start += run.size
+    for row in run { partners.push(sole_differences(row, run)) }
   }
+
+  partners
 }
 
-// Two rows that differ in one condition agree on one half of the conditions or on the other, so
-// those that agree on neither needn't be compared. The result is in the rows' order.
+// Two rows that differ in one condition agree on the first half of the conditions or on the second,
+// so those that agree on neither needn't be compared. The rows have to be sorted.
 fn with_partners(rows: [u64]) -> List<Peer> {
-  var varying: u64 = 0
+  var varying: u64 = 0, first_half: u64 = 0
   for row in rows { varying |= row ^ rows[0] }
+  for condition in each_condition(varying).first_items(varying.count_ones() / 2) {
+    first_half |= condition
+  }
 
-  var peers = rows.map(present => Peer { present, partners: 0 })
-  half = alternate_conditions(varying)
-  compare_within(half, edit peers)
-  compare_within(varying ^ half, edit peers)
-  peers.sort_by_int(peer => unsigned_order(peer.present))
+  (by_second_half, (order, by_first_half)) = parallel.both_complete(
+    () => partners_within(~first_half, rows),
+    () => {
+      var positions = List.filled_by(rows.size, at => u32(at))
+      positions.sort_by_int(at => Int.wrap(rows[at] & first_half))
+      (positions, partners_within(first_half, positions.map(at => rows[at])))
+    },
+  )
+  var peers =
+    List.filled_by(rows.size, at => Peer { present: rows[at], partners: by_second_half[at] })
+  for at, position in order { peers[position].partners |= by_first_half[at] }
   peers
 }
 
@@ -110,7 +104,12 @@ fn merge_further(fixed: u64, condition: u64, peers: [Peer], edit finished: List<
 // Returns the fully merged patterns that cover only these successes, which have to be distinct.
 pub fn observed_only(count: ConditionCount, successes: [u64], list_all: Bool) -> Merged {
   var finished = List<Pattern>()
-  merge_peers(all_conditions(count), all_conditions(count), with_partners(successes), edit finished)
+  merge_peers(
+    all_conditions(count),
+    all_conditions(count),
+    with_partners(successes.sorted()),
+    edit finished,
+  )
   Merged.of(finished, list_all)
 }
 

@@ -75,31 +75,47 @@ fn Collector.grow(edit self) {
   }
 }
 
-// Adds the patterns that agree with the success on each of the `fixed` masks, which can't be 0.
-pub simd fn Collector.add(edit self, patterns: [Found]) {
+// This compares the lengths, and breaks a tie as `Pattern.order` does.
+inline fn comes_before(fixed: u64, other: u64) -> Bool {
+  fixed.count_ones() < other.count_ones() + Int(fixed < other)
+}
+
+// Adds the patterns that agree with the success on each of the `fixed` masks, which can't be 0. The
+// list is overwritten.
+pub simd fn Collector.add(edit self, edit patterns: [Found]) {
   @count += patterns.size
   if edit @listed is some(listed) {
     for pattern in patterns { listed.push(Pattern.of(@success, pattern.fixed)) }
   }
 
-  while 2 * (@used + patterns.size) > @slots.size { @grow() }
+  // Most lose to one that's held already. A first pass drops those with no branches, and no loads
+  // that wait for a store.
+  var contenders: Size = 0
+  for at in 0..patterns.size {
+    pattern = patterns[at]
+    held = @slots[home_of(@slots, pattern.spread)]
+    patterns[contenders] = pattern
+    is_held = (held.spread == pattern.spread) & (held.fixed != 0)
+    contenders += Int(not (is_held & comes_before(held.fixed, pattern.fixed)))
+  }
 
-  edit slots = @slots[..]
-  for pattern in patterns { slots.prefetch(home_of(slots, pattern.spread)) }
+  while 2 * (@used + contenders) > @slots.size { @grow() }
 
   var used = @used
-  for Found { spread, fixed } in patterns {
-    edit slot = slots[slot_of(slots, spread)]
+  for Found { spread, fixed } in patterns[..contenders] {
+    edit slot = @slots[slot_of(@slots, spread)]
     held = slot.fixed
-
-    // This compares the lengths, and breaks a tie as `Pattern.order` does.
-    is_first = (held == 0) | (fixed.count_ones() < held.count_ones() + Int(fixed < held))
     slot.spread = spread
-    slot.fixed = if is_first { fixed } else { held }
+    slot.fixed = if (held == 0) | comes_before(fixed, held) { fixed } else { held }
     used += Int(held == 0)
   }
 
   @used = used
+}
+
+pub fn Collector.add_one(edit self, fixed: u64, spread: u64) {
+  var one = [Found { spread, fixed }]
+  @add(edit one)
 }
 
 // Returns a part for `Merged.join`, which isn't sorted yet.
@@ -116,9 +132,9 @@ pub fn Collector.finish(take self) -> Merged {
 
 test "counts every pattern, and keeps the shortest for each set of successes" (list_all: Bool) {
   var first = Collector.new(1, list_all), second = Collector.new(2, list_all)
-  for fixed in [u64(0b0111), 0b0110, 0b0011, 0b0101] { first.add([Found { fixed }]) }
-  first.add([Found { fixed: 0b0001, spread: 0b0010 }])
-  second.add([Found { fixed: 0b1010 }])
+  for fixed in [u64(0b0111), 0b0110, 0b0011, 0b0101] { first.add_one(fixed, 0) }
+  first.add_one(0b0001, 0b0010)
+  second.add_one(0b1010, 0)
 
   merged = Merged.join([first.finish(), second.finish()], list_all)
   expect merged.count == 6

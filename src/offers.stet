@@ -12,6 +12,9 @@ const max_successes_for_bits = 255
 // A tile has a bit for each of this many candidates. Lists of gains are padded to whole tiles.
 const tile_size = 512
 
+// Lists are made in this many parts, for the cores to share.
+const list_parts = 8
+
 type Tile = [u64; 8]
 
 pub type Offers =
@@ -37,65 +40,87 @@ simd fn fill_tiles(patterns: [Pattern], successes: Rows, edit tiles: [Tile]) {
     }
   }
 
-  for at, success in successes.masks {
-    var ruled_out = [u64(0); 8]
-    for condition in 0..successes.condition_count {
-      answer = Int((success >> condition) & 1)
-      for k in 0..8 { ruled_out[k] |= ruling_out[condition][answer][k] }
+  // Then the same for each way to answer four conditions, so that a success takes fewer lookups.
+  tiles.fill(used)
+  for first in 0..Int(successes.condition_count) by 4 {
+    var allowing = [[u64.max_value(); 8]; 16]
+    for answers in 0..16 {
+      for offset in 0..4 {
+        for k in 0..8 {
+          allowing[answers][k] &= ~ruling_out[first + offset][(answers >> offset) & 1][k]
+        }
+      }
     }
 
-    for k in 0..8 { tiles[at][k] = used[k] & ~ruled_out[k] }
+    for at, edit tile in tiles {
+      answers = Int((successes.masks[at] >> first) & 15)
+      for k in 0..8 { tile[k] &= allowing[answers][k] }
+    }
   }
 }
 
-fn as_bits(patterns: [Pattern], successes: Rows) -> Offers {
+fn as_bits(patterns: [Pattern], successes: Rows, edit sizes: [i32]) -> Offers {
   success_count = successes.masks.size
   var tiles = List.filled(patterns.size.ceil_div(tile_size) * success_count, [u64(0); 8])
   tiles.parallel_chunks(success_count, (start, edit part) => {
     fill_tiles(patterns.chunk_up_to(start / success_count, tile_size), successes, edit part)
   })
 
-  :bits(success_count, tiles)
+  offers = Offers.bits(success_count, tiles)
+  _ = offers.adjust(
+    List.filled_by(success_count, at => u32(at)),
+    1,
+    List.filled(sizes.size, i32(0)),
+    edit sizes,
+  )
+  offers
 }
 
-fn as_lists(patterns: [Pattern], successes: Rows) -> Offers {
-  batches = parallel.map(patterns.chunks(4096).list(), batch => {
-    var covered = List<u32>()
-    ends = batch.map(pattern => {
-      successes.add_covered(pattern, edit covered)
-      covered.size
-    })
+fn as_lists(patterns: [Pattern], successes: Rows, edit sizes: [i32]) -> Offers {
+  // Each part of the candidates lists its successes, and counts how many times it has each.
+  bounds = List.filled_by(list_parts + 1, at => patterns.size * at / list_parts)
+  parts = parallel.map_parts(edit sizes, bounds, (part, edit own_sizes) => {
+    var covered = List<u32>(), counts = List.filled(successes.masks.size, u32(0))
+    for at, edit size in own_sizes {
+      before = covered.size
+      successes.add_covered(patterns[bounds[part] + at], edit covered)
+      size = i32(covered.size - before)
+    }
 
-    (covered, ends)
+    for success in covered { counts[success] += 1 }
+    (covered, counts)
   })
 
-  // Each start is moved down from the end of its success's part, as that's filled from the back.
+  // Each start is moved down from the end of its success's list, as that's filled from the back.
   var starts = List<Size>.filled(successes.masks.size + 1, 0)
-  for (covered, _) in batches {
-    for success in covered { starts[success] += 1 }
+  for (_, counts) in parts {
+    for success, count in counts { starts[success] += count }
   }
 
   for at in 1..starts.size { starts[at] += starts[at - 1] }
 
-  var ids = List.filled(starts[starts.size - 1], u32(0)), id = patterns.size
-  for (covered, ends) in reverse batches {
-    for at in reverse 0..ends.size {
-      id -= 1
-      for success in covered[if at == 0 { 0 } else { ends[at - 1] }..ends[at]] {
+  var ids = List.filled(starts[starts.size - 1], u32(0))
+  for part, (covered, _) in reverse parts {
+    var end = covered.size
+    for id in reverse bounds[part]..bounds[part + 1] {
+      for success in covered[end - sizes[id]..end] {
         starts[success] -= 1
         ids[starts[success]] = u32(id)
       }
+
+      end -= sizes[id]
     }
   }
 
   :lists(starts, ids)
 }
 
-pub fn Offers.new(patterns: [Pattern], successes: Rows) -> Offers {
+// Also sets `sizes`, which starts as zeros, to how many successes each candidate covers.
+pub fn Offers.new(patterns: [Pattern], successes: Rows, edit sizes: [i32]) -> Offers {
   if 1 <= successes.masks.size <= max_successes_for_bits {
-    as_bits(patterns, successes)
+    as_bits(patterns, successes, edit sizes)
   } else {
-    as_lists(patterns, successes)
+    as_lists(patterns, successes, edit sizes)
   }
 }
 
@@ -189,7 +214,7 @@ pub fn Offers.adjust(self, successes: [u32], change: i32, sizes: [i32], edit gai
       for success in successes {
         for id in ids[starts[success]..starts[success + 1]] {
           gains[id] += change
-          spent += sizes[id] & -i32(Int(gains[id] == 0))
+          if gains[id] == 0 { spent += sizes[id] }
         }
       }
 

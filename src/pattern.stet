@@ -43,6 +43,3 @@ pub fn each_condition(mask: u64) -> List<u64> {
 
   conditions
 }
-
-// Returns an Int that sorts as the mask does.
-pub inline fn unsigned_order(mask: u64) -> Int { Int.wrap(mask ^ (u64(1) << 63)) }

@@ -1,6 +1,8 @@
 // Puts the findings into sentences.
 import masks
+import parallel
 import printf
+import sorted/numbers
 import ./analysis { Findings }
 import ./groups { Groups }
 import ./pattern { Pattern, all_conditions }
@@ -10,6 +12,8 @@ import ./unobserved { gaps, row_count }
 
 // The report is passed on in pieces of about this size, so it's never all in memory.
 const piece_size = 1 << 15
+const combinations_per_piece = 32
+const pieces_at_once = 32
 
 // Names come from the input, so they mustn't be able to start a line or control the terminal.
 fn quoted(name: Str) -> Text { "\"{printf.replace_control_chars(name)}\"" }
@@ -40,6 +44,7 @@ inline fn Page.send_if_full<E>(edit self, send: fn([u8]) fails E) {
 
 // A town's name only needs quotes if it could be mistaken for two.
 fn Page.add_towns(edit self, towns: [u32]) {
+  @study.towns.prefetch_names(towns)
   for at, town in towns {
     if at > 0 { @add(", ") }
 
@@ -93,23 +98,33 @@ fn Page.add_summary(edit self, grouped: Groups) {
 
 // Lists the towns that a combination covers, and those of them that no other one does.
 fn Page.add_support(edit self, findings: Findings, covered: [u32]) {
-  var towns = List<u32>(), only_here = List<u32>()
+  // The low bit says that the town is only here.
+  var marked = List<u64>()
+  marked.reserve(2 * covered.size)
   for group in covered {
-    findings.groups.for_each_town(group, town => {
-      towns.push(town)
-      if findings.times_covered[group] == 1 { only_here.push(town) }
-    })
+    is_only_here = u64(Int(findings.times_covered[group] == 1))
+    findings.groups.for_each_town(group, town => marked.push(2 * u64(town) + is_only_here))
   }
 
-  towns.sort()
-  @add("   Supported by {towns_in_words(towns.size)}: ")
-  @add_towns(towns)
+  numbers.sort_u64s(edit marked)
+  @add("   Supported by {towns_in_words(marked.size)}: ")
+  @add_towns(marked.map(town => u32(town / 2)))
   @add("\n   Under no other combination: ")
-  if only_here.size == towns.size { return @add("all of these\n") }
-
-  only_here.sort()
-  @add_towns(only_here)
+  only_here = marked.filter(town => town % 2 == 1).map(town => u32(town / 2))
+  if only_here.size == marked.size { @add("all of these") } else { @add_towns(only_here) }
   @add("\n")
+}
+
+fn Page.add_combination(edit self, findings: Findings, index: Size) {
+  (combination, covered) = (findings.cover.patterns[index], findings.covered[index])
+  @text.add("\n{index + 1}. The program worked ")
+  @add_where(combination)
+  @add(".\n")
+  @add_support(findings, covered)
+  assumed = row_count(@study.condition_count(), combination) - covered.size
+  if assumed > 0 {
+    @add("   Assumes success in {patterns_in_words(assumed)} that no town has\n")
+  }
 }
 
 fn Page.add_combinations<E>(edit self, findings: Findings, send: fn([u8]) fails E) {
@@ -134,19 +149,23 @@ fn Page.add_combinations<E>(edit self, findings: Findings, send: fn([u8]) fails 
       "The search stopped early, so a higher --effort may find a smaller set.\n"
     }
   )
-  for index, combination in chosen {
-    @text.add("\n{index + 1}. The program worked ")
-    @add_where(combination)
-    @add(".\n")
+  send(@text)
+  @text.clear()
 
-    covered = findings.covered[index]
-    @add_support(findings, covered)
-    assumed = row_count(@study.condition_count(), combination) - covered.size
-    if assumed > 0 {
-      @add("   Assumes success in {patterns_in_words(assumed)} that no town has\n")
-    }
+  // The cores write a piece each, a few pieces at a time.
+  for first in 0..chosen.size by pieces_at_once * combinations_per_piece {
+    piece_count = min(pieces_at_once, (chosen.size - first).ceil_div(combinations_per_piece))
+    pieces = parallel.filled_by(piece_count, piece => {
+      start = first + piece * combinations_per_piece
+      var page = copy self
+      for index in start..min(start + combinations_per_piece, chosen.size) {
+        page.add_combination(findings, index)
+      }
 
-    @send_if_full(send)
+      page.text
+    })
+
+    for piece in pieces { send(piece) }
   }
 }
 

@@ -5,7 +5,8 @@ import masks
 import parallel
 import unicode
 import cpu/simd512
-import ./rows { Rows, golden_ratio }
+import sorted/numbers
+import ./rows { golden_ratio }
 import ./study { Town, Towns, next_row, parse_town }
 
 // Each core takes about this many bytes at a time.
@@ -154,6 +155,26 @@ pub fn next_line(text: Str, at: Size) -> Size {
   if text.bytes[at..].find('\n') is some(offset) { at + offset + 1 } else { text.size }
 }
 
+// Two names with one hash are almost surely a mistake.
+fn has_distinct_names(parts: [Part]) -> Bool {
+  var hashes = List<u64>()
+  hashes.reserve_exact(parts.sum(part => part.name_hashes.size))
+  for part in parts { hashes.extend(part.name_hashes) }
+  numbers.sort_u64s(edit hashes)
+  for at in 1..hashes.size {
+    if hashes[at] == hashes[at - 1] { return false }
+  }
+
+  true
+}
+
+fn joined(parts: [Part]) -> Towns {
+  var towns = Towns()
+  towns.reserve(parts.sum(part => part.towns.all.size), parts.sum(part => part.towns.names.size))
+  for part in parts { towns.add_all(part.towns) }
+  towns
+}
+
 // `body` is the lines after the header. Returns none if it gives up.
 pub fn read_towns(body: Str, header: [Text], separator: csv.Separator) -> Towns? {
   layout = Layout { header, separator }
@@ -168,14 +189,7 @@ pub fn read_towns(body: Str, header: [Text], separator: csv.Separator) -> Towns?
   var parts = List<Part>()
   for part in take read_parts { parts.push(try take part) }
 
-  // Two names with one hash are almost surely a mistake.
-  town_count = parts.sum(part => part.name_hashes.size)
-  var seen = Rows.new(64, town_count), towns = Towns()
-  towns.reserve(town_count, parts.sum(part => part.towns.names.size))
-  for part in take parts {
-    for hash in part.name_hashes { _ = seen.add(hash) }
-    towns.add_all(part.towns)
-  }
-
-  if seen.masks.size == town_count { towns } else { none }
+  (towns, is_distinct) =
+    parallel.both_complete(() => joined(parts), () => has_distinct_names(parts))
+  if is_distinct { towns } else { none }
 }

@@ -27,6 +27,10 @@ pub inline fn Towns.name(self, town: Size) -> Str {
   @names[if town == 0 { 0 } else { @name_ends[town - 1] }..@name_ends[town]]
 }
 
+pub inline fn Towns.prefetch_names(self, towns: [u32]) {
+  for town in towns { @names.bytes.prefetch(@name_ends[town] - 1) }
+}
+
 pub inline fn Towns.add(edit self, name: Str, town: Town) {
   @all.push(town)
   @names.add(name)

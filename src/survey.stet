@@ -22,7 +22,17 @@ data Uncovered { blocks: List<[u64; 32]>, all: List<u32> }
 
 inline fn Uncovered.under(self, pattern: Pattern, block: Size) -> u32 {
   rows = @blocks[block]
-  masks.bitmask_x32(k => pattern.covers(rows[k])) & @all[block]
+  var covered: u32 = 0
+  for part in 0..4 {
+    var eight: u8 = 0
+    for k in 0..8 {
+      eight |= if pattern.covers(rows[8 * part + k]) { u8(1) << k } else { 0 }
+    }
+
+    covered |= u32(eight) << (8 * part)
+  }
+
+  covered & @all[block]
 }
 
 // A run of ids whose candidates have the same price. Those that gain more than `top` are loaded.
