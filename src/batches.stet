@@ -13,8 +13,8 @@ const batch_size = 128
 
 // The next choices come from one of this many failures, or one of this many earlier successes.
 // Looking at more would save patterns, but not time.
-const failures_considered = 5
-const earlier_considered = 3
+const failures_considered = 8
+const earlier_considered = 4
 
 // A pattern that still covers a failure. `choices` are the conditions that it has yet to try
 // keeping. The sets are those of `Nearby`, and its blockers start at `blockers_at` in its level's

@@ -28,8 +28,13 @@ fn read_input(file: Path?) -> List<u8> {
 
 fn main() -> u8 {
   options = cli.read<Options>("conditions") catch e { return cli.report(e) }
-  input = read_input(options.file.path()) catch e { return report_error(2, "{e}") }
-  parsed = study.parse(input) catch e { return report_error(1, "line {e.line}: {e.message}") }
+  parsed = study.parse(read_input(options.file.path())) catch e {
+    return match e {
+      io.Error(reason) => report_error(2, "{reason}")
+      study.Invalid(invalid) => report_error(1, "line {invalid.line}: {invalid.message}")
+    }
+  }
+
   settings = Settings {
     allow_unobserved: options.allow_unobserved,
     list_merged: options.list_merged,

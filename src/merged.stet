@@ -22,16 +22,26 @@ pub fn Merged.of(patterns: [Pattern], list_all: Bool) -> Merged {
   Merged { count: patterns.size, listed, shortest }
 }
 
-pub fn Merged.join(parts: [Merged], list_all: Bool) -> Merged {
-  var listed = List<Pattern>(), shortest = List<Pattern>()
-  shortest.reserve_exact(parts.sum(part => part.shortest.size))
+// The patterns that belong to one success, each as the conditions that it fixes.
+pub data Part { success: u64, count: Int, listed: List<u64>, shortest: List<u64> }
+
+fn gather(parts: [Part], masks_of: fn(Part) -> [u64]) -> List<Pattern> {
+  var patterns = List<Pattern>()
+  patterns.reserve_exact(parts.sum(part => masks_of(part).size))
   for part in parts {
-    shortest.extend(part.shortest)
-    if part.listed is some(patterns) { listed.extend(patterns) }
+    for fixed in masks_of(part) { patterns.push(Pattern.of(part.success, fixed)) }
   }
 
+  patterns
+}
+
+pub fn Merged.join(take parts: List<Part>, list_all: Bool) -> Merged {
+  count = parts.sum(part => part.count)
+  listed = gather(parts, part => part.listed)
+  shortest = gather(parts, part => part.shortest)
+  _ = take parts
   Merged {
-    count: parts.sum(part => part.count),
+    count,
     listed: if list_all { sorted_patterns(listed) } else { none },
     shortest: sorted_patterns(shortest),
   }
@@ -46,7 +56,7 @@ pub data Found { spread: u64 = 0, fixed: u64 = 0 }
 pub type Collector {
   success: u64,
   count: Int = 0,
-  listed: List<Pattern>?,
+  listed: List<u64>?,
 
   // A hash table with the shortest pattern for each spread. Its size is a power of two.
   slots: List<Found> = List.filled(64, Found {}),
@@ -54,7 +64,7 @@ pub type Collector {
 }
 
 pub fn Collector.new(success: u64, list_all: Bool) -> Collector {
-  Collector { success, listed: if list_all { List<Pattern>() } else { none } }
+  Collector { success, listed: if list_all { List<u64>() } else { none } }
 }
 
 inline fn home_of(slots: [Found], spread: u64) -> Size {
@@ -85,7 +95,7 @@ inline fn comes_before(fixed: u64, other: u64) -> Bool {
 pub simd fn Collector.add(edit self, edit patterns: [Found]) {
   @count += patterns.size
   if edit @listed is some(listed) {
-    for pattern in patterns { listed.push(Pattern.of(@success, pattern.fixed)) }
+    for pattern in patterns { listed.push(pattern.fixed) }
   }
 
   // Most lose to one that's held already. A first pass drops those with no branches, and no loads
@@ -118,16 +128,15 @@ pub fn Collector.add_one(edit self, fixed: u64, spread: u64) {
   @add(edit one)
 }
 
-// Returns a part for `Merged.join`, which isn't sorted yet.
-pub fn Collector.finish(take self) -> Merged {
-  var shortest = List.filled(@used + 1, Pattern { fixed: 0, present: 0 }), count: Size = 0
+pub fn Collector.finish(take self) -> Part {
+  var shortest = List.filled(@used + 1, u64(0)), count: Size = 0
   for slot in @slots {
-    shortest[count] = Pattern.of(@success, slot.fixed)
+    shortest[count] = slot.fixed
     count += Int(slot.fixed != 0)
   }
 
   shortest.truncate(count)
-  Merged { count: @count, listed: take @listed, shortest }
+  Part { success: @success, count: @count, listed: (take @listed) else [], shortest }
 }
 
 test "counts every pattern, and keeps the shortest for each set of successes" (list_all: Bool) {

@@ -210,6 +210,8 @@ simd fn adjust_by_tiles(
 pub fn Offers.adjust(self, successes: [u32], change: i32, sizes: [i32], edit gains: [i32]) -> Int {
   match self {
     :lists(starts, ids) => {
+      for success in successes { ids.prefetch(starts[success]) }
+
       var spent = 0
       for success in successes {
         for id in ids[starts[success]..starts[success + 1]] {

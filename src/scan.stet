@@ -134,6 +134,9 @@ simd fn read_chunk(text: Str, start: Size, end: Size, layout: Layout) -> Part? {
   simd512.enable()
   bytes = text.bytes
   var part = Part {}, at = start
+  line_count = bytes[start..end].count(byte => byte == '\n') + 1
+  part.towns.reserve(line_count, 0)
+  part.name_hashes.reserve_exact(line_count)
   while at < end {
     name_size = simple_name_size(bytes, at, layout.separator)
     if name_size > 0 and simple_answers(bytes, at + name_size + 1, layout) is some((town, next)) {

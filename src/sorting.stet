@@ -37,28 +37,55 @@ fn sort_keys(edit keys: [u64], splits: Int) {
   )
 }
 
-pub simd fn sorted_patterns(patterns: [Pattern]) -> List<Pattern> {
-  var mentioned: u64 = 1
-  for pattern in patterns { mentioned |= pattern.fixed }
+// Each key ends with its pattern's position, in place of the last bits of its order.
+simd fn fill_keys(
+  patterns: [Pattern],
+  width: Int,
+  position_mask: u64,
+  start: Size,
+  edit keys: [u64],
+) {
+  for at, edit key in keys {
+    key = (leading_bits(patterns[start + at], width) & ~position_mask) | u64(start + at)
+  }
+}
 
-  // Each key ends with its pattern's position, in place of the last bits of its order.
-  position_mask = (u64(1) << u64(patterns.size).bit_width()) - 1
-  width = mentioned.bit_width()
-  var keys = List.filled_by(
-    patterns.size,
-    at => (leading_bits(patterns[at], width) & ~position_mask) | u64(at),
-  )
-  sort_keys(edit keys, splits: 2)
-  var sorted = keys.map(key => patterns[Int(key & position_mask)])
+simd fn fill_sorted(patterns: [Pattern], position_mask: u64, keys: [u64], edit sorted: [Pattern]) {
+  for at, edit pattern in sorted { pattern = patterns[Int(keys[at] & position_mask)] }
 
   // The bits that didn't fit may be all that tells some neighbors apart.
   var start: Size = 0
-  for end in 1..=keys.size {
-    if end < keys.size and (keys[end] ^ keys[start]) <= position_mask { continue }
+  for end in 1..=sorted.size {
+    if end < sorted.size and (keys[end] ^ keys[start]) <= position_mask { continue }
 
     if end - start > 1 { sorted[start..end].sort_by(pattern => pattern.order()) }
     start = end
   }
+}
+
+pub fn sorted_patterns(patterns: [Pattern]) -> List<Pattern> {
+  var mentioned: u64 = 1
+  for pattern in patterns { mentioned |= pattern.fixed }
+
+  position_mask = (u64(1) << u64(patterns.size).bit_width()) - 1
+  var keys = List.filled(patterns.size, u64(0))
+  keys.parallel_chunks(min_for_threads, (start, edit part) => {
+    fill_keys(patterns, mentioned.bit_width(), position_mask, start, edit part)
+  })
+
+  sort_keys(edit keys, splits: 2)
+
+  // A part never ends between two keys that differ only in their positions.
+  var bounds: List<Size> = [0]
+  for at in min_for_threads..keys.size by min_for_threads {
+    bounds.push(keys.partition_point(key => key <= (keys[at] | position_mask)))
+  }
+
+  bounds.push(keys.size)
+  var sorted = List.filled(patterns.size, Pattern { fixed: 0, present: 0 })
+  parallel.parts(edit sorted, bounds, (at, edit part) => {
+    fill_sorted(patterns, position_mask, keys[bounds[at]..], edit part)
+  })
 
   sorted
 }
