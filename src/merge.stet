@@ -14,38 +14,35 @@ const min_peers_for_threads = 1024
 // alone differs from one of them.
 data Peer { present: u64, partners: u64 }
 
-// Returns the partners of each row among those that agree with it on the `shared` conditions, which
-// have to be next to it.
+// Returns the partners of each row, among those that agree with it on the `shared` conditions.
 fn partners_within(shared: u64, rows: [u64]) -> List<u64> {
-  var partners = List<u64>()
-  for run in rows.chunks_by(row => row & shared) {
-    for row in run { partners.push(sole_differences(row, run)) }
+  var positions = List.filled_by(rows.size, at => u32(at))
+  positions.sort_by_int(at => Int.wrap(rows[at] & shared))
+
+  var partners = List.filled(rows.size, u64(0))
+  for run in positions.chunks_by(at => rows[at] & shared) {
+    alike = run.map(at => rows[at])
+    for at in run { partners[at] = sole_differences(rows[at], alike) }
   }
 
   partners
 }
 
 // Two rows that differ in one condition agree on the first half of the conditions or on the second,
-// so those that agree on neither needn't be compared. The rows have to be sorted.
+// so those that agree on neither needn't be compared.
 fn with_partners(rows: [u64]) -> List<Peer> {
+  if rows.size < min_peers_for_threads {
+    return rows.map(present => Peer { present, partners: sole_differences(present, rows) })
+  }
+
   var varying: u64 = 0, first_half: u64 = 0
   for row in rows { varying |= row ^ rows[0] }
   for condition in each_condition(varying).first_items(varying.count_ones() / 2) {
     first_half |= condition
   }
 
-  (by_second_half, (order, by_first_half)) = parallel.both_complete(
-    () => partners_within(~first_half, rows),
-    () => {
-      var positions = List.filled_by(rows.size, at => u32(at))
-      positions.sort_by_int(at => Int.wrap(rows[at] & first_half))
-      (positions, partners_within(first_half, positions.map(at => rows[at])))
-    },
-  )
-  var peers =
-    List.filled_by(rows.size, at => Peer { present: rows[at], partners: by_second_half[at] })
-  for at, position in order { peers[position].partners |= by_first_half[at] }
-  peers
+  found = parallel.map([first_half, varying ^ first_half], shared => partners_within(shared, rows))
+  List.filled_by(rows.size, at => Peer { present: rows[at], partners: found[0][at] | found[1][at] })
 }
 
 // Merges each pair of peers that differ in just this condition. The peers are sorted, so those with

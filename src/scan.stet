@@ -192,7 +192,11 @@ pub fn read_towns(body: Str, header: [Text], separator: csv.Separator) -> Towns?
   var parts = List<Part>()
   for part in take read_parts { parts.push(try take part) }
 
-  (towns, is_distinct) =
+  (towns, is_distinct) = if parts.size <= 1 {
+    (joined(parts), has_distinct_names(parts))
+  } else {
     parallel.both_complete(() => joined(parts), () => has_distinct_names(parts))
+  }
+
   if is_distinct { towns } else { none }
 }
