@@ -15,6 +15,8 @@ const tile_size = 512
 // Lists are made in this many parts, for the cores to share.
 const list_parts = 8
 
+pub type Change = i32 where -1 <= it <= 1
+
 type Tile = [u64; 8]
 
 pub type Offers =
@@ -167,14 +169,13 @@ simd fn adjust_by_tiles(
   tiles: [Tile],
   success_count: Size,
   successes: [u32],
-  change: i32,
+  change: Change,
   sizes: [i32],
   edit gains: [i32],
 ) -> Int {
   simd512.enable()
   var spent = 0
   for run in 0..gains.size / tile_size {
-    // A byte holds any count, and neither a gain nor a run's total can overflow.
     var counts = [[u8(0); 64]; 8], run_spent: i32 = 0
     for success in successes {
       tiles.prefetch((run + 4) * success_count + success)
@@ -182,7 +183,7 @@ simd fn adjust_by_tiles(
       for at in 0..8 {
         word = tile[at]
         for k in 0..64 {
-          counts[at][k] = if ((word >> k) & 1) == 1 { counts[at][k] +% 1 } else { counts[at][k] }
+          counts[at][k] = if ((word >> k) & 1) == 1 { counts[at][k] + 1 } else { counts[at][k] }
         }
       }
     }
@@ -192,10 +193,10 @@ simd fn adjust_by_tiles(
     for at in 0..8 {
       for k in 0..64 {
         before = run_gains[at * 64 + k]
-        after = before +% change *% i32(counts[at][k])
+        after = before + change * i32(counts[at][k])
         run_gains[at * 64 + k] = after
         run_spent = run_spent
-          +% if (after == 0) & (before != 0) { run_sizes[at * 64 + k] } else { 0 }
+          + if (after == 0) & (before != 0) { run_sizes[at * 64 + k] } else { 0 }
       }
     }
 
@@ -207,7 +208,13 @@ simd fn adjust_by_tiles(
 
 // Adds `change` to a candidate's gain for each of these successes that it covers. Returns the total
 // of the sizes of those whose gain falls to 0.
-pub fn Offers.adjust(self, successes: [u32], change: i32, sizes: [i32], edit gains: [i32]) -> Int {
+pub fn Offers.adjust(
+  self,
+  successes: [u32],
+  change: Change,
+  sizes: [i32],
+  edit gains: [i32],
+) -> Int {
   match self {
     :lists(starts, ids) => {
       for success in successes { ids.prefetch(starts[success]) }

@@ -131,7 +131,7 @@ simd fn Ladder.climb(
     for block in 0..rest.size {
       (least, floors) = (@least[block], @floors[block])
       var sum: u32 = 0
-      for k in 0..32 { sum = sum +% min(least[k], max(floors[k], next_share)) }
+      for k in 0..32 { sum += min(least[k], max(floors[k], next_share)) }
       unsettled |= masks.bitmask_x32(k => least[k] > max(floors[k], next_share))
       total += sum
     }
@@ -147,7 +147,7 @@ inline fn Ladder.floor_total(self, rest: [u32]) -> Int {
     floors = @floors[block]
     var sum: u32 = 0
     for k in 0..32 {
-      sum = sum +% if has_lane(mask, k) { floors[k] } else { 0 }
+      sum += if has_lane(mask, k) { floors[k] } else { 0 }
     }
 
     total += sum
