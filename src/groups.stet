@@ -20,6 +20,23 @@ pub fn Group.is_success(self) -> Bool { not @failed }
 pub fn Group.is_contradiction(self) -> Bool { @worked and @failed }
 
 pub fn group_towns(count: ConditionCount, towns: [Town]) -> Groups {
+  // Each town is listed in the group that has its conditions, and in no other.
+  tested claim every group in 0..result.groups.size {
+    every town in 0..towns.size {
+      result.towns_of(group).has(u32(town)) == (towns[town].conditions == result.rows.masks[group])
+    }
+  }
+
+  claim every town in towns { result.rows.masks.has(town.conditions) }
+  claim every conditions in result.rows.masks {
+    any town in towns { town.conditions == conditions }
+  }
+
+  tested claim every group in 0..result.groups.size {
+    result.groups[group].is_success()
+      == every town in towns { town.conditions != result.rows.masks[group] or town.worked }
+  }
+
   var rows = Rows.new(count, towns.size), groups = List<Group>()
   var previous_towns = List.filled(towns.size, u32(0))
   for at, town in towns {
