@@ -1,6 +1,5 @@
 // Gives the answers of `bound.is_promising` for all the branches of one choice, without making
 // them. Nearly every branch is hopeless, and the few best offers are usually enough to show that.
-import arrays
 import masks
 import cpu/simd512
 import ./board { Board }
@@ -15,7 +14,7 @@ type Shares = [u32; 32]
 
 type Gain = Int where 0 <= it <= max_surveyed
 
-const share_of: [u32; max_surveyed + 1] = arrays.filled_by(gain => u32(whole / max(gain, 1)))
+const share_of: List<u32> = List.filled_by(max_surveyed + 1, gain => u32(whole / max(gain, 1)))
 
 // The uncovered successes. The last block is padded, and `all` is the mask of those that are real.
 data Uncovered { blocks: List<[u64; 32]>, all: List<u32> }
