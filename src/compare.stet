@@ -37,11 +37,29 @@ pub inline fn fewest_differences(differences: [u64], open: u64, so_far: u64) -> 
 
 // Adds to `positions` the position of each row that the pattern covers, in order.
 pub simd fn find_covered(pattern: Pattern, rows: [u64], edit positions: List<u32>) {
+  claim (old positions).is_prefix_of(positions)
+  claim pattern.covers_just(rows, positions[old positions.size..])
+
+  spec before = positions
+  spec var found: [u32] = []
   var at: Size = 0
   while at + 16 <= rows.size {
+    invariant at <= rows.size and positions == before + found
+    invariant pattern.covers_just(rows[..at], found)
+
     var hits = u64(masks.bitmask_x16(lane => pattern.covers(rows[at + lane])))
+    spec var from = 0
     while hits != 0 {
+      invariant 0 <= from <= 16 and positions == before + found
+      invariant every k in 0..64 {
+        has_bit(hits, k) == (from <= k < 16 and pattern.covers(rows[at + k]))
+      }
+
+      invariant pattern.covers_just(rows[..at + from], found)
+
       positions.push(u32(at + masks.first_set_bit(hits)))
+      spec found = found + [u32(at + masks.first_set_bit(hits))]
+      spec from = masks.first_set_bit(hits) + 1
       hits = masks.clear_first_set_bit(hits)
     }
 
@@ -49,7 +67,12 @@ pub simd fn find_covered(pattern: Pattern, rows: [u64], edit positions: List<u32
   }
 
   for position in at..rows.size {
-    if pattern.covers(rows[position]) { positions.push(u32(position)) }
+    invariant positions == before + found and pattern.covers_just(rows[..position], found)
+
+    if pattern.covers(rows[position]) {
+      positions.push(u32(position))
+      spec found = found + [u32(position)]
+    }
   }
 }
 

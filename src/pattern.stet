@@ -24,6 +24,17 @@ pub inline fn Pattern.covers(self, conditions: u64) -> Bool {
   (conditions & @fixed) == @present
 }
 
+// True if `positions` has the position of each row that the pattern covers, once, and no others.
+pub spec fn Pattern.covers_just(self, rows: [u64], positions: [u32]) -> Bool {
+  (every position in positions { position < rows.size and @covers(rows[position]) })
+    and (every at, row in rows {
+      if @covers(row) {
+        any position in positions { position == at }
+      }
+    })
+    and positions.all_distinct(position => position)
+}
+
 // Returns the number of conditions that the pattern names.
 pub fn Pattern.length(self) -> Int { @fixed.count_ones() }
 
