@@ -13,6 +13,31 @@ pub type Groups {
 
   // For each town, the one before it in its group, or itself if it's the first.
   previous_towns: List<u32>,
+  pub readonly towns: ProofOnly<List<Town>>,
+}
+  claim @groups.size == @rows.masks.size and @previous_towns.size == @towns.size
+  claim are_chained(@towns, @previous_towns)
+  claim every at, group in @groups { group.sums_up(@towns, @rows.masks[at]) }
+
+// True if each town leads to the nearest one before it that has the same conditions.
+spec fn are_chained(towns: [Town], previous_towns: [u32]) -> Bool {
+  towns.size <= previous_towns.size and every at, town in towns {
+    previous = previous_towns[at]
+    previous <= at and towns[previous].conditions == town.conditions and every earlier in 0..at {
+      if towns[earlier].conditions == town.conditions { earlier <= previous < at }
+    }
+  }
+}
+
+// True if the group has the last town with these conditions, and the outcomes of them all.
+spec fn Group.sums_up(self, towns: [Town], conditions: u64) -> Bool {
+  @last_town < towns.size
+    and towns[@last_town].conditions == conditions
+    and (every at, town in towns {
+      if town.conditions == conditions { at <= @last_town }
+    })
+    and @worked == (any town in towns { town.conditions == conditions and town.worked })
+    and @failed == (any town in towns { town.conditions == conditions and not town.worked })
 }
 
 pub fn Group.is_success(self) -> Bool { not @failed }
@@ -20,8 +45,10 @@ pub fn Group.is_success(self) -> Bool { not @failed }
 pub fn Group.is_contradiction(self) -> Bool { @worked and @failed }
 
 pub fn group_towns(count: ConditionCount, towns: [Town]) -> Groups {
+  claim result.towns == towns and result.rows.condition_count == count
+
   // Each town is listed in the group that has its conditions, and in no other.
-  tested claim every group in 0..result.groups.size {
+  claim every group in 0..result.groups.size {
     every town in 0..towns.size {
       result.towns_of(group).has(u32(town)) == (towns[town].conditions == result.rows.masks[group])
     }
@@ -32,7 +59,7 @@ pub fn group_towns(count: ConditionCount, towns: [Town]) -> Groups {
     any town in towns { town.conditions == conditions }
   }
 
-  tested claim every group in 0..result.groups.size {
+  claim every group in 0..result.groups.size {
     result.groups[group].is_success()
       == every town in towns { town.conditions != result.rows.masks[group] or town.worked }
   }
@@ -40,6 +67,11 @@ pub fn group_towns(count: ConditionCount, towns: [Town]) -> Groups {
   var rows = Rows.new(count, towns.size), groups = List<Group>()
   var previous_towns = List.filled(towns.size, u32(0))
   for at, town in towns {
+    invariant rows.condition_count == count and groups.size == rows.masks.size
+    invariant every earlier in towns[..at] { rows.masks.has(earlier.conditions) }
+    invariant are_chained(towns[..at], previous_towns)
+    invariant every index, group in groups { group.sums_up(towns[..at], rows.masks[index]) }
+
     position = rows.add(town.conditions)
     if position == groups.size { groups.push(Group { last_town: u32(at) }) }
 
@@ -49,13 +81,15 @@ pub fn group_towns(count: ConditionCount, towns: [Town]) -> Groups {
     group.failed |= not town.worked
   }
 
-  Groups { rows, groups, previous_towns }
+  Groups { rows, groups, previous_towns, towns: proof_only(towns) }
 }
 
 // Visits the group's towns, from the last to the first.
-pub inline fn Groups.for_each_town(self, group: Size, visit: fn(u32)) {
+pub inline fn Groups.for_each_town(self, group: Size, visit: fn(Int)) {
   var town = @groups[group].last_town
   loop {
+    decreases town
+
     visit(town)
     if @previous_towns[town] == town { return }
     town = @previous_towns[town]
@@ -63,8 +97,24 @@ pub inline fn Groups.for_each_town(self, group: Size, visit: fn(u32)) {
 }
 
 pub fn Groups.towns_of(self, group: Size) -> List<u32> {
+  require group < @groups.size
+  claim every town in result { town < @towns.size }
+  claim every at, town in @towns {
+    (any listed in result { listed == at }) == (town.conditions == @rows.masks[group])
+  }
+
   var towns = List<u32>()
-  @for_each_town(group, town => towns.push(town))
+  @for_each_town(group, town => {
+    invariant town < @towns.size and @towns[town].conditions == @rows.masks[group]
+    invariant every listed in towns { listed < @towns.size }
+    invariant every at, other in @towns {
+      (any listed in towns { listed == at })
+        == (at > town and other.conditions == @rows.masks[group])
+    }
+
+    towns.push(u32(town))
+  })
+
   towns.reverse()
   towns
 }
@@ -72,8 +122,20 @@ pub fn Groups.towns_of(self, group: Size) -> List<u32> {
 // Returns the conditions of the successes, or those of the failures. Contradictions are classed as
 // failures too.
 pub fn Groups.classed(self, as_success: Bool) -> List<u64> {
+  claim result.all_distinct(row => row)
+  claim every row in result { @rows.masks.has(row) }
+  claim every at, group in @groups {
+    result.has(@rows.masks[at]) == (group.is_success() == as_success)
+  }
+
   var found = List.filled(@groups.size, u64(0)), count: Size = 0
   for at, group in @groups {
+    invariant count <= at and found[..count].all_distinct(row => row)
+    invariant every row in found[..count] { @rows.masks[..at].has(row) }
+    invariant every earlier in 0..at {
+      found[..count].has(@rows.masks[earlier]) == (@groups[earlier].is_success() == as_success)
+    }
+
     found[count] = @rows.masks[at]
     count += Int(group.is_success() == as_success)
   }
