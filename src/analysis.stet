@@ -5,46 +5,95 @@ import ./merge
 import ./merged { Merged }
 import ./pattern { Pattern, all_conditions }
 import ./rows { Rows }
-import ./study { ConditionCount, Study }
-import ./unobserved { row_count }
+import ./study { Study }
+import ./unobserved { counting_finds_gaps, is_row_of, row_count }
 
 pub data Settings { allow_unobserved: Bool, list_merged: Bool, search_steps: Int }
 
-pub data Findings {
-  groups: Groups,
-  merged: Merged,
+pub type Findings {
+  pub readonly groups: Groups,
+  pub readonly merged: Merged,
 
   // The combinations that are reported.
-  cover: Cover,
+  pub readonly cover: Cover,
 
   // The groups under each of those, and how many of them each group is under.
-  covered: List<List<u32>>,
-  times_covered: List<u32>,
+  pub readonly covered: List<List<u32>>,
+  pub readonly times_covered: List<u32>,
 }
+  claim @covered.size == @cover.patterns.size and @times_covered.size == @groups.groups.size
+  claim every at, combination in @cover.patterns {
+    combination.covers_just(@groups.rows.masks, @covered[at])
+  }
+  claim every group, row in @groups.rows.masks {
+    @times_covered[group] == @cover.patterns.count(combination => combination.covers(row))
+  }
 
 fn Findings.new(take grouped: Groups, take merged: Merged, take chosen: Cover) -> Findings {
+  claim identical(result.groups, grouped) and result.merged == merged and result.cover == chosen
+
   covered = chosen.patterns.map(combination => grouped.rows.covered(combination))
   var times_covered = List.filled(grouped.groups.size, u32(0))
-  for under_one in covered {
-    for group in under_one { times_covered[group] += 1 }
+  for at, under_one in covered {
+    invariant every group, row in grouped.rows.masks {
+      times_covered[group] == chosen.patterns[..at].count(combination => combination.covers(row))
+    }
+
+    spec before = times_covered
+    for done, group in under_one {
+      invariant every other, times in times_covered {
+        times == before[other] + Int(any counted in under_one[..done] { counted == other })
+      }
+
+      times_covered[group] += 1
+    }
   }
 
   Findings { groups: grouped, merged, cover: chosen, covered, times_covered }
 }
 
 fn Findings.covers_just_the_successes(self) -> Bool {
+  claim result == every at, group in @groups.groups {
+    is_covered(@cover.patterns, @groups.rows.masks[at]) == group.is_success()
+  }
+
   var is_right = true
   for at, group in @groups.groups { is_right &= (@times_covered[at] > 0) == group.is_success() }
   is_right
 }
 
 // Tests that some town has each row that a combination covers.
-pub fn Findings.is_all_observed(self, count: ConditionCount) -> Bool {
+pub fn Findings.is_all_observed(self) -> Bool {
+  spec all = all_conditions(@groups.rows.condition_count)
+  claim if result {
+    every combination in @cover.patterns { is_observed(@groups.rows, combination) }
+  }
+
+  claim if not result {
+    any combination in @cover.patterns {
+      not is_observed(@groups.rows, combination) or combination.present > all
+    }
+  }
+
+  count = @groups.rows.condition_count
   for at, combination in @cover.patterns {
+    invariant every earlier in @cover.patterns[..at] { is_observed(@groups.rows, earlier) }
+
+    proof counting_finds_gaps(
+      count,
+      combination,
+      @covered[at].map(group => @groups.rows.masks[group]),
+    )
     if @covered[at].size < row_count(count, combination) { return false }
   }
 
   true
+}
+
+spec fn is_observed(rows: Rows, combination: Pattern) -> Bool {
+  every row: u64 {
+    if is_row_of(rows.condition_count, combination, row) { rows.masks.has(row) }
+  }
 }
 
 spec fn is_covered(combinations: [Pattern], conditions: u64) -> Bool {
@@ -61,14 +110,14 @@ spec fn is_in_one_contradiction(grouped: Groups, good: Int, bad: Int) -> Bool {
 
 pub fn analyze(study: Study, settings: Settings) -> Findings {
   // No combination covers a town where the program failed.
-  tested claim every town in study.towns.all {
+  claim every town in study.towns.all {
     if not town.worked {
       every combination in result.cover.patterns { not combination.covers(town.conditions) }
     }
   }
 
   // Each town where it worked is under a combination, unless it failed in an identical town.
-  tested claim every town in study.towns.all {
+  claim every town in study.towns.all {
     if town.worked {
       is_covered(result.cover.patterns, town.conditions)
         or any twin in study.towns.all { twin.conditions == town.conditions and not twin.worked }
@@ -76,7 +125,7 @@ pub fn analyze(study: Study, settings: Settings) -> Findings {
   }
 
   // Any two towns with identical conditions but different outcomes are named in one contradiction.
-  tested claim every good in 0..study.towns.all.size {
+  claim every good in 0..study.towns.all.size {
     every bad in 0..study.towns.all.size {
       if study.towns.all[good].conditions == study.towns.all[bad].conditions
           and study.towns.all[good].worked
@@ -87,7 +136,7 @@ pub fn analyze(study: Study, settings: Settings) -> Findings {
   }
 
   // Without permission, whatever a combination covers was seen in some town.
-  tested claim if not settings.allow_unobserved {
+  claim if not settings.allow_unobserved {
     every combination in result.cover.patterns {
       every row: u64 {
         if row <= all_conditions(study.condition_count()) and combination.covers(row) {
@@ -119,7 +168,7 @@ pub fn analyze(study: Study, settings: Settings) -> Findings {
     panic("the combinations miss a success or cover a failure")
   }
 
-  if not settings.allow_unobserved and not findings.is_all_observed(count) {
+  if not settings.allow_unobserved and not findings.is_all_observed() {
     panic("a combination covers an unobserved pattern without permission")
   }
 

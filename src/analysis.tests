@@ -59,12 +59,12 @@ test "the check rejects a covered failure, a covered contradiction and a missed 
 test "the check finds a combination that covers an unobserved row" (fixed: Row, present: Row) {
   combination = Pattern.of(present, fixed)
   rows = List.filled_by(16, row => u64(row)).filter(row => combination.covers(row))
-  expect findings_with([Pattern.of(1, 0b1101), combination]).is_all_observed(4)
+  expect findings_with([Pattern.of(1, 0b1101), combination]).is_all_observed()
     == rows.all(row => row is 1 | 3 | 5)
 }
 
 test "one town doesn't observe all of 2^64 rows" {
   grouped = group_towns(64, study_of([(5, true)]).towns.all)
   everything = Cover { patterns: [Pattern { fixed: 0, present: 0 }], is_smallest: true }
-  expect not Findings.new(grouped, Merged.of([], list_all: false), everything).is_all_observed(64)
+  expect not Findings.new(grouped, Merged.of([], list_all: false), everything).is_all_observed()
 }

@@ -41,8 +41,18 @@ pub fn Pattern.length(self) -> Int { @fixed.count_ones() }
 // Sorts shorter patterns first, and then by the study's earlier conditions.
 pub fn Pattern.order(self) -> (Int, u64, u64) { (@length(), @fixed, @present) }
 
+// True if the mask has just one condition.
+pub spec fn is_single(mask: u64) -> Bool { mask != 0 and (mask & (mask -% 1)) == 0 }
+
+// True if each condition in `part` is in `whole`.
+pub spec fn is_within(part: u64, whole: u64) -> Bool { (part & ~whole) == 0 }
+
 // Returns a mask with only the first of these conditions, or 0 if there are none.
-pub inline fn first_condition(mask: u64) -> u64 { mask & (0 -% mask) }
+pub inline fn first_condition(mask: u64) -> u64 {
+  claim is_within(result, mask) and if mask == 0 { result == 0 } else { is_single(result) }
+
+  mask & (0 -% mask)
+}
 
 // Returns a mask for each of these conditions, in order.
 pub fn each_condition(mask: u64) -> List<u64> {

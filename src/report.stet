@@ -195,7 +195,7 @@ fn Page.add_contradictions<E>(edit self, grouped: Groups, send: fn([u8]) fails E
 fn Page.add_assumptions<E>(edit self, findings: Findings, send: fn([u8]) fails E) {
   @add("\nASSUMPTIONS\n")
   count = @study.condition_count()
-  if findings.is_all_observed(count) {
+  if findings.is_all_observed() {
     return @add("None. No combination covers a pattern that no town has.\n")
   }
 

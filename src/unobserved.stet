@@ -1,10 +1,86 @@
 // Works out what a combination says about patterns of conditions that no town has.
-import ./pattern { Pattern, all_conditions, first_condition }
+import ./pattern { Pattern, all_conditions, first_condition, is_single }
 import ./study { ConditionCount }
 
 // Returns the number of ways to answer all of the conditions that the pattern covers.
 pub fn row_count(count: ConditionCount, pattern: Pattern) -> i128 {
-  i128(1) << (count - pattern.length())
+  i128(1) << (all_conditions(count) & ~pattern.fixed).count_ones()
+}
+
+// True if `row` is a way to answer all of the conditions, and the pattern covers it.
+pub spec fn is_row_of(count: ConditionCount, pattern: Pattern, row: u64) -> Bool {
+  row <= all_conditions(count) and pattern.covers(row)
+}
+
+// Counting some of a pattern's rows is enough to tell whether any is missing.
+pub proof fn counting_finds_gaps(count: ConditionCount, pattern: Pattern, rows: [u64]) {
+  spec free = all_conditions(count) & ~pattern.fixed
+
+  require rows.all_distinct(row => row), every row in rows { is_row_of(count, pattern, row) }
+  decreases free
+
+  claim rows.size <= row_count(count, pattern)
+  claim if rows.size == row_count(count, pattern) {
+    every row: u64 {
+      if is_row_of(count, pattern, row) { rows.has(row) }
+    }
+  } else if pattern.present <= all_conditions(count) {
+    any row: u64 { is_row_of(count, pattern, row) and not rows.has(row) }
+  } else {
+    true
+  }
+
+  if free == 0 {
+    prove every row: u64 {
+      if is_row_of(count, pattern, row) { row == pattern.present }
+    }
+
+    prove if pattern.present <= all_conditions(count) { is_row_of(count, pattern, pattern.present) }
+    prove if rows.size > 1 { rows[0] == rows[1] }
+    return
+  }
+
+  spec condition = first_condition(free)
+  spec without = Pattern { fixed: pattern.fixed | condition, present: pattern.present }
+  spec having = Pattern { fixed: pattern.fixed | condition, present: pattern.present | condition }
+  halves(count, pattern, condition)
+  prove if pattern.present <= all_conditions(count) { having.present <= all_conditions(count) }
+  counting_finds_gaps(count, without, rows.filter(row => (row & condition) == 0))
+  counting_finds_gaps(count, having, rows.filter(row => (row & condition) != 0))
+}
+
+// Fixing one more condition divides a pattern's rows in two.
+proof fn halves(count: ConditionCount, pattern: Pattern, condition: u64) {
+  spec free = all_conditions(count) & ~pattern.fixed
+  spec without = Pattern { fixed: pattern.fixed | condition, present: pattern.present }
+  spec having = Pattern { fixed: pattern.fixed | condition, present: pattern.present | condition }
+
+  require is_single(condition), (condition & free) != 0
+
+  claim (all_conditions(count) & ~without.fixed) < free
+  claim row_count(count, without) + row_count(count, having) == row_count(count, pattern)
+  claim every row: u64 {
+    without.covers(row) == (pattern.covers(row) and (row & condition) == 0)
+      and having.covers(row) == (pattern.covers(row) and (row & condition) != 0)
+  }
+
+  prove (all_conditions(count) & ~without.fixed) == (free ^ condition)
+  one_fewer(free, condition)
+  prove (pattern.present & ~pattern.fixed) == 0
+  prove every row: u64 {
+    ((row & without.fixed) == without.present)
+      == ((row & pattern.fixed) == pattern.present and (row & condition) == 0)
+  } by bits
+
+  prove every row: u64 {
+    ((row & having.fixed) == having.present)
+      == ((row & pattern.fixed) == pattern.present and (row & condition) != 0)
+  } by bits
+}
+
+proof fn one_fewer(mask: u64, condition: u64) {
+  require is_single(condition), (condition & mask) != 0
+  claim (mask ^ condition).count_ones() == mask.count_ones() - 1
 }
 
 // Splitting where the rows are least evenly divided leaves the largest halves empty.
