@@ -5,8 +5,9 @@ import ./merge
 import ./merged { Merged }
 import ./pattern { Pattern, all_conditions }
 import ./rows { Rows }
+import ./sorting { sorted_patterns }
 import ./study { Study }
-import ./unobserved { counting_finds_gaps, is_row_of, row_count }
+import ./unobserved { counting_finds_gaps, gaps, is_row_of, row_count, times_covered, total_rows }
 
 pub data Settings { allow_unobserved: Bool, list_merged: Bool, search_steps: Int }
 
@@ -88,6 +89,33 @@ pub fn Findings.is_all_observed(self) -> Bool {
   }
 
   true
+}
+
+// Returns how many rows that no town has are under one of the combinations.
+pub fn Findings.assumed_count(self, index: Size) -> i128 {
+  require index < @cover.patterns.size
+
+  row_count(@groups.rows.condition_count, @cover.patterns[index]) - @covered[index].size
+}
+
+// Returns what one of the combinations assumes, as the report lists it.
+pub fn Findings.assumptions(self, index: Size) -> List<Pattern> {
+  require index < @cover.patterns.size
+
+  // Each row that it covers and no town has is listed once, and no other row is listed.
+  claim every row: u64 {
+    if row <= all_conditions(@groups.rows.condition_count) {
+      times_covered(result, row) == Int(
+        @cover.patterns[index].covers(row)
+          and every town in @groups.towns { town.conditions != row }
+      )
+    }
+  }
+
+  claim total_rows(@groups.rows.condition_count, result) == @assumed_count(index)
+
+  inside = @covered[index].map(group => @groups.rows.masks[group])
+  sorted_patterns(gaps(@groups.rows.condition_count, @cover.patterns[index], inside))
 }
 
 spec fn is_observed(rows: Rows, combination: Pattern) -> Bool {

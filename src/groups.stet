@@ -16,6 +16,7 @@ pub type Groups {
   pub readonly towns: ProofOnly<List<Town>>,
 }
   claim @groups.size == @rows.masks.size and @previous_towns.size == @towns.size
+  claim every town in @towns { @rows.masks.has(town.conditions) }
   claim are_chained(@towns, @previous_towns)
   claim every at, group in @groups { group.sums_up(@towns, @rows.masks[at]) }
 

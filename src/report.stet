@@ -6,9 +6,7 @@ import sorted/numbers
 import ./analysis { Findings }
 import ./groups { Groups }
 import ./pattern { Pattern, all_conditions }
-import ./sorting { sorted_patterns }
 import ./study { Study }
-import ./unobserved { gaps, row_count }
 
 // The report is passed on in pieces of about this size, so it's never all in memory.
 const piece_size = 1 << 15
@@ -121,7 +119,7 @@ fn Page.add_combination(edit self, findings: Findings, index: Size) {
   @add_where(combination)
   @add(".\n")
   @add_support(findings, covered)
-  assumed = row_count(@study.condition_count(), combination) - covered.size
+  assumed = findings.assumed_count(index)
   if assumed > 0 {
     @add("   Assumes success in {patterns_in_words(assumed)} that no town has\n")
   }
@@ -203,12 +201,11 @@ fn Page.add_assumptions<E>(edit self, findings: Findings, send: fn([u8]) fails E
   endings =
     List.filled_by(count + 1, length => " ({patterns_in_words(i128(1) << (count - length))})\n")
   for index, combination in findings.cover.patterns {
-    inside = findings.covered[index].map(group => findings.groups.rows.masks[group])
-    assumed = gaps(count, combination, inside)
+    assumed = findings.assumptions(index)
     if assumed.is_empty() { continue }
 
     @add("\nCombination {index + 1} assumes that it would still work:\n")
-    for gap in sorted_patterns(assumed) {
+    for gap in assumed {
       @add("- ")
       @add_where(Pattern.of(gap.present, gap.fixed & ~combination.fixed))
       @add(endings[gap.length()])

@@ -1,5 +1,5 @@
 // Works out what a combination says about patterns of conditions that no town has.
-import ./pattern { Pattern, all_conditions, first_condition, is_single }
+import ./pattern { Pattern, all_conditions, first_condition, is_single, is_within }
 import ./study { ConditionCount }
 
 // Returns the number of ways to answer all of the conditions that the pattern covers.
@@ -85,12 +85,18 @@ proof fn one_fewer(mask: u64, condition: u64) {
 
 // Splitting where the rows are least evenly divided leaves the largest halves empty.
 simd fn most_lopsided_condition(free: u64, rows: [u64]) -> u64 {
+  claim if free != 0 { is_single(result) and (result & free) != 0 }
+
   var varying: u64 = 0
   for row in rows { varying |= row ^ rows[0] }
   if (free & ~varying) != 0 { return first_condition(free & ~varying) }
 
   var rest = free, best: u64 = 0, fewest = Int.max_value()
   while rest != 0 and fewest > 1 {
+    invariant is_within(rest, free)
+    invariant (rest == free and fewest == Int.max_value())
+      or (is_single(best) and (best & free) != 0)
+
     condition = first_condition(rest)
     rest ^= condition
     having = rows.count(row => (row & condition) != 0)
@@ -101,21 +107,58 @@ simd fn most_lopsided_condition(free: u64, rows: [u64]) -> u64 {
   best
 }
 
+pub spec fn times_covered(patterns: [Pattern], row: u64) -> Int {
+  patterns.count(pattern => pattern.covers(row))
+}
+
+pub spec fn total_rows(count: ConditionCount, patterns: [Pattern]) -> Int {
+  patterns.sum(pattern => row_count(count, pattern))
+}
+
 fn add_gaps(
   count: ConditionCount,
   pattern: Pattern,
   edit inside: [u64],
   edit found: List<Pattern>,
 ) {
+  proved require inside.all_distinct(row => row)
+  proved require every row in inside { is_row_of(count, pattern, row) }
+  claim (old inside).size == inside.size
+  claim every row: u64 {
+    if row <= all_conditions(count) {
+      times_covered(found, row)
+        == times_covered(old found, row) + Int(pattern.covers(row) and not (old inside).has(row))
+    }
+  }
+
+  claim total_rows(count, found)
+    == total_rows(count, old found) + row_count(count, pattern) - inside.size
+
+  proof counting_finds_gaps(count, pattern, inside)
   if inside.is_empty() { return found.push(pattern) }
   if inside.size == row_count(count, pattern) { return }
 
   condition = most_lopsided_condition(all_conditions(count) & ~pattern.fixed, inside)
   var without: Size = 0
   for at in 0..inside.size {
+    invariant without <= at and is_permutation(inside, old inside)
+    invariant every done in 0..at { ((inside[done] & condition) == 0) == (done < without) }
+
     is_without = (inside[at] & condition) == 0
     inside.swap(at, without)
     without += Int(is_without)
+  }
+
+  proof halves(count, pattern, condition)
+  prove inside.all_distinct(row => row)
+  prove every row in inside { is_row_of(count, pattern, row) }
+  prove every row: u64 {
+    (old inside).has(row)
+      == if (row & condition) == 0 {
+        inside[..without].has(row)
+      } else {
+        inside[without..].has(row)
+      }
   }
 
   fixed = pattern.fixed | condition
@@ -132,6 +175,16 @@ fn add_gaps(
 // observed. There may be billions of such rows, but it takes few patterns to describe them.
 // `inside` is the observed rows that it covers.
 pub fn gaps(count: ConditionCount, pattern: Pattern, take inside: List<u64>) -> List<Pattern> {
+  proved require inside.all_distinct(row => row)
+  proved require every row in inside { is_row_of(count, pattern, row) }
+  claim every row: u64 {
+    if row <= all_conditions(count) {
+      times_covered(result, row) == Int(pattern.covers(row) and not (old inside).has(row))
+    }
+  }
+
+  claim total_rows(count, result) == row_count(count, pattern) - (old inside).size
+
   var found = List<Pattern>()
   add_gaps(count, pattern, edit inside, edit found)
   found
