@@ -47,6 +47,11 @@ pub spec fn is_single(mask: u64) -> Bool { mask != 0 and (mask & (mask -% 1)) ==
 // True if each condition in `part` is in `whole`.
 pub spec fn is_within(part: u64, whole: u64) -> Bool { (part & ~whole) == 0 }
 
+pub proof fn one_fewer(mask: u64, condition: u64) {
+  require is_single(condition), (condition & mask) != 0
+  claim (mask ^ condition).count_ones() == mask.count_ones() - 1
+}
+
 // Returns a mask with only the first of these conditions, or 0 if there are none.
 pub inline fn first_condition(mask: u64) -> u64 {
   claim is_within(result, mask) and if mask == 0 { result == 0 } else { is_single(result) }

@@ -1,5 +1,5 @@
 // Works out what a combination says about patterns of conditions that no town has.
-import ./pattern { Pattern, all_conditions, first_condition, is_single, is_within }
+import ./pattern { Pattern, all_conditions, first_condition, is_single, is_within, one_fewer }
 import ./study { ConditionCount }
 
 // Returns the number of ways to answer all of the conditions that the pattern covers.
@@ -76,11 +76,6 @@ proof fn halves(count: ConditionCount, pattern: Pattern, condition: u64) {
     ((row & having.fixed) == having.present)
       == ((row & pattern.fixed) == pattern.present and (row & condition) != 0)
   } by bits
-}
-
-proof fn one_fewer(mask: u64, condition: u64) {
-  require is_single(condition), (condition & mask) != 0
-  claim (mask ^ condition).count_ones() == mask.count_ones() - 1
 }
 
 // Splitting where the rows are least evenly divided leaves the largest halves empty.

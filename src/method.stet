@@ -1,0 +1,189 @@
+// The plain method, which the claims about merging refer to. None of this is compiled.
+import ./pattern { Pattern, first_condition, is_single, is_within, one_fewer }
+
+// `all` is the mask of the study's conditions.
+pub spec data Method { all: u64, successes: List<u64>, failures: List<u64>, allow_unobserved: Bool }
+
+pub spec fn Method.starts_with(self, row: u64) -> Bool {
+  is_within(row, @all)
+    and if @allow_unobserved { not @failures.has(row) } else { @successes.has(row) }
+}
+
+// The first round has the rows. Each later one has what comes of merging two patterns of the round
+// before that differ in one condition.
+spec fn Method.is_in_round(self, round: Int, fixed: u64, present: u64) -> Bool {
+  decreases round
+
+  if round <= 0 {
+    return round == 0 and fixed == @all and @starts_with(present)
+  }
+
+  any condition: u64 {
+    is_single(condition)
+      and ((fixed | present) & condition) == 0
+      and @is_in_round(round - 1, fixed | condition, present)
+      and @is_in_round(round - 1, fixed | condition, present | condition)
+  }
+}
+
+// True if the pattern is in the round, and merges with no other pattern there.
+spec fn Method.is_left_in(self, round: Int, pattern: Pattern) -> Bool {
+  @is_in_round(round, pattern.fixed, pattern.present) and every condition: u64 {
+    if is_single(condition) {
+      not @is_in_round(round, pattern.fixed, pattern.present ^ condition)
+    }
+  }
+}
+
+// The method gives the patterns that are left over, apart from those that no success supports.
+pub spec fn Method.gives(self, pattern: Pattern) -> Bool {
+  opaque
+
+  (any round: Int { @is_left_in(round, pattern) })
+    and any success in @successes { pattern.covers(success) }
+}
+
+// True if the list has each pattern that the method gives, once, and no others.
+pub spec fn Method.gives_just(self, patterns: [Pattern]) -> Bool {
+  every pattern: Pattern { patterns.count_of(pattern) == Int(@gives(pattern)) }
+}
+
+// The rest of this file describes the same patterns without the rounds, which suits the proofs.
+
+// True if the method starts with every row that the pattern covers.
+pub spec fn Method.makes(self, fixed: u64, present: u64) -> Bool {
+  opaque
+
+  is_within(fixed, @all) and is_within(present, fixed) and every row: u64 {
+    if is_within(row, @all) and (row & fixed) == present { @starts_with(row) }
+  }
+}
+
+// True if the method makes the pattern, and none that differs from it in one condition.
+pub spec fn Method.is_prime(self, pattern: Pattern) -> Bool {
+  @makes(pattern.fixed, pattern.present) and every condition: u64 {
+    if is_single(condition) { not @makes(pattern.fixed, pattern.present ^ condition) }
+  }
+}
+
+pub proof fn makes_rows(method: Method, row: u64) {
+  claim method.makes(method.all, row) == method.starts_with(row)
+
+  unfold method.makes(method.all, row)
+  prove every other: u64 {
+    if is_within(other, method.all) { (other & method.all) == other }
+  }
+}
+
+pub proof fn makes_only_patterns(method: Method, fixed: u64, present: u64) {
+  about method.makes(fixed, present)
+  claim if method.makes(fixed, present) {
+    is_within(fixed, method.all) and is_within(present, fixed)
+  }
+
+  unfold method.makes(fixed, present)
+}
+
+// Each part of a pattern that's made is made too.
+pub proof fn makes_parts(method: Method, fixed: u64, present: u64, more: u64, answers: u64) {
+  require is_within(fixed, more), is_within(answers, more), (answers & fixed) == present
+  claim if method.makes(fixed, present) and is_within(more, method.all) {
+    method.makes(more, answers)
+  }
+
+  unfold method.makes(fixed, present)
+  unfold method.makes(more, answers)
+  prove every row: u64 {
+    if (row & more) == answers { (row & fixed) == present }
+  }
+}
+
+pub proof fn makes_from_halves(method: Method, fixed: u64, present: u64, condition: u64) {
+  require is_single(condition),
+    ((fixed | present) & condition) == 0,
+    is_within(condition, method.all)
+  claim method.makes(fixed, present)
+    == (method.makes(fixed | condition, present)
+      and method.makes(fixed | condition, present | condition))
+
+  if method.makes(fixed, present) {
+    makes_parts(method, fixed, present, fixed | condition, present)
+    makes_parts(method, fixed, present, fixed | condition, present | condition)
+  } else {
+    unfold method.makes(fixed, present)
+    unfold method.makes(fixed | condition, present)
+    unfold method.makes(fixed | condition, present | condition)
+    prove every row: u64 {
+      if (row & fixed) == present {
+        (row & (fixed | condition)) == present
+          or (row & (fixed | condition)) == (present | condition)
+      }
+    } by bits
+  }
+}
+
+// A pattern is in the round that's numbered by how many conditions it has dropped.
+proof fn rounds_make(method: Method, round: Int, fixed: u64, present: u64) {
+  spec free = method.all & ~fixed
+
+  decreases round
+
+  claim method.is_in_round(round, fixed, present)
+    == (method.makes(fixed, present) and round == free.count_ones())
+
+  if round <= 0 {
+    makes_rows(method, present)
+    prove (free.count_ones() == 0) == (free == 0)
+    return
+  }
+
+  prove every condition: u64 {
+    if is_single(condition) and ((fixed | present) & condition) == 0 {
+      (method.is_in_round(round - 1, fixed | condition, present)
+          and method.is_in_round(round - 1, fixed | condition, present | condition))
+        == ((free & condition) != 0 and method.makes(fixed, present) and round == free.count_ones())
+    }
+  } by {
+    rounds_make(method, round - 1, fixed | condition, present)
+    rounds_make(method, round - 1, fixed | condition, present | condition)
+    if (free & condition) != 0 {
+      makes_from_halves(method, fixed, present, condition)
+      one_fewer(free, condition)
+      prove (method.all & ~(fixed | condition)) == (free ^ condition)
+    }
+  }
+
+  if method.makes(fixed, present) and round == free.count_ones() {
+    spec first = first_condition(free)
+    prove is_single(first) and ((fixed | present) & first) == 0 and (free & first) != 0
+    prove method.is_in_round(round - 1, fixed | first, present)
+      and method.is_in_round(round - 1, fixed | first, present | first)
+  }
+}
+
+proof fn left_in_one_round(method: Method, round: Int, pattern: Pattern) {
+  spec last = (method.all & ~pattern.fixed).count_ones()
+  claim method.is_left_in(round, pattern) == (method.is_prime(pattern) and round == last)
+
+  prove every present: u64 {
+    method.is_in_round(round, pattern.fixed, present)
+      == (method.makes(pattern.fixed, present) and round == last)
+  } by {
+    rounds_make(method, round, pattern.fixed, present)
+  }
+}
+
+pub proof fn gives_primes(method: Method, pattern: Pattern) {
+  claim method.gives(pattern)
+    == (method.is_prime(pattern) and any success in method.successes { pattern.covers(success) })
+
+  spec last = (method.all & ~pattern.fixed).count_ones()
+  prove every round: Int {
+    method.is_left_in(round, pattern) == (method.is_prime(pattern) and round == last)
+  } by {
+    left_in_one_round(method, round, pattern)
+  }
+
+  left_in_one_round(method, last, pattern)
+  unfold method.gives(pattern)
+}
