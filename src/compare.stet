@@ -1,14 +1,30 @@
 // The vector loops, which compare one pattern with many condition masks at a time.
 import masks
 import cpu/simd512
-import ./pattern { Pattern }
+import ./pattern { Pattern, is_single }
 
 // Returns each condition that is the only difference between the row and one of the others.
 pub simd fn sole_differences(row: u64, others: [u64]) -> u64 {
+  claim every condition: u64 {
+    if is_single(condition) { ((result & condition) != 0) == others.has(row ^ condition) }
+  }
+
   simd512.enable()
   var found: u64 = 0
-  for other in others {
+  for at, other in others {
+    invariant every condition: u64 {
+      if is_single(condition) {
+        ((found & condition) != 0) == others[..at].has(row ^ condition)
+      }
+    }
+
     differences = other ^ row
+    prove every condition: u64 {
+      if is_single(condition) {
+        (other == (row ^ condition))
+          == ((differences & (differences -% 1)) == 0 and (differences & condition) != 0)
+      }
+    } by bits
 
     // Clearing the lowest bit leaves nothing if there was at most one.
     found |= if (differences & (differences -% 1)) == 0 { differences } else { 0 }

@@ -1,10 +1,13 @@
 // Merges patterns that differ in one condition, until none can be merged further. This is the
 // Quine-McCluskey method, and the patterns that are left are its prime implicants.
+part proofs/merge
+
 import parallel
 import ./around { merge_around }
 import ./compare { sole_differences }
 import ./merged { Collector, Merged }
-import ./pattern { Pattern, all_conditions, each_condition, first_condition }
+import ./method { Method, gives_primes, makes_from_halves, makes_parts, makes_rows }
+import ./pattern { Pattern, all_conditions, each_condition, first_condition, is_single, is_within }
 import ./study { ConditionCount }
 
 // Below this many patterns, merging them takes less time than sharing out the work.
@@ -16,13 +19,55 @@ data Peer { present: u64, partners: u64 }
 
 // Returns the partners of each row, among those that agree with it on the `shared` conditions.
 fn partners_within(shared: u64, rows: [u64]) -> List<u64> {
-  var positions = List.filled_by(rows.size, at => u32(at))
-  positions.sort_by_int(at => Int.wrap(rows[at] & shared))
+  claim result.size == rows.size
+  claim every at, row in rows { are_partners(result[at], row, rows, ~shared) }
 
-  var partners = List.filled(rows.size, u64(0))
-  for run in positions.chunks_by(at => rows[at] & shared) {
-    alike = run.map(at => rows[at])
-    for at in run { partners[at] = sole_differences(rows[at], alike) }
+  var positions = List.filled_by(rows.size, at => u32(at))
+  spec unsorted = positions
+  positions.sort_by_int(at => Int.wrap(rows[at] & shared))
+  prove every at in positions { at < rows.size }
+  prove every at in 0..rows.size {
+    any position in positions { position == at }
+  } by {
+    prove unsorted[at] == at
+  }
+
+  spec sorted = positions.map(at => rows[at])
+  prove every row: u64 { sorted.has(row) == rows.has(row) }
+  prove is_sorted_on(shared, sorted)
+
+  var partners = List.filled(rows.size, u64(0)), start: Size = 0
+  while start < positions.size {
+    invariant partners.size == rows.size and start <= positions.size
+    invariant start == 0
+      or start == sorted.size
+      or (sorted[start - 1] & shared) != (sorted[start] & shared)
+    invariant every done in 0..start {
+      are_partners(partners[positions[done]], sorted[done], sorted, ~shared)
+    }
+
+    answers = rows[positions[start]] & shared
+    var end = start + 1
+    while end < positions.size and (rows[positions[end]] & shared) == answers {
+      invariant start < end <= positions.size
+        and every at in start..end { (sorted[at] & shared) == answers }
+
+      end += 1
+    }
+
+    alike = positions[start..end].map(at => rows[at])
+    prove alike == sorted[start..end]
+    for next in start..end {
+      invariant partners.size == rows.size
+      invariant every done in 0..next {
+        are_partners(partners[positions[done]], sorted[done], sorted, ~shared)
+      }
+
+      partners[positions[next]] = sole_differences(alike[next - start], alike)
+      proof run_has_partners(shared, sorted, start, end, next, partners[positions[next]])
+    }
+
+    start = end
   }
 
   partners
@@ -31,6 +76,11 @@ fn partners_within(shared: u64, rows: [u64]) -> List<u64> {
 // Two rows that differ in one condition agree on the first half of the conditions or on the second,
 // so those that agree on neither needn't be compared.
 fn with_partners(rows: [u64]) -> List<Peer> {
+  claim result.size == rows.size
+  claim every at, peer in result {
+    peer.present == rows[at] and are_partners(peer.partners, rows[at], rows, u64.max_value())
+  }
+
   if rows.size < min_peers_for_threads {
     return rows.map(present => Peer { present, partners: sole_differences(present, rows) })
   }
@@ -41,7 +91,13 @@ fn with_partners(rows: [u64]) -> List<Peer> {
     first_half |= condition
   }
 
-  found = parallel.map([first_half, varying ^ first_half], shared => partners_within(shared, rows))
+  found = parallel.map([first_half, varying & ~first_half], shared => partners_within(shared, rows))
+  prove every at in 0..rows.size {
+    are_partners(found[0][at] | found[1][at], rows[at], rows, u64.max_value())
+  } by {
+    partners_add_up(found[0][at], found[1][at], rows[at], rows, first_half, varying & ~first_half)
+  }
+
   List.filled_by(rows.size, at => Peer { present: rows[at], partners: found[0][at] | found[1][at] })
 }
 
@@ -49,13 +105,24 @@ fn with_partners(rows: [u64]) -> List<Peer> {
 // the condition come in the same order as their partners without it. A merged pattern has a partner
 // wherever both of its halves had one.
 fn merge_across(condition: u64, peers: [Peer]) -> List<Peer> {
+  spec lowers = lower_halves(condition, peers)
+  spec uppers = upper_halves(condition, peers)
+  proved require is_single(condition) and lowers.size == uppers.size
+  claim pairs_up(condition, lowers, uppers, result)
+
+  proof halves_add_up(condition, peers)
   pair_count = peers.count(peer => (peer.partners & condition) != 0) / 2
 
   // Every peer is stored, and then overwritten if it isn't wanted, which saves a branch.
   var merged = List.filled(pair_count + 1, Peer { present: 0, partners: 0 })
   var upper_partners = List.filled(pair_count + 1, u64(0))
   var lower: Size = 0, upper: Size = 0
-  for peer in peers {
+  for at, peer in peers {
+    invariant merged.size == pair_count + 1 and upper_partners.size == pair_count + 1
+    invariant lower <= pair_count and merged[..lower] == lower_halves(condition, peers[..at])
+    invariant upper <= pair_count
+      and upper_partners[..upper] == upper_halves(condition, peers[..at]).map(half => half.partners)
+
     merged[lower] = peer
     upper_partners[upper] = peer.partners
     lower += Int((peer.partners & condition & ~peer.present) != 0)
@@ -63,7 +130,14 @@ fn merge_across(condition: u64, peers: [Peer]) -> List<Peer> {
   }
 
   merged.truncate(pair_count)
-  for at, edit peer in merged { peer.partners &= upper_partners[at] & ~condition }
+  prove every i in 0..pair_count { upper_partners[i] == uppers[i].partners }
+  for at, edit peer in merged {
+    invariant every i in at..pair_count { merged[i] == lowers[i] }
+    invariant every i in 0..at { is_pair(condition, lowers[i], uppers[i], merged[i]) }
+
+    peer.partners &= upper_partners[at] & ~condition
+  }
+
   merged
 }
 
@@ -71,42 +145,162 @@ fn merge_across(condition: u64, peers: [Peer]) -> List<Peer> {
 // Merging them across one condition gives all those that fix the rest. So each set of conditions
 // need only be reached once, by dropping them in order, and no pattern is ever made twice.
 // `droppable` is the conditions that come after the last one dropped.
-fn merge_peers(fixed: u64, droppable: u64, peers: [Peer], edit finished: List<Pattern>) {
+fn merge_peers(
+  method: ProofOnly<Method>,
+  fixed: u64,
+  droppable: u64,
+  peers: [Peer],
+  edit finished: List<Pattern>,
+) {
+  proved require are_peers(method, fixed, peers) and is_within(fixed, method.all)
+  claim every pattern: Pattern {
+    finished.count_of(pattern)
+      == (old finished).count_of(pattern) + Int(is_reached(method, fixed, droppable, pattern))
+  }
+
+  mergeable = finish_lone_peers(method, fixed, peers, edit finished)
+  conditions = each_condition(mergeable & droppable)
+  prove every condition in conditions { is_single(condition) and (fixed & condition) != 0 }
+  prove every pattern: Pattern {
+    Int(is_reached(method, fixed, droppable, pattern))
+      == Int(drops_first(method, fixed, 0, pattern))
+        + Int(drops_one_of(method, fixed, conditions, pattern))
+  } by {
+    reached_by_cases(method, fixed, droppable, peers, mergeable, conditions, pattern)
+  }
+
+  spec before = finished
+  if peers.size < min_peers_for_threads {
+    for at, condition in conditions {
+      invariant every pattern: Pattern {
+        finished.count_of(pattern)
+          == before.count_of(pattern) + Int(drops_one_of(method, fixed, conditions[..at], pattern))
+      }
+
+      merge_further(method, fixed, condition, peers, edit finished)
+    }
+
+    return
+  }
+
+  parts = parallel.map(conditions, condition => merged_further(method, fixed, condition, peers))
+  for at, part in parts {
+    invariant every pattern: Pattern {
+      finished.count_of(pattern)
+        == before.count_of(pattern) + Int(drops_one_of(method, fixed, conditions[..at], pattern))
+    }
+
+    prove every pattern: Pattern {
+      part.count_of(pattern) == Int(drops_first(method, fixed, conditions[at], pattern))
+    }
+
+    finished.extend(part)
+  }
+}
+
+// Finishes the peers that have no partners. Returns the conditions across which the others merge.
+inline fn finish_lone_peers(
+  method: ProofOnly<Method>,
+  fixed: u64,
+  peers: [Peer],
+  edit finished: List<Pattern>,
+) -> u64 {
+  proved require are_peers(method, fixed, peers)
+  claim is_within(result, fixed) and every peer in peers { is_within(peer.partners, result) }
+  claim every pattern: Pattern {
+    finished.count_of(pattern)
+      == (old finished).count_of(pattern) + Int(drops_first(method, fixed, 0, pattern))
+  }
+
   var mergeable: u64 = 0
-  for peer in peers {
+  for at, peer in peers {
+    invariant is_within(mergeable, fixed)
+      and every done in peers[..at] { is_within(done.partners, mergeable) }
+    invariant every pattern: Pattern {
+      finished.count_of(pattern)
+        == (old finished).count_of(pattern) + Int(
+          method.is_prime(pattern)
+            and pattern.fixed == fixed
+            and any done in peers[..at] { done.present == pattern.present }
+        )
+    }
+
+    proof lone_peers_are_prime(method, fixed, peer)
     if peer.partners == 0 { finished.push(Pattern.of(peer.present, fixed)) }
     mergeable |= peer.partners
   }
 
-  conditions = each_condition(mergeable & droppable)
-  if peers.size < min_peers_for_threads {
-    for condition in conditions { merge_further(fixed, condition, peers, edit finished) }
-    return
-  }
-
-  parts = parallel.map(conditions, condition => {
-    var part = List<Pattern>()
-    merge_further(fixed, condition, peers, edit part)
-    part
-  })
-
-  for part in parts { finished.extend(part) }
+  mergeable
 }
 
-fn merge_further(fixed: u64, condition: u64, peers: [Peer], edit finished: List<Pattern>) {
+fn merge_further(
+  method: ProofOnly<Method>,
+  fixed: u64,
+  condition: u64,
+  peers: [Peer],
+  edit finished: List<Pattern>,
+) {
+  proved require are_peers(method, fixed, peers) and is_within(fixed, method.all)
+  proved require is_single(condition) and (fixed & condition) != 0
+  claim every pattern: Pattern {
+    finished.count_of(pattern)
+      == (old finished).count_of(pattern) + Int(drops_first(method, fixed, condition, pattern))
+  }
+
+  proof halves_match(method, fixed, condition, peers)
+  merged = merge_across(condition, peers)
+  proof merging_gives_peers(method, fixed, condition, peers, merged)
   later = ~(condition | (condition - 1))
-  merge_peers(fixed ^ condition, later, merge_across(condition, peers), edit finished)
+  prove every pattern: Pattern {
+    is_reached(method, fixed ^ condition, later, pattern)
+      == drops_first(method, fixed, condition, pattern)
+  } by {
+    reaches_later(method, fixed, condition, pattern)
+  }
+
+  merge_peers(method, fixed ^ condition, later, merged, edit finished)
+}
+
+fn merged_further(
+  method: ProofOnly<Method>,
+  fixed: u64,
+  condition: u64,
+  peers: [Peer],
+) -> List<Pattern> {
+  proved require are_peers(method, fixed, peers) and is_within(fixed, method.all)
+  proved require is_single(condition) and (fixed & condition) != 0
+  claim every pattern: Pattern {
+    result.count_of(pattern) == Int(drops_first(method, fixed, condition, pattern))
+  }
+
+  var finished = List<Pattern>()
+  merge_further(method, fixed, condition, peers, edit finished)
+  finished
 }
 
 // Returns the fully merged patterns that cover only these successes, which have to be distinct.
 pub fn observed_only(count: ConditionCount, successes: [u64], list_all: Bool) -> Merged {
+  spec plain = Method {
+    all: all_conditions(count),
+    successes,
+    failures: [],
+    allow_unobserved: false,
+  }
+
+  proved require successes.all_distinct(row => row)
+    and every row in successes { is_within(row, plain.all) }
+  claim plain.gives_just(result.shortest) and result.count == result.shortest.size
+  claim result.listed == if list_all { result.shortest } else { none }
+
+  rows = successes.sorted()
+  peers = with_partners(rows)
+  proof rows_are_peers(plain, rows, peers)
   var finished = List<Pattern>()
-  merge_peers(
-    all_conditions(count),
-    all_conditions(count),
-    with_partners(successes.sorted()),
-    edit finished,
-  )
+  merge_peers(proof_only(plain), all_conditions(count), all_conditions(count), peers, edit finished)
+  prove every pattern: Pattern { finished.count_of(pattern) == Int(plain.gives(pattern)) } by {
+    primes_are_supported(plain, pattern)
+  }
+
   Merged.of(finished, list_all)
 }
 

@@ -17,6 +17,9 @@ pub data Merged {
 
 // No two of these patterns may cover the same successes.
 pub fn Merged.of(patterns: [Pattern], list_all: Bool) -> Merged {
+  claim result.count == patterns.size and is_permutation(result.shortest, patterns)
+  claim result.listed == if list_all { result.shortest } else { none }
+
   shortest = sorted_patterns(patterns)
   listed = if list_all { copy shortest } else { none }
   Merged { count: patterns.size, listed, shortest }

@@ -61,8 +61,25 @@ pub inline fn first_condition(mask: u64) -> u64 {
 
 // Returns a mask for each of these conditions, in order.
 pub fn each_condition(mask: u64) -> List<u64> {
+  claim result.all_distinct(condition => condition)
+  claim every condition: u64 {
+    result.has(condition) == (is_single(condition) and (mask & condition) != 0)
+  }
+
   var conditions = List<u64>(), rest = mask
   while rest != 0 {
+    invariant is_within(rest, mask) and conditions.all_distinct(condition => condition)
+    invariant every condition: u64 {
+      conditions.has(condition) == (is_single(condition) and (mask & ~rest & condition) != 0)
+    }
+
+    prove every condition: u64 {
+      if is_single(condition) {
+        ((mask & ~(rest ^ first_condition(rest)) & condition) != 0)
+          == ((mask & ~rest & condition) != 0 or condition == first_condition(rest))
+      }
+    } by bits
+
     conditions.push(first_condition(rest))
     rest ^= first_condition(rest)
   }
