@@ -75,6 +75,8 @@ simd fn merge_from<lanes>(
   edit batches: Batches<lanes>,
   edit found: Collector,
 ) {
+  claim found.follows(old found)
+
   var open = undecided & nearby.useful_conditions()
 
   // A condition that keeps out all the failures finishes a pattern, so it's in no longer one.
@@ -110,6 +112,7 @@ simd fn merge_from<lanes>(
 // a lane for each condition.
 pub fn merge_around<lanes>(successes: [u64], at: Size, failures: [u64], edit found: Collector) {
   require not failures.is_empty()
+  claim found.follows(old found)
 
   success = successes[at]
   nearby = Nearby {

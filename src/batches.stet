@@ -231,6 +231,8 @@ fn Batches.make_level<lanes>(edit self, length: Size) {
 
 // Finishes the first `count` patterns in the level for this length.
 fn Batches.finish_level<lanes>(edit self, length: Size, count: Size, edit found: Collector) {
+  claim found.follows(old found)
+
   @make_level(length + 1)
   var next: Size = 0
   while next < count {
@@ -260,6 +262,7 @@ pub simd fn Batches.merge<lanes>(
   edit found: Collector,
 ) {
   require choices != 0
+  claim found.follows(old found)
 
   simd512.enable()
   @tables.failures[..nearby.failures.size].copy_from(nearby.failures)

@@ -289,8 +289,8 @@ pub fn observed_only(count: ConditionCount, successes: [u64], list_all: Bool) ->
 
   proved require successes.all_distinct(row => row)
     and every row in successes { is_within(row, plain.all) }
-  claim plain.gives_just(result.shortest) and result.count == result.shortest.size
-  claim result.listed == if list_all { result.shortest } else { none }
+  claim plain.gives_just(result.all) and (result.listed is not none) == list_all
+  claim plain.gives_just(result.shortest)
 
   rows = successes.sorted()
   peers = with_partners(rows)

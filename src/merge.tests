@@ -4,7 +4,7 @@ import ./plain_masks
 
 fn check_against_masks(merged: Merged, expected: [Pattern], successes: [u64]) {
   shortest = plain_masks.shortest(expected, successes)
-  expect merged == Merged { count: expected.size, listed: copy expected, shortest }
+  expect merged.count == expected.size and merged.listed == expected and merged.shortest == shortest
 }
 
 fn spelled(count: Size, merged: Merged) -> List<Text> {

@@ -5,30 +5,74 @@ import ./rows { golden_ratio }
 import ./sorting { sorted_patterns }
 
 // Both lists are sorted by `Pattern.order`.
-pub data Merged {
-  count: Int,
+pub type Merged {
+  // Every pattern that was found, in no particular order.
+  pub readonly all: ProofOnly<List<Pattern>>,
+  pub readonly count: Int,
 
   // Every pattern, if that was asked for.
-  listed: List<Pattern>?,
+  pub readonly listed: List<Pattern>?,
 
   // For each set of successes, the shortest pattern that covers just those.
-  shortest: List<Pattern>,
+  pub readonly shortest: List<Pattern>,
 }
+  claim @count == @all.size
+  claim if @listed is some(listed) { is_permutation(listed, @all) }
+  claim every pattern in @shortest { @all.has(pattern) }
 
 // No two of these patterns may cover the same successes.
 pub fn Merged.of(patterns: [Pattern], list_all: Bool) -> Merged {
-  claim result.count == patterns.size and is_permutation(result.shortest, patterns)
-  claim result.listed == if list_all { result.shortest } else { none }
+  claim result.all == patterns and is_permutation(result.shortest, patterns)
+  claim (result.listed is not none) == list_all
 
   shortest = sorted_patterns(patterns)
   listed = if list_all { copy shortest } else { none }
-  Merged { count: patterns.size, listed, shortest }
+  Merged { all: proof_only(patterns), count: patterns.size, listed, shortest }
 }
 
 // The patterns that belong to one success, each as the conditions that it fixes.
-pub data Part { success: u64, count: Int, listed: List<u64>, shortest: List<u64> }
+pub type Part {
+  pub readonly success: u64,
+  pub readonly all: ProofOnly<List<u64>>,
+  pub readonly is_listed: ProofOnly<Bool>,
+  count: Int,
+  listed: List<u64>,
+  shortest: List<u64>,
+}
+  claim @count == @all.size and (not @is_listed or @listed == @all)
+  claim every fixed in @shortest { @all.has(fixed) }
+
+pub spec fn patterns_of(success: u64, masks: [u64]) -> [Pattern] {
+  masks.map(fixed => Pattern.of(success, fixed))
+}
+
+pub spec fn all_patterns(parts: [Part]) -> [Pattern] {
+  parts.flat_map(part => patterns_of(part.success, part.all))
+}
+
+proof fn shortest_are_among_all(parts: [Part], pattern: Pattern) {
+  decreases parts.size
+  claim if parts.flat_map(part => patterns_of(part.success, part.shortest)).has(pattern) {
+    all_patterns(parts).has(pattern)
+  }
+
+  if parts.last() is some(last) {
+    spec rest = parts[..parts.size - 1]
+    shortest_are_among_all(rest, pattern)
+    prove if patterns_of(last.success, last.shortest).has(pattern) {
+      patterns_of(last.success, last.all).has(pattern)
+    }
+
+    prove all_patterns(parts) == all_patterns(rest) + patterns_of(last.success, last.all)
+    prove parts.flat_map(part => patterns_of(part.success, part.shortest))
+      == rest.flat_map(part => patterns_of(part.success, part.shortest))
+        + patterns_of(last.success, last.shortest)
+  }
+}
 
 fn gather(parts: [Part], masks_of: fn(Part) -> [u64]) -> List<Pattern> {
+  claim result == parts.flat_map(part => patterns_of(part.success, masks_of(part)))
+
   var patterns = List<Pattern>()
   patterns.reserve_exact(parts.sum(part => masks_of(part).size))
   for part in parts {
@@ -39,11 +83,19 @@ fn gather(parts: [Part], masks_of: fn(Part) -> [u64]) -> List<Pattern> {
 }
 
 pub fn Merged.join(take parts: List<Part>, list_all: Bool) -> Merged {
+  proved require every part in parts { part.is_listed == list_all }
+  claim result.all == all_patterns(old parts) and (result.listed is not none) == list_all
+
+  spec all = all_patterns(parts)
   count = parts.sum(part => part.count)
   listed = gather(parts, part => part.listed)
   shortest = gather(parts, part => part.shortest)
+  prove count == all.size
+  prove if list_all { listed == all }
+  prove every pattern in shortest { all.has(pattern) } by { shortest_are_among_all(parts, pattern) }
   _ = take parts
   Merged {
+    all: proof_only(all),
     count,
     listed: if list_all { sorted_patterns(listed) } else { none },
     shortest: sorted_patterns(shortest),
@@ -57,7 +109,10 @@ pub data Found { spread: u64 = 0, fixed: u64 = 0 }
 
 // Collects the merged patterns that belong to one success.
 pub type Collector {
-  success: u64,
+  pub readonly success: u64,
+
+  // Every mask that has been added.
+  pub readonly all: ProofOnly<List<u64>> = proof_only([]),
   count: Int = 0,
   listed: List<u64>?,
 
@@ -65,8 +120,20 @@ pub type Collector {
   slots: List<Found> = List.filled(64, Found {}),
   used: Size = 0,
 }
+  claim @count == @all.size
+  claim if @listed is some(listed) { listed == @all }
+  claim every slot in @slots { slot.fixed == 0 or @all.has(slot.fixed) }
+
+pub spec fn Collector.is_listing(self) -> Bool { @listed is not none }
+
+// True if this collector is the other one, perhaps with more patterns added.
+pub spec fn Collector.follows(self, earlier: Collector) -> Bool {
+  @success == earlier.success and @is_listing() == earlier.is_listing()
+}
 
 pub fn Collector.new(success: u64, list_all: Bool) -> Collector {
+  claim result.success == success and result.is_listing() == list_all and result.all.is_empty()
+
   Collector { success, listed: if list_all { List<u64>() } else { none } }
 }
 
@@ -82,8 +149,12 @@ inline fn slot_of(slots: [Found], spread: u64) -> Size {
 }
 
 fn Collector.grow(edit self) {
+  claim @follows(old self) and @all == old @all
+
   smaller = replace(edit @slots, List.filled(4 * @slots.size, Found {}))
   for slot in smaller {
+    invariant every held in @slots { held.fixed == 0 or @all.has(held.fixed) }
+
     if slot.fixed != 0 { @slots[slot_of(@slots, slot.spread)] = slot }
   }
 }
@@ -96,6 +167,9 @@ inline fn comes_before(fixed: u64, other: u64) -> Bool {
 // Adds the patterns that agree with the success on each of the `fixed` masks, which can't be 0. The
 // list is overwritten.
 pub simd fn Collector.add(edit self, edit patterns: [Found]) {
+  claim @follows(old self) and @all == old @all + (old patterns).map(pattern => pattern.fixed)
+
+  @all = proof_only(@all + patterns.map(pattern => pattern.fixed))
   @count += patterns.size
   if edit @listed is some(listed) {
     for pattern in patterns { listed.push(pattern.fixed) }
@@ -105,6 +179,8 @@ pub simd fn Collector.add(edit self, edit patterns: [Found]) {
   // that wait for a store.
   var contenders: Size = 0
   for at in 0..patterns.size {
+    invariant every pattern in patterns { @all.has(pattern.fixed) }
+
     pattern = patterns[at]
     held = @slots[home_of(@slots, pattern.spread)]
     patterns[contenders] = pattern
@@ -116,6 +192,8 @@ pub simd fn Collector.add(edit self, edit patterns: [Found]) {
 
   var used = @used
   for Found { spread, fixed } in patterns[..contenders] {
+    invariant every slot in @slots { slot.fixed == 0 or @all.has(slot.fixed) }
+
     edit slot = @slots[slot_of(@slots, spread)]
     held = slot.fixed
     slot.spread = spread
@@ -127,19 +205,34 @@ pub simd fn Collector.add(edit self, edit patterns: [Found]) {
 }
 
 pub fn Collector.add_one(edit self, fixed: u64, spread: u64) {
+  claim @follows(old self) and @all == old @all + [fixed]
+
   var one = [Found { spread, fixed }]
   @add(edit one)
 }
 
 pub fn Collector.finish(take self) -> Part {
+  claim result.success == (old self).success and result.all == (old self).all
+  claim result.is_listed == (old self).is_listing()
+
   var shortest = List.filled(@used + 1, u64(0)), count: Size = 0
   for slot in @slots {
+    invariant count <= shortest.size and every fixed in shortest[..count] { @all.has(fixed) }
+
     shortest[count] = slot.fixed
     count += Int(slot.fixed != 0)
   }
 
   shortest.truncate(count)
-  Part { success: @success, count: @count, listed: (take @listed) else [], shortest }
+  spec is_listed = @is_listing()
+  Part {
+    success: @success,
+    all: @all,
+    is_listed: proof_only(is_listed),
+    count: @count,
+    listed: (take @listed) else [],
+    shortest,
+  }
 }
 
 test "counts every pattern, and keeps the shortest for each set of successes" (list_all: Bool) {
