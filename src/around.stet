@@ -63,7 +63,7 @@ fn Nearby.spread_after(self, condition: u64) -> u64 {
   spread
 }
 
-fn Nearby.fits_in_batches(self) -> Bool {
+pub fn Nearby.fits_in_batches(self) -> Bool {
   max(@failures.size, max(@earlier.size, @later.size)) <= max_rows
     and @blockers.all(rows => rows.size <= max_rows)
 }

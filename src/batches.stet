@@ -1,11 +1,14 @@
 // Finishes what `around` starts, once each list of nearby rows is short enough to be a 32-bit set.
 // A vector then tests all the conditions at once. Patterns are taken in batches, a step at a time,
 // because a mispredicted branch for each one would cost more than its comparisons do.
+part proofs/row_sets
+
 import masks
 import cpu/simd512
 import ./around { Nearby }
+import ./goal { keeps_out }
 import ./merged { Collector, Found }
-import ./pattern { all_conditions }
+import ./pattern { all_conditions, is_single }
 
 pub const max_rows = 32
 
@@ -75,18 +78,34 @@ pub fn Batches.new<lanes>() -> Batches<lanes> {
 
 // Returns a bit for each lane whose set is empty. Sixteen lanes at a time is what vectorizes best.
 inline fn empty_lanes<lanes>(set_in: fn(Int) -> u32) -> u64 {
+  claim every k in 0..64 { has_bit(result, k) == (k < lanes and set_in(k) == 0) }
+
   var found: u64 = 0
   for part in 0..lanes / 16 {
-    found |= u64(masks.bitmask_x16(k => set_in(16 * part + k) == 0)) << (16 * part)
+    invariant every k in 0..64 { has_bit(found, k) == (k < 16 * part and set_in(k) == 0) }
+
+    sixteen = masks.bitmask_x16(k => set_in(16 * part + k) == 0)
+    proof places_sixteen(found, sixteen, part)
+    found |= u64(sixteen) << (16 * part)
   }
 
   found
 }
 
 inline fn columns_of<lanes>(rows: [u64]) -> [u32; lanes] {
+  proved require rows.size <= max_rows
+  claim are_columns_of(result, rows)
+
   var columns = [u32(0); lanes], bit: u32 = 1
-  for row in rows {
+  proof no_rows_agree(rows[..0])
+  for at, row in rows {
+    invariant (at == max_rows or bit == u32(1) <<% at) and are_columns_of(columns, rows[..at])
+
     for k in 0..lanes {
+      invariant every done in 0..k { columns[done] == agreeing(rows[..at + 1], only(done)) }
+      invariant every later in k..lanes { columns[later] == agreeing(rows[..at], only(later)) }
+
+      proof one_more_row(rows, at, k)
       columns[k] |= if ((row >> k) & 1) == 0 { bit } else { 0 }
     }
 
@@ -96,7 +115,15 @@ inline fn columns_of<lanes>(rows: [u64]) -> [u32; lanes] {
   columns
 }
 
-inline fn set_of_all(rows: [u64]) -> u32 { u32((u64(1) << rows.size) - 1) }
+inline fn set_of_all(rows: [u64]) -> u32 {
+  proved require rows.size <= max_rows
+  claim result == agreeing(rows, 0)
+
+  all = u32((u64(1) << rows.size) - 1)
+  prove every at in 0..32 { has_bit32(all, at) == (at < rows.size) } by bits
+  proof same_members(all, agreeing(rows, 0))
+  all
+}
 
 // Makes a batch of children, by having the parents from `next` on keep each of their choices in
 // turn. Returns how many children are still open, and how many finishes there are.
@@ -262,6 +289,7 @@ pub simd fn Batches.merge<lanes>(
   edit found: Collector,
 ) {
   require choices != 0
+  proved require nearby.fits_in_batches()
   claim found.follows(old found)
 
   simd512.enable()

@@ -1,0 +1,74 @@
+// What the 32-bit sets of rows in `batches` mean.
+part of batches
+
+// The set of the rows that agree with the success on all of these conditions.
+spec fn agreeing(rows: [u64], conditions: u64) -> u32 {
+  opaque
+
+  decreases rows.size
+  claim every at in 0..32 {
+    has_bit32(result, at) == (at < rows.size and (rows[at] & conditions) == 0)
+  }
+
+  last = rows.size - 1
+  if last < 0 { return 0 }
+
+  before = agreeing(rows[..last], conditions)
+  if last >= 32 { return before }
+
+  proof set_bit_if32(before, last, (rows[last] & conditions) == 0)
+  before | (if (rows[last] & conditions) == 0 { u32(1) <<% last } else { 0 })
+}
+
+proof fn same_members(a: u32, b: u32) {
+  claim if every at in 0..32 { has_bit32(a, at) == has_bit32(b, at) } { a == b } by bits
+}
+
+proof fn none_agree(rows: [u64], kept: u64) {
+  require rows.size <= max_rows
+  claim (agreeing(rows, kept) == 0) == keeps_out(rows, kept)
+
+  same_members(agreeing(rows, kept), 0)
+  zero_has_no_bits()
+  prove every at, row in rows { has_bit32(agreeing(rows, kept), at) == ((row & kept) == 0) }
+}
+
+spec fn only(condition: Int) -> u64 {
+  if 0 <= condition < 64 { u64(1) << condition } else { 0 }
+}
+
+proof fn only_is_single(condition: Int) {
+  require 0 <= condition < 64
+  claim is_single(only(condition)) and only(condition) == u64(1) << condition
+  claim every mask: u64 { ((mask & only(condition)) != 0) == has_bit(mask, condition) }
+}
+
+spec fn are_columns_of(columns: [u32], rows: [u64]) -> Bool {
+  every k, column in columns { column == agreeing(rows, only(k)) }
+}
+
+proof fn no_rows_agree(rows: [u64]) {
+  require rows.size == 0
+  claim every conditions: u64 { agreeing(rows, conditions) == 0 } by {
+    none_agree(rows, conditions)
+  }
+}
+
+proof fn one_more_row(rows: [u64], at: Int, k: Int) {
+  require 0 <= at < rows.size <= max_rows, 0 <= k < 64
+  claim agreeing(rows[..at + 1], only(k))
+    == (agreeing(rows[..at], only(k)) | if ((rows[at] >> k) & 1) == 0 { u32(1) <<% at } else { 0 })
+
+  only_is_single(k)
+  prove ((rows[at] & only(k)) == 0) == (((rows[at] >> k) & 1) == 0)
+  prove rows[..at + 1][..at] == rows[..at]
+  unfold agreeing(rows[..at + 1], only(k))
+}
+
+proof fn places_sixteen(found: u64, sixteen: u16, part: Int) {
+  require 0 <= part < 4
+  claim every k in 0..64 {
+    has_bit(found | (u64(sixteen) << (16 * part)), k)
+      == (has_bit(found, k) or has_bit(sixteen, k - 16 * part))
+  } by bits
+}
