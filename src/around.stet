@@ -7,6 +7,7 @@
 // has to keep out the earlier successes as well as the failures.
 import ./batches { Batches, max_rows }
 import ./compare { fewest_differences, shared_differences }
+import ./goal { Goal, are_covered, keeps_out }
 import ./merged { Collector }
 import ./pattern { first_condition }
 
@@ -21,6 +22,22 @@ pub data Nearby {
   // For each kept condition, the failures that it alone keeps out. If there were none, the pattern
   // could merge across it.
   blockers: List<List<u64>> = [],
+}
+
+pub spec fn leaves_blockers(blockers: [List<u64>], more: u64) -> Bool {
+  every rows in blockers { not keeps_out(rows, more) }
+}
+
+// True if these are the rows that matter to the pattern. Its blockers have to tell whether the kept
+// conditions would stay blocked, whatever else is kept.
+pub spec fn Nearby.is_around(self, goal: Goal, kept: u64) -> Bool {
+  are_covered(@failures, goal.failures, kept)
+    and are_covered(@earlier, goal.earlier, kept)
+    and every more: u64 {
+      if (kept & more) == 0 {
+        goal.blocks_all(kept, kept | more) == leaves_blockers(@blockers, more)
+      }
+    }
 }
 
 // Every row is stored, and then overwritten if it isn't wanted, which saves a branch.
@@ -69,6 +86,7 @@ pub fn Nearby.fits_in_batches(self) -> Bool {
 }
 
 simd fn merge_from<lanes>(
+  goal: ProofOnly<Goal>,
   kept: u64,
   undecided: u64,
   nearby: Nearby,
@@ -95,7 +113,7 @@ simd fn merge_from<lanes>(
     fewest_differences(nearby.earlier, open, fewest_differences(nearby.failures, open, open))
   if choices == 0 { return }
   if nearby.fits_in_batches() {
-    return batches.merge(kept, open, choices, nearby, edit found)
+    return batches.merge(goal, kept, open, choices, nearby, edit found)
   }
 
   var next = Nearby {}
@@ -104,7 +122,7 @@ simd fn merge_from<lanes>(
     choices ^= condition
     open ^= condition
     nearby.keep(condition, edit next)
-    merge_from(kept | condition, open, next, edit batches, edit found)
+    merge_from(goal, kept | condition, open, next, edit batches, edit found)
   }
 }
 
@@ -122,5 +140,12 @@ pub fn merge_around<lanes>(successes: [u64], at: Size, failures: [u64], edit fou
   }
 
   var batches = Batches<lanes>()
-  merge_from(0, u64.max_value(), nearby, edit batches, edit found)
+  merge_from(
+    proof_only(Goal { failures: nearby.failures, earlier: nearby.earlier }),
+    0,
+    u64.max_value(),
+    nearby,
+    edit batches,
+    edit found,
+  )
 }

@@ -10,6 +10,16 @@ pub spec fn keeps_out(rows: [u64], kept: u64) -> Bool {
   every row in rows { (row & kept) != 0 }
 }
 
+// True if `covered` has just those of the rows that the pattern covers.
+pub spec fn are_covered(covered: [u64], rows: [u64], kept: u64) -> Bool {
+  every row: u64 { covered.has(row) == (rows.has(row) and (row & kept) == 0) }
+}
+
+// True if a vector of this many lanes has one for each of the conditions.
+pub spec fn fits_lanes(conditions: u64, lanes: Int) -> Bool {
+  1 <= lanes <= 64 and is_within(conditions, u64.max_value() >> (64 - lanes))
+}
+
 // True if the condition is all that keeps out some failure, so the pattern can't merge across it.
 pub spec fn Goal.blocks(self, condition: u64, kept: u64) -> Bool {
   any row in @failures { (row & kept) == condition }

@@ -70,13 +70,13 @@ proof fn shortest_are_among_all(parts: [Part], pattern: Pattern) {
   }
 }
 
-fn gather(parts: [Part], masks_of: fn(Part) -> [u64]) -> List<Pattern> {
-  claim result == parts.flat_map(part => patterns_of(part.success, masks_of(part)))
+fn gather(parts: [Part], masks_in: fn(Part) -> [u64]) -> List<Pattern> {
+  claim result == parts.flat_map(part => patterns_of(part.success, masks_in(part)))
 
   var patterns = List<Pattern>()
-  patterns.reserve_exact(parts.sum(part => masks_of(part).size))
+  patterns.reserve_exact(parts.sum(part => masks_in(part).size))
   for part in parts {
-    for fixed in masks_of(part) { patterns.push(Pattern.of(part.success, fixed)) }
+    for fixed in masks_in(part) { patterns.push(Pattern.of(part.success, fixed)) }
   }
 
   patterns
@@ -106,6 +106,8 @@ pub fn Merged.join(take parts: List<Part>, list_all: Bool) -> Merged {
 // cover one success, those with the same spread cover the same successes. A slot that fixes no
 // condition is empty.
 pub data Found { spread: u64 = 0, fixed: u64 = 0 }
+
+pub spec fn masks_of(patterns: [Found]) -> [u64] { patterns.map(pattern => pattern.fixed) }
 
 // Collects the merged patterns that belong to one success.
 pub type Collector {
@@ -167,9 +169,9 @@ inline fn comes_before(fixed: u64, other: u64) -> Bool {
 // Adds the patterns that agree with the success on each of the `fixed` masks, which can't be 0. The
 // list is overwritten.
 pub simd fn Collector.add(edit self, edit patterns: [Found]) {
-  claim @follows(old self) and @all == old @all + (old patterns).map(pattern => pattern.fixed)
+  claim @follows(old self) and @all == old @all + masks_of(old patterns)
 
-  @all = proof_only(@all + patterns.map(pattern => pattern.fixed))
+  @all = proof_only(@all + masks_of(patterns))
   @count += patterns.size
   if edit @listed is some(listed) {
     for pattern in patterns { listed.push(pattern.fixed) }

@@ -72,3 +72,44 @@ proof fn places_sixteen(found: u64, sixteen: u16, part: Int) {
       == (has_bit(found, k) or has_bit(sixteen, k - 16 * part))
   } by bits
 }
+
+proof fn common_members(a: u32, b: u32) {
+  claim every at in 0..32 {
+    has_bit32(a & b, at) == (has_bit32(a, at) and has_bit32(b, at))
+  } by bits
+
+  claim every at in 0..32 {
+    has_bit32(a & ~b, at) == (has_bit32(a, at) and not has_bit32(b, at))
+  } by bits
+}
+
+proof fn agreeing_on_both(rows: [u64], a: u64, b: u64) {
+  claim agreeing(rows, a | b) == (agreeing(rows, a) & agreeing(rows, b))
+
+  common_members(agreeing(rows, a), agreeing(rows, b))
+  prove every row: u64 {
+    ((row & (a | b)) == 0) == ((row & a) == 0 and (row & b) == 0)
+  }
+
+  same_members(agreeing(rows, a | b), agreeing(rows, a) & agreeing(rows, b))
+}
+
+// The rows that a condition alone keeps out agree on the others, and not on it.
+proof fn some_block(rows: [u64], kept: u64, condition: u64) {
+  spec blockers = agreeing(rows, kept) & ~agreeing(rows, condition)
+
+  require rows.size <= max_rows, is_single(condition), (kept & condition) == 0
+
+  claim (blockers != 0) == any row in rows { (row & (kept | condition)) == condition }
+
+  common_members(agreeing(rows, kept), agreeing(rows, condition))
+  same_members(blockers, 0)
+  zero_has_no_bits()
+  prove every row: u64 {
+    ((row & (kept | condition)) == condition) == ((row & kept) == 0 and (row & condition) != 0)
+  } by bits
+
+  prove every at, row in rows {
+    has_bit32(blockers, at) == ((row & (kept | condition)) == condition)
+  }
+}
