@@ -7,8 +7,8 @@ import masks
 import cpu/simd512
 import ./around { Nearby, leaves_blockers }
 import ./goal {
-  Goal, Sorting, are_covered, blocks_one_more, choosing_divides, fits_lanes, is_finish, keeps_out,
-  rows_force_choices, sorting_divides,
+  Goal, Sorting, are_covered, blocks_one_more, choosing_divides, drops_choice, finishing_divides,
+  fits_lanes, is_finish, keeps_out, rows_force_choices, sorting_divides,
 }
 import ./merged { Collector, Found, masks_of }
 import ./pattern { all_conditions, is_single, is_within, one_fewer }

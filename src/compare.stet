@@ -1,7 +1,8 @@
 // The vector loops, which compare one pattern with many condition masks at a time.
 import masks
 import cpu/simd512
-import ./pattern { Pattern, is_single }
+import ./goal { keeps_out }
+import ./pattern { Pattern, combines_masks, is_single }
 
 // Returns each condition that is the only difference between the row and one of the others.
 pub simd fn sole_differences(row: u64, others: [u64]) -> u64 {
@@ -35,14 +36,32 @@ pub simd fn sole_differences(row: u64, others: [u64]) -> u64 {
 
 // Returns the conditions that are in every one of the masks.
 pub inline fn shared_differences(differences: [u64]) -> u64 {
+  claim every condition: u64 {
+    if is_single(condition) {
+      ((result & condition) != 0) == keeps_out(differences, condition)
+    }
+  }
+
   var common = u64.max_value()
-  for mask in differences { common &= mask }
+  for at, mask in differences {
+    invariant every condition: u64 {
+      if is_single(condition) {
+        ((common & condition) != 0) == keeps_out(differences[..at], condition)
+      }
+    }
+
+    proof combines_masks(common, mask)
+    common &= mask
+  }
+
   common
 }
 
 // Finds the mask that has the fewest of the `open` conditions, and returns those. Returns `so_far`
 // if none has fewer than it does.
 pub inline fn fewest_differences(differences: [u64], open: u64, so_far: u64) -> u64 {
+  claim result == so_far or any mask in differences { result == (mask & open) }
+
   var fewest = so_far
   for mask in differences {
     fewest = if (mask & open).count_ones() < fewest.count_ones() { mask & open } else { fewest }

@@ -261,3 +261,21 @@ proof fn row_forces_choices(goal: Goal, kept: u64, open: u64, row: u64) {
     prove (row & fixed) != 0
   }
 }
+
+pub proof fn finishing_divides(kept: u64, last: u64, condition: u64) {
+  require (kept & last) == 0, is_single(condition), (last & condition) != 0
+  claim every fixed: u64 {
+    Int(is_finish(kept, last, fixed))
+      == Int(is_finish(kept, last ^ condition, fixed)) + Int(fixed == (kept | condition))
+  } by bits
+}
+
+pub proof fn drops_choice(kept: u64, open: u64, choices: u64, condition: u64) {
+  require is_single(condition),
+    (choices & condition) != 0,
+    is_within(choices, open),
+    (kept & open) == 0
+  claim is_within(choices ^ condition, open ^ condition)
+    and is_within(open ^ condition, open) by bits
+  claim (kept & (open ^ condition)) == 0 and ((kept | (open ^ condition)) & condition) == 0 by bits
+}

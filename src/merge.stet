@@ -1,11 +1,12 @@
 // Merges patterns that differ in one condition, until none can be merged further. This is the
 // Quine-McCluskey method, and the patterns that are left are its prime implicants.
-part proofs/merge
+part proofs/merge, proofs/merge_unobserved
 
 import parallel
-import ./around { merge_around }
+import ./around { goal_around, merge_around }
 import ./compare { sole_differences }
-import ./merged { Collector, Merged }
+import ./goal { fits_lanes, keeps_out }
+import ./merged { Collector, Merged, Part, all_patterns, patterns_of }
 import ./method { Method, gives_primes, makes_from_halves, makes_parts, makes_rows }
 import ./pattern { Pattern, all_conditions, each_condition, first_condition, is_single, is_within }
 import ./study { ConditionCount }
@@ -278,6 +279,10 @@ fn merged_further(
   finished
 }
 
+spec fn are_rows(count: ConditionCount, rows: [u64]) -> Bool {
+  every row in rows { is_within(row, all_conditions(count)) }
+}
+
 // Returns the fully merged patterns that cover only these successes, which have to be distinct.
 pub fn observed_only(count: ConditionCount, successes: [u64], list_all: Bool) -> Merged {
   spec plain = Method {
@@ -287,8 +292,7 @@ pub fn observed_only(count: ConditionCount, successes: [u64], list_all: Bool) ->
     allow_unobserved: false,
   }
 
-  proved require successes.all_distinct(row => row)
-    and every row in successes { is_within(row, plain.all) }
+  proved require successes.all_distinct(row => row) and are_rows(count, successes)
   claim plain.gives_just(result.all) and (result.listed is not none) == list_all
   claim plain.gives_just(result.shortest)
 
@@ -304,6 +308,28 @@ pub fn observed_only(count: ConditionCount, successes: [u64], list_all: Bool) ->
   Merged.of(finished, list_all)
 }
 
+fn part_around(
+  count: ConditionCount,
+  successes: [u64],
+  at: Size,
+  failures: [u64],
+  list_all: Bool,
+) -> Part {
+  require at < successes.size and not failures.is_empty()
+  proved require are_rows(count, successes) and are_rows(count, failures)
+  claim result.is_listed == list_all and is_part_around(result, successes, at, failures)
+
+  var found = Collector.new(successes[at], list_all)
+  proof rows_fit_lanes(count)
+  match count {
+    1..=32 => merge_around<32>(successes, at, failures, edit found)
+    33..=48 => merge_around<48>(successes, at, failures, edit found)
+    else => merge_around<64>(successes, at, failures, edit found)
+  }
+
+  found.finish()
+}
+
 // Returns the fully merged patterns that cover a success and no failure. They may cover rows that
 // are in neither list. The successes have to be distinct.
 pub fn with_unobserved(
@@ -312,21 +338,40 @@ pub fn with_unobserved(
   failures: [u64],
   list_all: Bool,
 ) -> Merged {
-  if successes.is_empty() { return Merged.of([], list_all) }
+  spec plain = Method { all: all_conditions(count), successes, failures, allow_unobserved: true }
+  proved require are_rows(count, successes) and are_rows(count, failures)
+  claim plain.gives_just(result.all) and (result.listed is not none) == list_all
+
+  if successes.is_empty() {
+    prove every pattern: Pattern { not plain.gives(pattern) } by { gives_primes(plain, pattern) }
+    return Merged.of([], list_all)
+  }
+
   if failures.is_empty() {
+    prove every pattern: Pattern { plain.gives(pattern) == (pattern.fixed == 0) } by {
+      without_failures(plain, pattern)
+    }
+
     return Merged.of([Pattern { fixed: 0, present: 0 }], list_all)
   }
 
-  parts = parallel.filled_by(successes.size, at => {
-    var found = Collector.new(successes[at], list_all)
-    match count {
-      1..=32 => merge_around<32>(successes, at, failures, edit found)
-      33..=48 => merge_around<48>(successes, at, failures, edit found)
-      else => merge_around<64>(successes, at, failures, edit found)
+  var parts = List.filled(successes.size, Part.empty())
+  parts.parallel_each((at, edit part) => {
+    invariant every done in 0..at {
+      parts[done].is_listed == list_all and is_part_around(parts[done], successes, done, failures)
     }
 
-    found.finish()
+    part = part_around(count, successes, at, failures, list_all)
   })
+
+  prove has_only_rows(plain)
+  prove every at, part in parts { is_part_around(part, successes, at, failures) }
+  prove every pattern: Pattern {
+    all_patterns(parts).count_of(pattern) == Int(plain.gives(pattern))
+  } by {
+    parts_add_up(plain, parts, pattern)
+    gives_primes(plain, pattern)
+  }
 
   Merged.join(parts, list_all)
 }

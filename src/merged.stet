@@ -42,6 +42,17 @@ pub type Part {
   claim @count == @all.size and (not @is_listed or @listed == @all)
   claim every fixed in @shortest { @all.has(fixed) }
 
+pub fn Part.empty() -> Part {
+  Part {
+    success: 0,
+    all: proof_only([]),
+    is_listed: proof_only(false),
+    count: 0,
+    listed: [],
+    shortest: [],
+  }
+}
+
 pub spec fn patterns_of(success: u64, masks: [u64]) -> [Pattern] {
   masks.map(fixed => Pattern.of(success, fixed))
 }

@@ -47,6 +47,17 @@ pub spec fn is_single(mask: u64) -> Bool { mask != 0 and (mask & (mask -% 1)) ==
 // True if each condition in `part` is in `whole`.
 pub spec fn is_within(part: u64, whole: u64) -> Bool { (part & ~whole) == 0 }
 
+// A mask that's made from two others has a condition if they do.
+pub proof fn combines_masks(a: u64, b: u64) {
+  claim every condition: u64 {
+    if is_single(condition) {
+      (((a | b) & condition) != 0) == ((a & condition) != 0 or (b & condition) != 0)
+        and (((a & b) & condition) != 0) == ((a & condition) != 0 and (b & condition) != 0)
+        and (((a & ~b) & condition) != 0) == ((a & condition) != 0 and (b & condition) == 0)
+    }
+  } by bits
+}
+
 pub proof fn one_fewer(mask: u64, condition: u64) {
   require is_single(condition), (condition & mask) != 0
   claim (mask ^ condition).count_ones() == mask.count_ones() - 1

@@ -247,16 +247,6 @@ spec fn Partial.without(self, condition: Int) -> Partial {
   Partial { ..self, open: @open ^ only(condition), choices: @choices ^ only(condition) }
 }
 
-proof fn drops_choice(kept: u64, open: u64, choices: u64, condition: u64) {
-  require is_single(condition),
-    (choices & condition) != 0,
-    is_within(choices, open),
-    (kept & open) == 0
-  claim is_within(choices ^ condition, open ^ condition)
-    and is_within(open ^ condition, open) by bits
-  claim (kept & (open ^ condition)) == 0 and ((kept | (open ^ condition)) & condition) == 0 by bits
-}
-
 proof fn takes_choice(scene: Scene, parent: Partial, condition: Int, lanes: Int) {
   spec rest = parent.without(condition)
 
@@ -305,14 +295,6 @@ proof fn taking_last_divides(kept: u64, last: u64) {
   prove rest == (last ^ condition)
   one_fewer(last, condition)
   finishing_divides(kept, last, condition)
-}
-
-proof fn finishing_divides(kept: u64, last: u64, condition: u64) {
-  require (kept & last) == 0, is_single(condition), (last & condition) != 0
-  claim every fixed: u64 {
-    Int(is_finish(kept, last, fixed))
-      == Int(is_finish(kept, last ^ condition, fixed)) + Int(fixed == (kept | condition))
-  } by bits
 }
 
 spec fn scene_of(goal: Goal, kept: u64, nearby: Nearby) -> Scene {
