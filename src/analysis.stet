@@ -3,7 +3,8 @@ import ./cover { Cover }
 import ./groups { Groups, group_towns }
 import ./merge
 import ./merged { Merged }
-import ./pattern { Pattern, all_conditions }
+import ./method { Method, method_for, same_rows_give_same }
+import ./pattern { Pattern, all_conditions, is_within }
 import ./rows { Rows }
 import ./sorting { sorted_patterns }
 import ./study { Study }
@@ -136,7 +137,68 @@ spec fn is_in_one_contradiction(grouped: Groups, good: Int, bad: Int) -> Bool {
   }
 }
 
+// Merging the groups' rows is the same as merging the towns'.
+proof fn groups_stand_for_towns(
+  grouped: Groups,
+  successes: [u64],
+  failures: [u64],
+  allow_unobserved: Bool,
+) {
+  spec all = all_conditions(grouped.rows.condition_count)
+  spec plain = method_for(all, grouped.towns, allow_unobserved)
+  spec by_groups = Method { all, successes, failures, allow_unobserved }
+
+  require every row in successes + failures { grouped.rows.masks.has(row) }
+  require every at, group in grouped.groups {
+    successes.has(grouped.rows.masks[at]) == not group.failed
+  }
+
+  require every at, group in grouped.groups {
+    failures.has(grouped.rows.masks[at]) == (allow_unobserved and group.failed)
+  }
+
+  claim every row in successes + failures { is_within(row, all) }
+  claim every pattern: Pattern { by_groups.gives(pattern) == plain.gives(pattern) } by {
+    same_rows_give_same(by_groups, plain, pattern)
+  }
+
+  prove every row: u64 {
+    if row <= all { is_within(row, all) }
+  }
+
+  prove every row: u64 {
+    plain.failures.has(row)
+      == any town in grouped.towns { town.conditions == row and not town.worked }
+  }
+
+  prove every row: u64 {
+    plain.successes.has(row) == (grouped.rows.masks.has(row) and not plain.failures.has(row))
+  }
+
+  prove every at, row in grouped.rows.masks { grouped.groups[at].failed == plain.failures.has(row) }
+  prove every row: u64 { successes.has(row) == plain.successes.has(row) }
+  prove every row: u64 {
+    failures.has(row) == (allow_unobserved and plain.failures.has(row))
+  }
+}
+
 pub fn analyze(study: Study, settings: Settings) -> Findings {
+  spec plain =
+    method_for(all_conditions(study.condition_count()), study.towns.all, settings.allow_unobserved)
+
+  // The merged patterns are just those that the plain method gives, each once. They're counted,
+  // they're listed if that was asked for, and the combinations are among them.
+  claim plain.gives_just(result.merged.all) and result.merged.count == result.merged.all.size
+  claim if settings.list_merged {
+    result.merged.listed is some(listed) and plain.gives_just(listed)
+  }
+
+  claim every combination in result.cover.patterns { plain.gives(combination) }
+
+  // What `Findings` claims of its towns is about this table's.
+  claim result.groups.towns == study.towns.all
+    and result.groups.rows.condition_count == study.condition_count()
+
   // No combination covers a town where the program failed.
   claim every town in study.towns.all {
     if not town.worked {
@@ -180,15 +242,15 @@ pub fn analyze(study: Study, settings: Settings) -> Findings {
   // These are sorted so that the order of the table's rows can't affect the answer.
   successes = grouped.classed(as_success: true).sorted()
   merged = if settings.allow_unobserved {
-    merge.with_unobserved(
-      count,
-      successes,
-      grouped.classed(as_success: false),
-      settings.list_merged,
-    )
+    failures = grouped.classed(as_success: false)
+    proof groups_stand_for_towns(grouped, successes, failures, allow_unobserved: true)
+    merge.with_unobserved(count, successes, failures, settings.list_merged)
   } else {
+    proof groups_stand_for_towns(grouped, successes, [], allow_unobserved: false)
     merge.observed_only(count, successes, settings.list_merged)
   }
+
+  prove plain.gives_just(merged.all)
 
   chosen = cover.choose(merged.shortest, Rows.of(count, successes), settings.search_steps)
   findings = Findings.new(grouped, merged, chosen)

@@ -173,6 +173,8 @@ fn is_root_promising(board: Board, budget: Cost) -> Bool {
 
 // The patterns have to be sorted, and every success has to be in one of them.
 pub fn choose(patterns: [Pattern], successes: Rows, max_steps: Int) -> Cover {
+  claim every pattern in result.patterns { patterns.has(pattern) }
+
   var board = Board.new(patterns, successes)
   var search = Search { best: choose_greedily(edit board), steps_left: max_steps }
   weight = board.sizes.sum(size => Int(size))

@@ -1,8 +1,16 @@
 // The plain method, which the claims about merging refer to. None of this is compiled.
 import ./pattern { Pattern, first_condition, is_single, is_within, one_fewer }
+import ./study { Town }
 
 // `all` is the mask of the study's conditions.
 pub spec data Method { all: u64, successes: List<u64>, failures: List<u64>, allow_unobserved: Bool }
+
+// The plain method for a table. A row is a success if it has towns, and none of them failed.
+pub spec fn method_for(all: u64, towns: [Town], allow_unobserved: Bool) -> Method {
+  failures = towns.filter(town => not town.worked).map(town => town.conditions)
+  successes = towns.map(town => town.conditions).filter(row => not failures.has(row))
+  Method { all, successes, failures, allow_unobserved }
+}
 
 pub spec fn Method.starts_with(self, row: u64) -> Bool {
   is_within(row, @all)
@@ -186,4 +194,26 @@ pub proof fn gives_primes(method: Method, pattern: Pattern) {
 
   left_in_one_round(method, last, pattern)
   unfold method.gives(pattern)
+}
+
+// The order of the rows doesn't matter, and nor do repeats.
+pub proof fn same_rows_give_same(a: Method, b: Method, pattern: Pattern) {
+  require a.all == b.all, a.allow_unobserved == b.allow_unobserved
+  require every row: u64 {
+    a.successes.has(row) == b.successes.has(row) and a.starts_with(row) == b.starts_with(row)
+  }
+
+  claim a.gives(pattern) == b.gives(pattern)
+
+  gives_primes(a, pattern)
+  gives_primes(b, pattern)
+  prove every present: u64 {
+    a.makes(pattern.fixed, present) == b.makes(pattern.fixed, present)
+  } by {
+    unfold a.makes(pattern.fixed, present)
+    unfold b.makes(pattern.fixed, present)
+  }
+
+  prove every row in a.successes { b.successes.has(row) } by { prove a.successes.has(row) }
+  prove every row in b.successes { a.successes.has(row) } by { prove b.successes.has(row) }
 }
