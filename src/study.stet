@@ -55,7 +55,26 @@ pub data Invalid { line: Int, message: Text }
 
 pub fn Study.condition_count(self) -> ConditionCount { @conditions.size }
 
-// `scan` looks for these words too.
+// True if the cell is a word for this answer, in any case. Both readers are proved against this
+// list.
+pub spec fn says(cell: [u8], answer: Bool) -> Bool {
+  word = cell.map(byte => byte.lower_ascii())
+  if answer {
+    word == "yes" or word == "y" or word == "true" or word == "1"
+  } else {
+    word == "no" or word == "n" or word == "false" or word == "0"
+  }
+}
+
+// True if the cells say the town's answer to each condition, and then its outcome.
+pub spec fn are_answers_of(cells: [[u8]], town: Town) -> Bool {
+  count = cells.size - 1
+  1 <= count <= max_conditions
+    and (every at in 0..count { says(cells[at], has_bit(town.conditions, at)) })
+    and (every at in count..max_conditions { not has_bit(town.conditions, at) })
+    and says(cells[count], town.worked)
+}
+
 table answer_of(word: Str) -> Bool? {
   "yes" or "y" or "true" or "1" => true
   "no" or "n" or "false" or "0" => false
@@ -101,12 +120,22 @@ fn check_header(header: [Text], line: Int) {
 }
 
 fn parse_answer(cell: Str, column: Str, line: Int) -> Bool {
+  claim succeeds == (says(cell, true) or says(cell, false))
+  claim if succeeds { says(cell, result) }
+
   answer_of(cell.lower_ascii())
     else fail Invalid { line, message: "\"{column}\" must be yes or no, but is \"{cell}\"" }
 }
 
 pub fn parse_town(header: [Text], cells: [Text], line: Int) -> Town {
   require 3 <= header.size <= max_conditions + 2
+
+  // A named town is read if each of its answers is there and clear, and it's read as they say.
+  claim succeeds
+    == (cells.size == header.size
+      and not cells[0].is_empty()
+      and every cell in cells[1..] { says(cell, true) or says(cell, false) })
+  claim if succeeds { are_answers_of(cells[1..].map(cell => cell.bytes), result) }
 
   if cells.size != header.size {
     fail Invalid { line, message: "expected {header.size} cells, but found {cells.size}" }
@@ -117,7 +146,12 @@ pub fn parse_town(header: [Text], cells: [Text], line: Int) -> Town {
   last = header.size - 1
   var conditions: u64 = 0
   for column in 1..last {
-    if parse_answer(cells[column], header[column], line) { conditions |= u64(1) << (column - 1) }
+    invariant every at in 0..column - 1 { says(cells[at + 1], has_bit(conditions, at)) }
+    invariant every at in column - 1..max_conditions { not has_bit(conditions, at) }
+
+    is_present = parse_answer(cells[column], header[column], line)
+    proof set_bit_if(conditions, column - 1, is_present)
+    if is_present { conditions |= u64(1) << (column - 1) }
   }
 
   Town { conditions, worked: parse_answer(cells[last], header[last], line) }
@@ -133,6 +167,12 @@ fn decode(input: [u8]) -> Str {
 
 // Reads the rows one by one, and stops at the first mistake.
 fn read_towns_plainly(edit reader: csv.Reader, header: [Text]) -> Towns {
+  // Each town is one that `parse_town` has just read, and a row that it refuses isn't passed over.
+  claim before Towns.add(_, _, town) { last parse_town returned town }
+  claim if succeeds {
+    parse_town never failed and Towns.add.calls.size == parse_town.calls.size
+  }
+
   var towns = Towns(), names = Set<Text>()
   while next_row(edit reader) is some(cells) {
     town = parse_town(header, cells, reader.line)
