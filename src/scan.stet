@@ -1,5 +1,7 @@
 // Reads the rows of a table quickly, on several cores. It gives up at any mistake, and at a cell
 // that has a line break. `study` then reads the table itself, and says what's wrong.
+part proofs/scan
+
 import csv
 import masks
 import parallel
@@ -7,7 +9,7 @@ import unicode
 import cpu/simd512
 import sorted/numbers
 import ./rows { golden_ratio }
-import ./study { Town, Towns, next_row, parse_town }
+import ./study { Town, Towns, are_answers_of, is_word, next_row, parse_town, says }
 
 // Each core takes about this many bytes at a time.
 const chunk_size = 1 << 18
@@ -24,7 +26,12 @@ inline fn first_bytes(word: u64, count: Int) -> u64 {
   word & (u64.max_value() >> (64 - 8 * count))
 }
 
-data Layout { header: [Text], separator: csv.Separator }
+// A separator that could be part of an answer would confuse the masks.
+fn is_plain_separator(byte: u8) -> Bool {
+  not (byte.is_letter() or byte.is_digit() or byte is '\r' | '\n')
+}
+
+data Layout { header: [Text], separator: csv.Separator } where is_plain_separator(separator)
 
 // Names that have the same `unicode.name_key` get the same hash, if each is that key or is ASCII.
 // The name is the first `size` bytes, and may be read past.
@@ -56,67 +63,208 @@ inline fn simple_name_size(bytes: [u8], start: Size, separator: u8) -> Size {
 }
 
 inline fn places_of(ahead: [u8; window], byte: u8) -> u64 {
+  claim are_places(result, ahead, byte)
+
   masks.bitmask_x64(k => ahead[k] == byte)
 }
 
-// Returns the places where a yes starts, and then a no, that runs up to one of the `ends`. These
-// are the words that `study.answer_of` knows.
-inline fn find_answers(ahead: [u8; window], ends: u64) -> (u64, u64) {
-  var lower = [u8(0); window]
-  for k in 0..window { lower[k] = ahead[k] | 0x20 }
-  (a, e, f, l) =
-    (places_of(lower, 'a'), places_of(lower, 'e'), places_of(lower, 'f'), places_of(lower, 'l'))
-  (n, o, r, s) =
-    (places_of(lower, 'n'), places_of(lower, 'o'), places_of(lower, 'r'), places_of(lower, 's'))
-  (t, u, y) = (places_of(lower, 't'), places_of(lower, 'u'), places_of(lower, 'y'))
+inline fn places_of_letter(ahead: [u8; window], letter: u8) -> u64 {
+  proved require letter is 'a'..='z'
+  claim are_letters(result, ahead, letter)
 
-  yes = ((y | places_of(ahead, '1')) & (ends >> 1))
+  prove every byte: u8 {
+    if (byte | 0x20) == letter { byte.lower_ascii() == letter }
+  }
+
+  masks.bitmask_x64(k => (ahead[k] | 0x20) == letter)
+}
+
+// Returns the places where a yes starts, and then a no, that runs up to one of the `ends`.
+inline fn find_answers(ahead: [u8; window], ends: u64) -> (u64, u64) {
+  claim every k in 0..window {
+    if has_bit(result.0, k) { has_word(ahead, ends, k, true) }
+  }
+
+  claim every k in 0..window {
+    if has_bit(result.1, k) { has_word(ahead, ends, k, false) }
+  }
+
+  (a, e, f) =
+    (places_of_letter(ahead, 'a'), places_of_letter(ahead, 'e'), places_of_letter(ahead, 'f'))
+  (l, n, o) =
+    (places_of_letter(ahead, 'l'), places_of_letter(ahead, 'n'), places_of_letter(ahead, 'o'))
+  (r, s, t) =
+    (places_of_letter(ahead, 'r'), places_of_letter(ahead, 's'), places_of_letter(ahead, 't'))
+  (u, y) = (places_of_letter(ahead, 'u'), places_of_letter(ahead, 'y'))
+  (one, zero) = (places_of(ahead, '1'), places_of(ahead, '0'))
+
+  yes = ((y | one) & (ends >> 1))
     | (y & (e >> 1) & (s >> 2) & (ends >> 3))
     | (t & (r >> 1) & (u >> 2) & (e >> 3) & (ends >> 4))
-  no = ((n | places_of(ahead, '0')) & (ends >> 1))
+  no = ((n | zero) & (ends >> 1))
     | (n & (o >> 1) & (ends >> 2))
     | (f & (a >> 1) & (l >> 2) & (s >> 3) & (e >> 4) & (ends >> 5))
+  proof finds_yes(ahead, ends, one, e, r, s, t, u, y, yes)
+  proof finds_no(ahead, ends, zero, a, e, f, l, n, o, s, no)
   (yes, no)
+}
+
+// The cells that end in a window, which take up its first `size` bytes. The masks have the places
+// where each starts, where those that say yes do, and where the separators are.
+data Cells { size: Size, starts: u64, yes: u64, separators: u64, ends_line: Bool }
+
+// A cell that doesn't end in this window is left for the next. Returns none if no cell ends here,
+// or if one isn't a bare answer.
+inline fn find_cells(ahead: [u8; window], separator: u8) -> Cells? {
+  proved require is_plain_separator(separator)
+  claim if result is some(cells) { cells.are_in(ahead, separator) }
+
+  line_feeds = places_of(ahead, '\n')
+  in_line = line_feeds ^ (line_feeds -% 1)
+  separators = places_of(ahead, separator) & in_line
+  ends = separators | line_feeds | (places_of(ahead, '\r') & (line_feeds >> 1))
+  (yes, no) = find_answers(ahead, ends)
+
+  cell_ends = separators | (line_feeds & in_line)
+  if cell_ends == 0 { return none }
+
+  starts = ((separators <<% 1) | 1) & (u64.max_value() >> cell_ends.leading_zeros())
+  if (starts & ~(yes | no)) != 0 { return none }
+
+  cells = Cells { size: cell_ends.bit_width(), starts, yes, separators, ends_line: line_feeds != 0 }
+  proof {
+    finds_ends(
+      ahead,
+      separator,
+      line_feeds,
+      places_of(ahead, separator),
+      places_of(ahead, '\r'),
+      in_line,
+      ends,
+    )
+    finds_line_end(line_feeds, places_of(ahead, separator))
+    starts_are_answers(starts, yes, no)
+    prove every k in 0..cells.size - 1 { ahead[k] != '\n' }
+    words_fill_cells(ahead, separator, ends, cells)
+  }
+
+  cells
+}
+
+// Shifts in the answer of each cell that a separator ends. Returns the answer of the cell after
+// them, if that ends the line. `before` is the line so far.
+inline fn Cells.shift_in(
+  self,
+  before: ProofOnly<List<u8>>,
+  ahead: ProofOnly<List<u8>>,
+  separator: ProofOnly<u8>,
+  edit reversed: u64,
+) -> Bool {
+  spec line = before + if @ends_line { without_return(ahead[..@size - 1]) } else { ahead[..@size] }
+  proved require is_plain_separator(separator)
+    and @are_in(ahead, separator)
+    and ends_cleanly(before, separator)
+  proved require are_shifted_in(ended_cells(before, separator), reversed)
+  claim ended_cells(line, separator).size
+    == ended_cells(before, separator).size + @separators.count_ones()
+  claim are_shifted_in(ended_cells(line, separator), reversed)
+  claim if @ends_line {
+    line.parts(separator).last() is some(last) and says(last, result)
+  }
+
+  spec var start = 0
+  spec var left = @separators
+  var rest = @starts
+  for done in 0..@separators.count_ones() {
+    invariant 0 <= start <= @size and (start == 0 or ahead[start - 1] == separator)
+    invariant every k in 0..window { has_bit(left, k) == (k >= start and has_bit(@separators, k)) }
+    invariant every k in 0..window { has_bit(rest, k) == (k >= start and has_bit(@starts, k)) }
+    invariant done + left.count_ones() == @separators.count_ones()
+    invariant ended_cells(before + ahead[..start], separator).size
+      == ended_cells(before, separator).size + done
+    invariant are_shifted_in(ended_cells(before + ahead[..start], separator), reversed)
+
+    spec end = masks.first_set_bit(left)
+    proof {
+      clears_one(left)
+      prove start <= end < @size and ahead[end] == separator
+      prove every k in start..end { ahead[k] != separator } by { prove not has_bit(left, k) }
+      prove has_bit(rest, start) and masks.first_set_bit(rest) == start
+      finds_first_answer(rest, @yes)
+      reads_cell(self, before, ahead, separator, start, end, reversed)
+    }
+
+    reversed = (reversed <<% 1) | u64(Int((rest & (0 -% rest) & @yes) != 0))
+    rest = masks.clear_first_set_bit(rest)
+    spec left = masks.clear_first_set_bit(left)
+    spec start = end + 1
+  }
+
+  proof {
+    clears_one(left)
+    zero_has_no_bits()
+    prove every k in start..@size { ahead[k] != separator } by { prove not has_bit(left, k) }
+    if @ends_line {
+      finds_last_answer(rest, @yes, start)
+      reads_last_cell(self, before, ahead, separator, start)
+    } else {
+      prove start == @size
+    }
+  }
+
+  (rest & @yes) != 0
 }
 
 // Reads a line of bare answers from `start`. Returns the town, and where the next line starts.
 inline fn simple_answers(bytes: [u8], start: Size, layout: Layout) -> (Town, Size)? {
+  // The line has a clear answer for each column, and the town is just what they say.
+  claim if result is some((town, next)) {
+    start < next <= bytes.size
+      and bytes[next - 1] == '\n'
+      and cells_of(bytes[start..next - 1], layout.separator).size == layout.header.size - 1
+      and are_answers_of(cells_of(bytes[start..next - 1], layout.separator), town)
+  }
+
   // The conditions are shifted in, so the first ends up highest.
   var at = start, reversed: u64 = 0, count = 0
+  proof parts_one([], layout.separator)
   while at + window <= bytes.size {
-    var ahead = [u8(0); window]
-    for k in 0..window { ahead[k] = bytes[at + k] }
-    line_feeds = places_of(ahead, '\n')
-    in_line = line_feeds ^ (line_feeds -% 1)
-    separators = places_of(ahead, layout.separator) & in_line
-    (yes, no) =
-      find_answers(ahead, separators | line_feeds | (places_of(ahead, '\r') & (line_feeds >> 1)))
-
-    // A cell that doesn't end in this window is left for the next.
-    cell_ends = separators | (line_feeds & in_line)
-    if cell_ends == 0 { return none }
-
-    starts = ((separators <<% 1) | 1) & (u64.max_value() >> cell_ends.leading_zeros())
-    if (starts & ~(yes | no)) != 0 { return none }
-
-    var rest = starts
-    for _ in 0..separators.count_ones() {
-      reversed = (reversed <<% 1) | u64(Int((rest & (0 -% rest) & yes) != 0))
-      rest = masks.clear_first_set_bit(rest)
+    invariant start <= at and (at == start or at <= bytes.size)
+    invariant if at <= bytes.size {
+      ends_cleanly(bytes[start..at], layout.separator)
+        and count == ended_cells(bytes[start..at], layout.separator).size
+        and are_shifted_in(ended_cells(bytes[start..at], layout.separator), reversed)
     }
 
-    count += separators.count_ones()
-    at += cell_ends.bit_width()
-    if line_feeds != 0 {
+    var ahead = [u8(0); window]
+    for k in 0..window { ahead[k] = bytes[at + k] }
+    prove ahead == bytes[at..at + window]
+    cells = try find_cells(ahead, layout.separator)
+    spec before = bytes[start..at]
+    worked = cells.shift_in(
+      proof_only(before),
+      proof_only(ahead),
+      proof_only(layout.separator),
+      edit reversed,
+    )
+    count += cells.separators.count_ones()
+    at += cells.size
+    prove bytes[start..at] == before + ahead[..cells.size]
+    if cells.ends_line {
       if count != layout.header.size - 2 { return none }
 
-      town = Town { conditions: reversed.reverse_bits() >> (64 - count), worked: (rest & yes) != 0 }
+      town = Town { conditions: reversed.reverse_bits() >> (64 - count), worked }
+      prove bytes[start..at - 1] == before + ahead[..cells.size - 1]
+      prove without_return(bytes[start..at - 1]) == before + without_return(ahead[..cells.size - 1])
+      proof reads_town(without_return(bytes[start..at - 1]), layout.separator, reversed, town)
       return (town, at)
     }
   }
 
   none
 }
+
+spec fn cells_of(line: [u8], separator: u8) -> [[u8]] { without_return(line).parts(separator) }
 
 // Reads one line as `study` would. Returns false if that fails.
 fn Part.add_unusual(edit self, line: Str, layout: Layout) -> Bool {
@@ -131,6 +279,14 @@ fn Part.add_unusual(edit self, line: Str, layout: Layout) -> Bool {
 }
 
 simd fn read_chunk(text: Str, start: Size, end: Size, layout: Layout) -> Part? {
+  // Each town has just been read in one of the two ways, and a row that's refused isn't passed
+  // over.
+  claim before Towns.add(_, _, town) {
+    last parse_town returned town or (last simple_answers returned some(line) and line.0 == town)
+  }
+
+  claim if result is not none { parse_town never failed }
+
   simd512.enable()
   bytes = text.bytes
   var part = Part {}, at = start

@@ -55,15 +55,18 @@ pub data Invalid { line: Int, message: Text }
 
 pub fn Study.condition_count(self) -> ConditionCount { @conditions.size }
 
-// True if the cell is a word for this answer, in any case. Both readers are proved against this
-// list.
-pub spec fn says(cell: [u8], answer: Bool) -> Bool {
-  word = cell.map(byte => byte.lower_ascii())
+// Both readers are proved against this list.
+pub spec fn is_word(word: [u8], answer: Bool) -> Bool {
   if answer {
     word == "yes" or word == "y" or word == "true" or word == "1"
   } else {
     word == "no" or word == "n" or word == "false" or word == "0"
   }
+}
+
+// True if the cell is a word for this answer, in any case.
+pub spec fn says(cell: [u8], answer: Bool) -> Bool {
+  is_word(cell.map(byte => byte.lower_ascii()), answer)
 }
 
 // True if the cells say the town's answer to each condition, and then its outcome.
