@@ -1,5 +1,6 @@
 import random
 import ./merge
+import ./plain_cheapest { cheapest, price_of }
 import ./plain_cover
 import ./plain_masks
 
@@ -147,4 +148,68 @@ test "if the steps run out on the first choice, the whole search stops there too
     search.explore(edit searched, weight)
     expect search.is_cut_short and search.best == best
   }
+}
+
+test "trying every way to make a cover agrees with trying every subset" (seed: u64) {
+  (patterns, successes) = random_problem(seed)
+  Cost { patterns: count, length } = cheapest_of_all_subsets(patterns, successes)
+  expect cheapest(patterns, successes) == (count, length)
+}
+
+// `least` is the price of the cheapest cover among all of a table's merged patterns, including
+// those that aren't kept as candidates.
+data Solved { candidates: List<Pattern>, successes: List<u64>, least: (Int, Int) }
+
+fn solved_table(edit rng: random.Rng, allow_unobserved: Bool) -> Solved {
+  count = if allow_unobserved { 7 + rng.below(6) } else { 5 }
+  rows = rng.sample(List.filled_by(1 << count, row => u64(row)), if count == 5 { 24 } else { 40 })
+  split = if allow_unobserved { 10 + rng.below(7) } else { 14 + rng.below(10) }
+  successes = rows[..split].sorted()
+  merged = if allow_unobserved {
+    merge.with_unobserved(count, successes, rows[split..], list_all: true)
+  } else {
+    merge.observed_only(count, successes, list_all: true)
+  }
+
+  all = merged.listed else panic("the test asked for a list")
+  Solved { candidates: merged.shortest, least: cheapest(all, successes), successes }
+}
+
+// No pattern names the conditions in which the copies differ, so the cheapest cover stays the same.
+fn with_copies(edit rng: random.Rng, successes: [u64], most: Int) -> List<u64> {
+  successes.flat_map(row => List.filled_by(1 + rng.below(most), at => row | (u64(at) << 32)))
+}
+
+// The copies take a survey to several blocks, and then take the search past surveys and tiles.
+test "no set of a table's merged patterns is cheaper, however many successes it has" (
+  seed: u64,
+  allow_unobserved: Bool,
+) {
+  var rng = random.new(seed)
+  table = solved_table(edit rng, allow_unobserved)
+  for most_copies in [1, 6, 20, 60] {
+    successes = with_copies(edit rng, table.successes, most_copies)
+    cover = choose(table.candidates, Rows.of(64, successes), Int.max_value())
+    expect cover.is_smallest and covers_all(cover.patterns, successes)
+    expect price_of(cover.patterns) == table.least
+  }
+}
+
+test "a search that runs short of steps never calls a dearer set the smallest" {
+  var rng = random.new(each(1, 2)), improved = 0
+  for round in 0..12 {
+    table = solved_table(edit rng, allow_unobserved: round % 2 == 0)
+    rows = Rows.of(64, with_copies(edit rng, table.successes, if round % 3 == 0 { 60 } else { 1 }))
+    var steps = 0, cover = choose(table.candidates, rows, steps)
+    improved += Int(price_of(cover.patterns) != table.least)
+    while not cover.is_smallest {
+      steps = 2 * steps + 1
+      cover = choose(table.candidates, rows, steps)
+    }
+
+    expect price_of(cover.patterns) == table.least
+  }
+
+  // Otherwise the greedy choice alone would pass.
+  expect improved >= 2
 }
