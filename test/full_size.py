@@ -85,3 +85,15 @@ for town_count, width in [(60, 4), (60, 6), (60, 8), (60, 12), (60, 24), (60, 64
     for options in [[], ["--allow-unobserved"]]:
         print(f"{town_count} towns, {width} conditions", *options, flush=True)
         check(towns, width, options)
+
+# The cores read a table this long in several chunks, and none may pass over a mistake.
+towns = [(f"t{i}", (i % 2, i % 3 == 0, 0, 1), i % 5 == 0) for i in range(40_000)]
+check(towns, 4, [])
+for at in [0, 20_000, 39_999]:
+    try:
+        run([*towns[:at], ("unclear", (1, 0, "maybe", 1), 1), *towns[at + 1 :]], 4, [])
+    except subprocess.CalledProcessError as refusal:
+        assert (refusal.returncode, refusal.stdout) == (1, "")
+        assert f'line {at + 2}: "c2" must be yes or no' in refusal.stderr
+    else:
+        raise AssertionError(f"an unclear answer in row {at} was accepted")
