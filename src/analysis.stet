@@ -1,4 +1,5 @@
 // Takes a study through grouping, merging and choosing, and checks the answer before it's reported.
+import sorted/numbers
 import ./cover { Cover }
 import ./groups { Groups, group_towns }
 import ./merge
@@ -90,6 +91,63 @@ pub fn Findings.is_all_observed(self) -> Bool {
   }
 
   true
+}
+
+// Twice the town's position, and 1 more if it's under no other combination.
+spec fn Findings.mark_of(self, town: Int) -> Int {
+  require 0 <= town < @groups.towns.size
+
+  2 * town + Int(times_covered(@cover.patterns, @groups.towns[town].conditions) == 1)
+}
+
+// Returns the marks of the towns under one of the combinations, in the table's order.
+pub fn Findings.supporters(self, index: Size) -> List<u64> {
+  require index < @cover.patterns.size
+  claim result.is_sorted() and result.all_distinct(mark => mark)
+  claim every mark: u64 {
+    result.has(mark)
+      == (mark / 2 < @groups.towns.size
+        and mark == @mark_of(mark / 2)
+        and @cover.patterns[index].covers(@groups.towns[mark / 2].conditions))
+  }
+
+  spec rows = @covered[index].map(group => @groups.rows.masks[group])
+  prove rows.all_distinct(row => row)
+  prove every town in @groups.towns {
+    rows.has(town.conditions) == @cover.patterns[index].covers(town.conditions)
+  }
+
+  var marked = List<u64>()
+  marked.reserve(2 * @covered[index].size)
+  for at, group in @covered[index] {
+    invariant marked.all_distinct(mark => mark)
+    invariant every mark: u64 {
+      marked.has(mark)
+        == (mark / 2 < @groups.towns.size
+          and mark == @mark_of(mark / 2)
+          and rows[..at].has(@groups.towns[mark / 2].conditions))
+    }
+
+    is_only_here = u64(Int(@times_covered[group] == 1))
+    prove not rows[..at].has(rows[at])
+    prove is_only_here == Int(times_covered(@cover.patterns, rows[at]) == 1)
+    @groups.for_each_town(group, town => {
+      invariant 0 <= town < @groups.towns.size and @groups.towns[town].conditions == rows[at]
+      invariant marked.all_distinct(mark => mark)
+      invariant every mark: u64 {
+        marked.has(mark)
+          == (mark / 2 < @groups.towns.size
+            and mark == @mark_of(mark / 2)
+            and (rows[..at].has(@groups.towns[mark / 2].conditions)
+              or (mark / 2 > town and @groups.towns[mark / 2].conditions == rows[at])))
+      }
+
+      marked.push(2 * u64(town) + is_only_here)
+    })
+  }
+
+  numbers.sort_u64s(edit marked)
+  marked
 }
 
 // Returns how many rows that no town has are under one of the combinations.

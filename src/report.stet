@@ -2,7 +2,6 @@
 import masks
 import parallel
 import printf
-import sorted/numbers
 import ./analysis { Findings }
 import ./groups { Groups }
 import ./pattern { Pattern, all_conditions }
@@ -95,16 +94,8 @@ fn Page.add_summary(edit self, grouped: Groups) {
 }
 
 // Lists the towns that a combination covers, and those of them that no other one does.
-fn Page.add_support(edit self, findings: Findings, covered: [u32]) {
-  // The low bit says that the town is only here.
-  var marked = List<u64>()
-  marked.reserve(2 * covered.size)
-  for group in covered {
-    is_only_here = u64(Int(findings.times_covered[group] == 1))
-    findings.groups.for_each_town(group, town => marked.push(2 * u64(town) + is_only_here))
-  }
-
-  numbers.sort_u64s(edit marked)
+fn Page.add_support(edit self, findings: Findings, index: Size) {
+  marked = findings.supporters(index)
   @add("   Supported by {towns_in_words(marked.size)}: ")
   @add_towns(marked.map(town => u32(town / 2)))
   @add("\n   Under no other combination: ")
@@ -114,11 +105,10 @@ fn Page.add_support(edit self, findings: Findings, covered: [u32]) {
 }
 
 fn Page.add_combination(edit self, findings: Findings, index: Size) {
-  (combination, covered) = (findings.cover.patterns[index], findings.covered[index])
   @text.add("\n{index + 1}. The program worked ")
-  @add_where(combination)
+  @add_where(findings.cover.patterns[index])
   @add(".\n")
-  @add_support(findings, covered)
+  @add_support(findings, index)
   assumed = findings.assumed_count(index)
   if assumed > 0 {
     @add("   Assumes success in {patterns_in_words(assumed)} that no town has\n")
