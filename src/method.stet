@@ -56,6 +56,30 @@ pub spec fn Method.gives_just(self, patterns: [Pattern]) -> Bool {
   every pattern: Pattern { patterns.count_of(pattern) == Int(@gives(pattern)) }
 }
 
+// Whatever the method gives covers no town where the program failed. Without permission, it covers
+// only rows that some town has. So those rules don't rest on the checks that `analyze` ends with.
+pub proof fn gives_nothing_harmful(
+  all: u64,
+  towns: [Town],
+  allow_unobserved: Bool,
+  pattern: Pattern,
+) {
+  spec method = method_for(all, towns, allow_unobserved)
+
+  require method.gives(pattern), every town in towns { is_within(town.conditions, all) }
+
+  claim every town in towns { town.worked or not pattern.covers(town.conditions) }
+  claim allow_unobserved or every row: u64 {
+    if is_within(row, all) and pattern.covers(row) {
+      any town in towns { town.conditions == row }
+    }
+  }
+
+  gives_primes(method, pattern)
+  unfold method.makes(pattern.fixed, pattern.present)
+  prove every town in towns { town.worked or not method.starts_with(town.conditions) }
+}
+
 // The rest of this file describes the same patterns without the rounds, which suits the proofs.
 
 // True if the method starts with every row that the pattern covers.
