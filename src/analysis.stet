@@ -72,6 +72,7 @@ pub fn Findings.is_all_observed(self) -> Bool {
     every combination in @cover.patterns { is_observed(@groups.rows, combination) }
   }
 
+  // It has no false alarms, unless a combination asks for a condition that the study lacks.
   claim if not result {
     any combination in @cover.patterns {
       not is_observed(@groups.rows, combination) or combination.present > all
@@ -112,7 +113,6 @@ pub fn Findings.supporters(self, index: Size) -> List<u64> {
   }
 
   spec rows = @covered[index].map(group => @groups.rows.masks[group])
-  prove rows.all_distinct(row => row)
   prove every town in @groups.towns {
     rows.has(town.conditions) == @cover.patterns[index].covers(town.conditions)
   }
@@ -234,10 +234,6 @@ proof fn groups_stand_for_towns(
   }
 
   prove every at, row in grouped.rows.masks { grouped.groups[at].failed == plain.failures.has(row) }
-  prove every row: u64 { successes.has(row) == plain.successes.has(row) }
-  prove every row: u64 {
-    failures.has(row) == (allow_unobserved and plain.failures.has(row))
-  }
 }
 
 pub fn analyze(study: Study, settings: Settings) -> Findings {
@@ -296,6 +292,9 @@ pub fn analyze(study: Study, settings: Settings) -> Findings {
 
   count = study.condition_count()
   grouped = group_towns(count, study.towns.all)
+
+  // Each town's position fits the lists of towns.
+  prove study.towns.all.size <= 1 << 32
 
   // These are sorted so that the order of the table's rows can't affect the answer.
   successes = grouped.classed(as_success: true).sorted()

@@ -51,11 +51,7 @@ inline fn keep_matching(rows: [u64], condition: u64, wanted: u64, edit kept: Lis
 
   kept.grow_to(rows.size, 0)
   var count: Size = 0
-  for at, row in rows {
-    invariant count <= at
-      and rows.size <= kept.size
-      and kept[..count] == rows[..at].filter(done => (done & condition) == wanted)
-
+  for row in rows {
     kept[count] = row
     count += Int((row & condition) == wanted)
   }
@@ -98,7 +94,6 @@ fn Nearby.useful_conditions(self) -> u64 {
       }
     }
 
-    proof combines_masks(useful, row)
     useful |= row
   }
 
@@ -112,7 +107,6 @@ fn Nearby.useful_conditions(self) -> u64 {
     }
 
     shared = shared_differences(rows)
-    proof combines_masks(useful, shared)
     useful &= ~shared
   }
 
@@ -174,13 +168,9 @@ inline fn finish_with_one(
     }
 
     sorting_divides(goal, kept, sorting)
-    prove every condition: u64 {
-      if ((useful ^ last) & condition) != 0 { (useful & condition) != 0 }
-    }
   }
 
   while own != 0 {
-    invariant found.follows(old found) and (kept & own) == 0
     invariant every fixed: u64 {
       found.all.count_of(fixed) + Int(is_finish(kept, own, fixed))
         == (old found).all.count_of(fixed) + Int(is_finish(kept, sorting.own, fixed))
@@ -201,11 +191,8 @@ inline fn Nearby.choices(self, goal: ProofOnly<Goal>, kept: ProofOnly<u64>, open
   claim goal.forces(kept, open, result)
 
   proof rows_force_choices(goal, kept, open)
-  prove every row in @failures { goal.forces(kept, open, row & open) } by {
-    prove @failures.has(row)
-  }
+  prove every row in @failures { goal.forces(kept, open, row & open) }
 
-  prove every row in @earlier { goal.forces(kept, open, row & open) } by { prove @earlier.has(row) }
   fewest_differences(@earlier, open, fewest_differences(@failures, open, open))
 }
 
@@ -238,7 +225,6 @@ simd fn merge_from<lanes>(
   // Keep each choice in turn, and then merge across it, so that no pattern is made twice.
   var next = Nearby {}
   while choices != 0 {
-    invariant found.follows(old found) and next.blockers.size <= nearby.blockers.size + 1
     invariant goal.is_unfinished(kept, open) and (kept & open) == 0 and is_within(choices, open)
     invariant every fixed: u64 {
       found.all.count_of(fixed) + Int(goal.is_pending(kept, open, choices, fixed))
@@ -247,7 +233,6 @@ simd fn merge_from<lanes>(
 
     condition = first_condition(choices)
     proof choosing_divides(goal, kept, open, choices, condition)
-    proof drops_choice(kept, open, choices, condition)
     choices ^= condition
     open ^= condition
     nearby.keep(condition, edit next)
@@ -284,8 +269,6 @@ pub fn merge_around<lanes>(successes: [u64], at: Size, failures: [u64], edit fou
     later: successes[at + 1..].map(row => row ^ success),
   }
 
-  proof starts_around(goal, nearby)
-  prove (goal.failures[0] & 0) == 0
   var batches = Batches<lanes>()
   merge_from(proof_only(goal), 0, u64.max_value(), nearby, edit batches, edit found)
 }

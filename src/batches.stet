@@ -33,6 +33,8 @@ data Partial {
   earlier: u32 = 0,
   later: u32 = 0,
   blockers_at: u32 = 0,
+
+  // What those blockers are.
   sets: ProofOnly<List<u32>> = proof_only([]),
 }
 
@@ -91,7 +93,6 @@ inline fn empty_lanes<lanes>(set_in: fn(Int) -> u32) -> u64 {
     invariant every k in 0..64 { has_bit(found, k) == (k < 16 * part and set_in(k) == 0) }
 
     sixteen = masks.bitmask_x16(k => set_in(16 * part + k) == 0)
-    proof places_sixteen(found, sixteen, part)
     found |= u64(sixteen) << (16 * part)
   }
 
@@ -103,14 +104,10 @@ inline fn columns_of<lanes>(rows: [u64]) -> [u32; lanes] {
   claim are_columns_of(result, rows)
 
   var columns = [u32(0); lanes], bit: u32 = 1
-  proof no_rows_agree(rows[..0])
   for at, row in rows {
     invariant (at == max_rows or bit == u32(1) <<% at) and are_columns_of(columns, rows[..at])
 
     for k in 0..lanes {
-      invariant every done in 0..k { columns[done] == agreeing(rows[..at + 1], only(done)) }
-      invariant every later in k..lanes { columns[later] == agreeing(rows[..at], only(later)) }
-
       proof one_more_row(rows, at, k)
       columns[k] |= if ((row >> k) & 1) == 0 { bit } else { 0 }
     }
@@ -125,10 +122,7 @@ inline fn set_of_all(rows: [u64]) -> u32 {
   proved require rows.size <= max_rows
   claim result == agreeing(rows, 0)
 
-  all = u32((u64(1) << rows.size) - 1)
-  prove every at in 0..32 { has_bit32(all, at) == (at < rows.size) } by bits
-  proof same_members(all, agreeing(rows, 0))
-  all
+  u32((u64(1) << rows.size) - 1)
 }
 
 // Sets `after` to the blockers once the condition is kept too. Returns the conditions that would
@@ -155,19 +149,12 @@ inline fn narrow_blockers<lanes>(
 
   var fewest = [u32(0); lanes]
   for k in 0..lanes {
-    invariant every done in 0..k {
-      (fewest[done] == 0)
-        == ((newly_blocked & failure_columns[done]) == 0
-          or (failures & ~failure_columns[done]) == 0)
-    }
-
     fewest[k] = min(newly_blocked & failure_columns[k], failures & ~failure_columns[k])
   }
 
   spec first = fewest
   after[before.size] = newly_blocked
   for list, set in before {
-    invariant after[before.size] == newly_blocked
     invariant every done in 0..list {
       after[done] == (before[done] & agreeing(scene.source(done), only(condition)))
     }
@@ -177,24 +164,11 @@ inline fn narrow_blockers<lanes>(
     }
 
     columns = tables.columns[min(list, tables.columns.size - 1)]
-    prove are_columns_of(columns, scene.source(list))
     left = set & columns[condition]
-    spec earlier = after[..list]
     after[list] = left
-    prove after[..list + 1] == earlier + [left]
-    spec so_far = fewest
-    for k in 0..lanes {
-      invariant every done in 0..k {
-        (fewest[done] == 0) == (so_far[done] == 0 or (left & columns[done]) == 0)
-      }
-
-      invariant every later in k..lanes { fewest[later] == so_far[later] }
-
-      fewest[k] = min(fewest[k], left & columns[k])
-    }
+    for k in 0..lanes { fewest[k] = min(fewest[k], left & columns[k]) }
   }
 
-  prove scene.source(before.size) == scene.failures
   empty_lanes<lanes>(k => fewest[k])
 }
 
@@ -230,7 +204,6 @@ inline fn keep_condition<lanes>(
   earlier = parent.earlier & tables.earlier_columns[condition]
   later = parent.later & tables.later_columns[condition]
   proof agreeing_on_both(scene.failures, parent.kept, only(condition))
-  proof agreeing_on_both(scene.earlier, parent.kept, only(condition))
 
   newly_blocked = parent.failures ^ failures
   useless = narrow_blockers(
@@ -243,7 +216,6 @@ inline fn keep_condition<lanes>(
     before,
     edit after,
   )
-  prove newly_blocked == (parent.failures & ~failure_columns[condition])
   proof narrowing_keeps_blockers(scene, parent.kept, only(condition), before, after)
 
   finishing = empty_lanes<lanes>(k => failures & failure_columns[k])
@@ -254,11 +226,7 @@ inline fn keep_condition<lanes>(
   spec sorting = Sorting { undecided: parent.open, useful, last, own }
   proof {
     has_only_lanes(parent.open, lanes)
-    combines_lanes(parent.open, useless)
-    combines_lanes(useful, finishing)
-    combines_lanes(last, owning)
     prove failures == agreeing(scene.failures, kept) and earlier == agreeing(scene.earlier, kept)
-    prove every k in 0..64 { scene.sorts_lane(kept, after, sorting, k) }
     prove is_within(scene.kept, kept) and (kept & parent.open) == 0
     prove every next: u64 {
       if is_single(next) { scene.goal.sorts(kept, sorting, next) }
@@ -346,10 +314,8 @@ inline fn add_child<lanes>(
         + Int(scene.goal.is_under(child.kept, child.open, fixed))
   }
 
-  spec before = children.partials[..count]
   children.partials[count] = child
   count += Int(child.open != 0)
-  prove children.partials[..count] == before + if child.open == 0 { [] } else { [child] }
   proof rows_force_choices(scene.goal, child.kept, child.open)
 }
 
@@ -384,14 +350,12 @@ simd fn keep_choices<lanes>(
   failure_columns = tables.columns[tables.columns.size - 1]
   var at = next, child_count: Size = 0, finish_count: Size = 0
   while at < count and max(child_count, finish_count) < batch_size {
-    invariant scene.are_parents(parents, at, count, length, lanes)
-    invariant child_count <= children.partials.size and finish_count <= finishes.size
+    // Each child's blockers end before the next one's start, so writing those can't change them.
     invariant every child in children.partials[..child_count] {
       scene.describes(child, lanes)
         and child.is_stored(children.blockers, length + 1, child_count * (length + 1))
     }
 
-    invariant every finish in finishes[..finish_count] { finish.has_some() }
     invariant every fixed: u64 {
       times_pending(scene.goal, (old parents).partials[old next..count], fixed)
         == times_pending(scene.goal, parents.partials[at..count], fixed)
@@ -401,7 +365,6 @@ simd fn keep_choices<lanes>(
 
     (parent, condition) = take_choice<lanes>(scene, length, count, edit parents, edit at)
     blockers_at = child_count * (length + 1)
-    spec stored = children.blockers
     (child, finish) = keep_condition(
       scene,
       tables,
@@ -411,10 +374,6 @@ simd fn keep_choices<lanes>(
       parents.blockers[parent.blockers_at..parent.blockers_at + length],
       edit children.blockers[blockers_at..blockers_at + length + 1],
     )
-    prove children.blockers[..blockers_at] == stored[..blockers_at]
-    prove every done in children.partials[..child_count] {
-      done.is_stored(children.blockers, length + 1, blockers_at)
-    }
 
     add_finish(finish, edit finishes, edit finish_count)
     add_child<lanes>(
@@ -472,16 +431,12 @@ inline fn choices_of<lanes>(
     if has_bit32(partial.failures, at) {
       scene.goal.failures.has(tables.failures[at]) and (tables.failures[at] & partial.kept) == 0
     }
-  } by {
-    prove scene.failures.has(tables.failures[at])
   }
 
   prove every at in 0..max_rows {
     if has_bit32(partial.earlier, at) {
       scene.goal.earlier.has(tables.earlier[at]) and (tables.earlier[at] & partial.kept) == 0
     }
-  } by {
-    prove scene.earlier.has(tables.earlier[at])
   }
 
   for_failure = fewest_among(tables.failures, partial.failures, failures_considered, open, open)
@@ -685,13 +640,11 @@ pub simd fn Batches.merge<lanes>(
   @tables.columns.clear()
   for list, rows in nearby.blockers {
     invariant @tables.columns.size == list
-    invariant every done in 0..list { are_columns_of(@tables.columns[done], nearby.blockers[done]) }
 
     @tables.columns.push(columns_of<lanes>(rows))
   }
 
   @tables.columns.push(columns_of<lanes>(nearby.failures))
-  prove @tables.are_for(scene)
 
   length = nearby.blockers.size
   @make_level(length)
@@ -714,9 +667,6 @@ pub simd fn Batches.merge<lanes>(
     later: set_of_all(nearby.later),
     sets: proof_only(sets),
   }
-
-  prove @levels[length].partials[..1] == [@levels[length].partials[0]]
-  prove scene.is_ready(@levels[length].partials[0], @levels[length].blockers, length, lanes)
 
   @finish_level(proof_only(scene), length, 1, edit found)
 }

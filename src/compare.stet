@@ -43,16 +43,7 @@ pub inline fn shared_differences(differences: [u64]) -> u64 {
   }
 
   var common = u64.max_value()
-  for at, mask in differences {
-    invariant every condition: u64 {
-      if is_single(condition) {
-        ((common & condition) != 0) == keeps_out(differences[..at], condition)
-      }
-    }
-
-    proof combines_masks(common, mask)
-    common &= mask
-  }
+  for mask in differences { common &= mask }
 
   common
 }

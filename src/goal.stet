@@ -92,9 +92,6 @@ pub proof fn blocks_one_more(goal: Goal, conditions: u64, condition: u64, kept: 
   claim goal.blocks_all(conditions | condition, kept)
     == (goal.blocks_all(conditions, kept) and goal.blocks(condition, kept))
 
-  unfold goal.blocks_all(conditions | condition, kept)
-  unfold goal.blocks_all(conditions, kept)
-  prove ((conditions | condition) & condition) != 0
   prove every other: u64 {
     if is_single(other) {
       (((conditions | condition) & other) != 0) == ((conditions & other) != 0 or other == condition)
@@ -108,15 +105,6 @@ proof fn blocks_fewer(goal: Goal, part: u64, fixed: u64) {
   claim goal.blocks_all(part, part)
 
   unfold goal.blocks_all(fixed, fixed)
-  unfold goal.blocks_all(part, part)
-  prove every condition: u64 {
-    if is_single(condition) and (part & condition) != 0 { goal.blocks(condition, part) }
-  } by {
-    prove goal.blocks(condition, fixed)
-    prove every row: u64 {
-      if (row & fixed) == condition { (row & part) == condition }
-    } by bits
-  }
 }
 
 // No part of a fully merged pattern keeps out all the failures.
@@ -144,8 +132,6 @@ pub proof fn choosing_divides(goal: Goal, kept: u64, open: u64, choices: u64, co
         + Int(goal.is_pending(kept, open ^ condition, choices ^ condition, fixed))
   }
 
-  unfold goal.is_unfinished(kept, open)
-  unfold goal.is_unfinished(kept, open ^ condition)
   prove (open & condition) != 0
   prove every other: u64 {
     if ((open ^ condition) & other) != 0 { (open & other) != 0 }
@@ -185,16 +171,6 @@ pub proof fn sorting_divides(goal: Goal, kept: u64, sorting: Sorting) {
   } by {
     sorts_pattern(goal, kept, sorting, fixed)
   }
-
-  unfold goal.is_unfinished(kept, open)
-  prove every condition: u64 {
-    if is_single(condition) and (open & condition) != 0 {
-      not keeps_out(goal.failures, kept | condition)
-    }
-  } by {
-    prove goal.sorts(kept, sorting, condition)
-    prove (sorting.useful & condition) != 0 and (sorting.last & condition) == 0
-  }
 }
 
 proof fn sorts_pattern(goal: Goal, kept: u64, sorting: Sorting, fixed: u64) {
@@ -211,18 +187,12 @@ proof fn sorts_pattern(goal: Goal, kept: u64, sorting: Sorting, fixed: u64) {
   claim Int(goal.is_under(kept, sorting.undecided, fixed))
     == Int(is_finish(kept, sorting.own, fixed)) + Int(goal.is_under(kept, open, fixed))
 
-  unfold goal.accepts(fixed)
   if is_finish(kept, sorting.own, fixed) {
     prove goal.sorts(kept, sorting, fixed ^ kept) and (kept | (fixed ^ kept)) == fixed
-    prove goal.accepts(fixed)
-    prove is_within(kept, fixed)
-      and is_within(fixed, kept | sorting.undecided)
-      and not is_within(fixed, kept | open)
   } else if goal.is_under(kept, sorting.undecided, fixed) and not is_within(fixed, kept | open) {
     spec stray = first_condition(fixed & ~(kept | open))
     prove is_single(stray) and (sorting.undecided & stray) != 0 and is_within(kept | stray, fixed)
     blocks_fewer(goal, kept | stray, fixed)
-    prove goal.sorts(kept, sorting, stray)
     prove (sorting.last & stray) != 0
     if (kept | stray) != fixed { needs_every_condition(goal, kept | stray, fixed) }
     prove (sorting.own & stray) != 0 and (fixed ^ kept) == stray
@@ -240,26 +210,11 @@ pub proof fn rows_force_choices(goal: Goal, kept: u64, open: u64) {
   } by {
     row_forces_choices(goal, kept, open, row)
   }
-
-  unfold goal.is_unfinished(kept, open)
-  if goal.failures.first_where(row => (row & kept) == 0) is some(covered) {
-    row_forces_choices(goal, kept, open, covered)
-    prove every fixed: u64 {
-      if (fixed & (covered & open)) != 0 { (fixed & open) != 0 }
-    }
-  }
 }
 
 proof fn row_forces_choices(goal: Goal, kept: u64, open: u64, row: u64) {
   require goal.failures.has(row) or goal.earlier.has(row), (row & kept) == 0
   claim goal.forces(kept, open, row & open)
-
-  prove every fixed: u64 {
-    if goal.is_under(kept, open, fixed) { (fixed & (row & open)) != 0 }
-  } by {
-    unfold goal.accepts(fixed)
-    prove (row & fixed) != 0
-  }
 }
 
 pub proof fn finishing_divides(kept: u64, last: u64, condition: u64) {

@@ -47,6 +47,7 @@ pub fn Group.is_contradiction(self) -> Bool { @worked and @failed }
 
 pub fn group_towns(count: ConditionCount, towns: [Town]) -> Groups {
   claim result.towns == towns and result.rows.condition_count == count
+  claim towns.size <= 1 << 32
 
   // Each town is listed in the group that has its conditions, and in no other.
   claim every group in 0..result.groups.size {
@@ -70,7 +71,6 @@ pub fn group_towns(count: ConditionCount, towns: [Town]) -> Groups {
   for at, town in towns {
     invariant rows.condition_count == count and groups.size == rows.masks.size
     invariant every earlier in towns[..at] { rows.masks.has(earlier.conditions) }
-    invariant are_chained(towns[..at], previous_towns)
     invariant every index, group in groups { group.sums_up(towns[..at], rows.masks[index]) }
 
     position = rows.add(town.conditions)
@@ -107,7 +107,6 @@ pub fn Groups.towns_of(self, group: Size) -> List<u32> {
   var towns = List<u32>()
   @for_each_town(group, town => {
     invariant town < @towns.size and @towns[town].conditions == @rows.masks[group]
-    invariant every listed in towns { listed < @towns.size }
     invariant every at, other in @towns {
       (any listed in towns { listed == at })
         == (at > town and other.conditions == @rows.masks[group])
@@ -131,7 +130,6 @@ pub fn Groups.classed(self, as_success: Bool) -> List<u64> {
 
   var found = List.filled(@groups.size, u64(0)), count: Size = 0
   for at, group in @groups {
-    invariant count <= at and found[..count].all_distinct(row => row)
     invariant every row in found[..count] { @rows.masks[..at].has(row) }
     invariant every earlier in 0..at {
       found[..count].has(@rows.masks[earlier]) == (@groups[earlier].is_success() == as_success)

@@ -24,22 +24,13 @@ fn partners_within(shared: u64, rows: [u64]) -> List<u64> {
   claim every at, row in rows { are_partners(result[at], row, rows, ~shared) }
 
   var positions = List.filled_by(rows.size, at => u32(at))
-  spec unsorted = positions
   positions.sort_by_int(at => Int.wrap(rows[at] & shared))
-  prove every at in positions { at < rows.size }
-  prove every at in 0..rows.size {
-    any position in positions { position == at }
-  } by {
-    prove unsorted[at] == at
-  }
 
   spec sorted = positions.map(at => rows[at])
   prove every row: u64 { sorted.has(row) == rows.has(row) }
-  prove is_sorted_on(shared, sorted)
 
   var partners = List.filled(rows.size, u64(0)), start: Size = 0
   while start < positions.size {
-    invariant partners.size == rows.size and start <= positions.size
     invariant start == 0
       or start == sorted.size
       or (sorted[start - 1] & shared) != (sorted[start] & shared)
@@ -49,17 +40,11 @@ fn partners_within(shared: u64, rows: [u64]) -> List<u64> {
 
     answers = rows[positions[start]] & shared
     var end = start + 1
-    while end < positions.size and (rows[positions[end]] & shared) == answers {
-      invariant start < end <= positions.size
-        and every at in start..end { (sorted[at] & shared) == answers }
-
-      end += 1
-    }
+    while end < positions.size and (rows[positions[end]] & shared) == answers { end += 1 }
 
     alike = positions[start..end].map(at => rows[at])
     prove alike == sorted[start..end]
     for next in start..end {
-      invariant partners.size == rows.size
       invariant every done in 0..next {
         are_partners(partners[positions[done]], sorted[done], sorted, ~shared)
       }
@@ -161,7 +146,6 @@ fn merge_peers(
 
   mergeable = finish_lone_peers(method, fixed, peers, edit finished)
   conditions = each_condition(mergeable & droppable)
-  prove every condition in conditions { is_single(condition) and (fixed & condition) != 0 }
   prove every pattern: Pattern {
     Int(is_reached(method, fixed, droppable, pattern))
       == Int(drops_first(method, fixed, 0, pattern))
@@ -189,10 +173,6 @@ fn merge_peers(
     invariant every pattern: Pattern {
       finished.count_of(pattern)
         == before.count_of(pattern) + Int(drops_one_of(method, fixed, conditions[..at], pattern))
-    }
-
-    prove every pattern: Pattern {
-      part.count_of(pattern) == Int(drops_first(method, fixed, conditions[at], pattern))
     }
 
     finished.extend(part)
@@ -320,7 +300,6 @@ fn part_around(
   claim result.is_listed == list_all and is_part_around(result, successes, at, failures)
 
   var found = Collector.new(successes[at], list_all)
-  proof rows_fit_lanes(count)
   match count {
     1..=32 => merge_around<32>(successes, at, failures, edit found)
     33..=48 => merge_around<48>(successes, at, failures, edit found)

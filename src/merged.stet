@@ -73,11 +73,6 @@ proof fn shortest_are_among_all(parts: [Part], pattern: Pattern) {
     prove if patterns_of(last.success, last.shortest).has(pattern) {
       patterns_of(last.success, last.all).has(pattern)
     }
-
-    prove all_patterns(parts) == all_patterns(rest) + patterns_of(last.success, last.all)
-    prove parts.flat_map(part => patterns_of(part.success, part.shortest))
-      == rest.flat_map(part => patterns_of(part.success, part.shortest))
-        + patterns_of(last.success, last.shortest)
   }
 }
 
@@ -166,8 +161,6 @@ fn Collector.grow(edit self) {
 
   smaller = replace(edit @slots, List.filled(4 * @slots.size, Found {}))
   for slot in smaller {
-    invariant every held in @slots { held.fixed == 0 or @all.has(held.fixed) }
-
     if slot.fixed != 0 { @slots[slot_of(@slots, slot.spread)] = slot }
   }
 }
@@ -230,8 +223,6 @@ pub fn Collector.finish(take self) -> Part {
 
   var shortest = List.filled(@used + 1, u64(0)), count: Size = 0
   for slot in @slots {
-    invariant count <= shortest.size and every fixed in shortest[..count] { @all.has(fixed) }
-
     shortest[count] = slot.fixed
     count += Int(slot.fixed != 0)
   }

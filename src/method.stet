@@ -100,11 +100,6 @@ pub spec fn Method.is_prime(self, pattern: Pattern) -> Bool {
 
 pub proof fn makes_rows(method: Method, row: u64) {
   claim method.makes(method.all, row) == method.starts_with(row)
-
-  unfold method.makes(method.all, row)
-  prove every other: u64 {
-    if is_within(other, method.all) { (other & method.all) == other }
-  }
 }
 
 pub proof fn makes_only_patterns(method: Method, fixed: u64, present: u64) {
@@ -112,8 +107,6 @@ pub proof fn makes_only_patterns(method: Method, fixed: u64, present: u64) {
   claim if method.makes(fixed, present) {
     is_within(fixed, method.all) and is_within(present, fixed)
   }
-
-  unfold method.makes(fixed, present)
 }
 
 // Each part of a pattern that's made is made too.
@@ -121,12 +114,6 @@ pub proof fn makes_parts(method: Method, fixed: u64, present: u64, more: u64, an
   require is_within(fixed, more), is_within(answers, more), (answers & fixed) == present
   claim if method.makes(fixed, present) and is_within(more, method.all) {
     method.makes(more, answers)
-  }
-
-  unfold method.makes(fixed, present)
-  unfold method.makes(more, answers)
-  prove every row: u64 {
-    if (row & more) == answers { (row & fixed) == present }
   }
 }
 
@@ -145,12 +132,6 @@ pub proof fn makes_from_halves(method: Method, fixed: u64, present: u64, conditi
     unfold method.makes(fixed, present)
     unfold method.makes(fixed | condition, present)
     unfold method.makes(fixed | condition, present | condition)
-    prove every row: u64 {
-      if (row & fixed) == present {
-        (row & (fixed | condition)) == present
-          or (row & (fixed | condition)) == (present | condition)
-      }
-    } by bits
   }
 }
 
@@ -164,7 +145,6 @@ proof fn rounds_make(method: Method, round: Int, fixed: u64, present: u64) {
     == (method.makes(fixed, present) and round == free.count_ones())
 
   if round <= 0 {
-    makes_rows(method, present)
     prove (free.count_ones() == 0) == (free == 0)
     return
   }
@@ -188,8 +168,6 @@ proof fn rounds_make(method: Method, round: Int, fixed: u64, present: u64) {
   if method.makes(fixed, present) and round == free.count_ones() {
     spec first = first_condition(free)
     prove is_single(first) and ((fixed | present) & first) == 0 and (free & first) != 0
-    prove method.is_in_round(round - 1, fixed | first, present)
-      and method.is_in_round(round - 1, fixed | first, present | first)
   }
 }
 
@@ -210,14 +188,9 @@ pub proof fn gives_primes(method: Method, pattern: Pattern) {
     == (method.is_prime(pattern) and any success in method.successes { pattern.covers(success) })
 
   spec last = (method.all & ~pattern.fixed).count_ones()
-  prove every round: Int {
-    method.is_left_in(round, pattern) == (method.is_prime(pattern) and round == last)
-  } by {
-    left_in_one_round(method, round, pattern)
-  }
 
+  // A pattern can only be left over in the round that makes it.
   left_in_one_round(method, last, pattern)
-  unfold method.gives(pattern)
 }
 
 // The order of the rows doesn't matter, and nor do repeats.
@@ -233,9 +206,6 @@ pub proof fn same_rows_give_same(a: Method, b: Method, pattern: Pattern) {
   gives_primes(b, pattern)
   prove every present: u64 {
     a.makes(pattern.fixed, present) == b.makes(pattern.fixed, present)
-  } by {
-    unfold a.makes(pattern.fixed, present)
-    unfold b.makes(pattern.fixed, present)
   }
 
   prove every row in a.successes { b.successes.has(row) } by { prove a.successes.has(row) }

@@ -125,7 +125,6 @@ pub fn Rows.add_covered(self, pattern: Pattern, edit positions: List<u32>) {
   var answers: u64 = 0
   loop {
     invariant (answers & ~free) == 0 and positions == before + added
-    invariant added.all_distinct(position => position)
     invariant every at in added {
       at < @masks.size and pattern.covers(@masks[at]) and (@masks[at] & free) < answers
     }

@@ -72,10 +72,6 @@ inline fn places_of_letter(ahead: [u8; window], letter: u8) -> u64 {
   proved require letter is 'a'..='z'
   claim are_letters(result, ahead, letter)
 
-  prove every byte: u8 {
-    if (byte | 0x20) == letter { byte.lower_ascii() == letter }
-  }
-
   masks.bitmask_x64(k => (ahead[k] | 0x20) == letter)
 }
 
@@ -143,8 +139,6 @@ inline fn find_cells(ahead: [u8; window], separator: u8) -> Cells? {
       ends,
     )
     finds_line_end(line_feeds, places_of(ahead, separator))
-    starts_are_answers(starts, yes, no)
-    prove every k in 0..cells.size - 1 { ahead[k] != '\n' }
     words_fill_cells(ahead, separator, ends, cells)
   }
 
@@ -227,9 +221,7 @@ inline fn simple_answers(bytes: [u8], start: Size, layout: Layout) -> (Town, Siz
 
   // The conditions are shifted in, so the first ends up highest.
   var at = start, reversed: u64 = 0, count = 0
-  proof parts_one([], layout.separator)
   while at + window <= bytes.size {
-    invariant start <= at and (at == start or at <= bytes.size)
     invariant if at <= bytes.size {
       ends_cleanly(bytes[start..at], layout.separator)
         and count == ended_cells(bytes[start..at], layout.separator).size
@@ -254,7 +246,6 @@ inline fn simple_answers(bytes: [u8], start: Size, layout: Layout) -> (Town, Siz
       if count != layout.header.size - 2 { return none }
 
       town = Town { conditions: reversed.reverse_bits() >> (64 - count), worked }
-      prove bytes[start..at - 1] == before + ahead[..cells.size - 1]
       prove without_return(bytes[start..at - 1]) == before + without_return(ahead[..cells.size - 1])
       proof reads_town(without_return(bytes[start..at - 1]), layout.separator, reversed, town)
       return (town, at)

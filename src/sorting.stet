@@ -27,16 +27,12 @@ fn sort_keys(edit keys: [u64], splits: Int) {
   pivot = List.filled_by(63, at => keys[at * (keys.size / 63)]).sorted()[31]
   var below: Size = 0
   for at in 0..keys.size {
-    invariant below <= at and is_permutation(keys, old keys)
-
     is_below = keys[at] < pivot
     keys.swap(at, below)
     below += Int(is_below)
   }
 
   parallel.parts(edit keys, [0, below, keys.size], (_, edit part) => {
-    invariant is_permutation(keys, old keys)
-
     sort_keys(edit part, splits - 1)
   })
 }
@@ -61,8 +57,6 @@ simd fn fill_keys(
   claim every at, key in keys { (key & position_mask) == start + at }
 
   for at, edit key in keys {
-    invariant every done in 0..at { (keys[done] & position_mask) == start + done }
-
     proof keeps_position(position_mask, u64(start + at))
     key = (leading_bits(patterns[start + at], width) & ~position_mask) | u64(start + at)
   }
@@ -77,13 +71,7 @@ simd fn fill_sorted(patterns: [Pattern], position_mask: u64, keys: [u64], edit s
   proved require sorted.size <= keys.size
   claim is_permutation(sorted, named_by(keys[..sorted.size], position_mask, patterns))
 
-  for at, edit pattern in sorted {
-    invariant every done in 0..at {
-      sorted[done] == named_by(keys, position_mask, patterns)[done]
-    }
-
-    pattern = patterns[Int(keys[at] & position_mask)]
-  }
+  for at, edit pattern in sorted { pattern = patterns[Int(keys[at] & position_mask)] }
 
   spec unsorted = sorted
   prove unsorted == named_by(keys[..sorted.size], position_mask, patterns)
@@ -106,9 +94,6 @@ proof fn joins_parts(sorted: [Pattern], named: [Pattern], start: Int, end: Int) 
   require is_permutation(sorted[..start], named[..start])
   require is_permutation(sorted[start..end], named[start..end])
   claim is_permutation(sorted[..end], named[..end])
-
-  prove sorted[..end] == sorted[..start] + sorted[start..end]
-  prove named[..end] == named[..start] + named[start..end]
 }
 
 // The cores take a part each, from one of the bounds up to the next.
@@ -157,13 +142,10 @@ pub fn sorted_patterns(patterns: [Pattern]) -> List<Pattern> {
 
   prove named_by(keys, position_mask, patterns) == patterns
   sort_keys(edit keys, splits: 2)
-  prove is_permutation(named_by(keys, position_mask, patterns), patterns)
 
   // A part never ends between two keys that differ only in their positions.
   var bounds: List<Size> = [0]
   for at in min_for_threads..keys.size by min_for_threads {
-    invariant bounds.size > 0 and bounds[0] == 0
-
     bounds.push(keys.partition_point(key => key <= (keys[at] | position_mask)))
   }
 

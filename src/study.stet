@@ -153,7 +153,6 @@ pub fn parse_town(header: [Text], cells: [Text], line: Int) -> Town {
     invariant every at in column - 1..max_conditions { not has_bit(conditions, at) }
 
     is_present = parse_answer(cells[column], header[column], line)
-    proof set_bit_if(conditions, column - 1, is_present)
     if is_present { conditions |= u64(1) << (column - 1) }
   }
 

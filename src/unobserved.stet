@@ -66,11 +66,6 @@ proof fn halves(count: ConditionCount, pattern: Pattern, condition: u64) {
 
   prove (all_conditions(count) & ~without.fixed) == (free ^ condition)
   one_fewer(free, condition)
-  prove (pattern.present & ~pattern.fixed) == 0
-  prove every row: u64 {
-    ((row & without.fixed) == without.present)
-      == ((row & pattern.fixed) == pattern.present and (row & condition) == 0)
-  } by bits
 
   prove every row: u64 {
     ((row & having.fixed) == having.present)

@@ -20,17 +20,6 @@ spec fn Nearby.narrows(self, condition: u64, next: Nearby) -> Bool {
 proof fn covered_stand_for_rows(covered: [u64], rows: [u64], kept: u64, more: u64) {
   require are_covered(covered, rows, kept)
   claim keeps_out(covered, more) == keeps_out(rows, kept | more)
-
-  prove every row: u64 {
-    ((row & (kept | more)) == 0) == ((row & kept) == 0 and (row & more) == 0)
-  }
-
-  prove every row in covered { rows.has(row) and (row & kept) == 0 } by { prove covered.has(row) }
-  prove every row in rows {
-    if (row & kept) == 0 { covered.has(row) }
-  } by {
-    prove rows.has(row)
-  }
 }
 
 proof fn covered_stand_for_blockers(
@@ -51,9 +40,7 @@ proof fn covered_stand_for_blockers(
       == ((row & kept) == 0 and (row & condition) == condition and (row & more) == 0)
   } by bits
 
-  prove every row in covered { goal.failures.has(row) and (row & kept) == 0 } by {
-    prove covered.has(row)
-  }
+  prove every row in covered { goal.failures.has(row) and (row & kept) == 0 }
 
   prove every row in goal.failures {
     if (row & kept) == 0 { covered.has(row) }
@@ -90,17 +77,7 @@ proof fn narrowing_keeps_blockers(
 
   spec newly_blocked = next.blockers[nearby.blockers.size]
   covered_stand_for_blockers(goal, nearby.failures, kept, condition, more)
-  prove every row in newly_blocked {
-    nearby.failures.has(row) and (row & condition) == condition
-  } by {
-    prove newly_blocked.has(row)
-  }
-
-  prove every row in nearby.failures {
-    if (row & condition) == condition { newly_blocked.has(row) }
-  } by {
-    prove nearby.failures.has(row)
-  }
+  prove every row in newly_blocked { nearby.failures.has(row) and (row & condition) == condition }
 
   prove goal.blocks(condition, all) == not keeps_out(newly_blocked, more)
 }
@@ -117,10 +94,6 @@ proof fn narrowing_stays_around(
     is_single(condition),
     (kept & condition) == 0
   claim next.is_around(goal, kept | condition)
-
-  prove every row: u64 {
-    ((row & (kept | condition)) == 0) == ((row & kept) == 0 and (row & condition) == 0)
-  }
 
   prove every more: u64 {
     if ((kept | condition) & more) == 0 {
@@ -153,22 +126,11 @@ proof fn lists_sort(goal: Goal, kept: u64, nearby: Nearby, sorting: Sorting, con
   claim goal.sorts(kept, sorting, condition)
 
   if (sorting.undecided & condition) != 0 {
-    prove (kept & condition) == 0 and ((kept | condition) | 0) == (kept | condition)
     prove every row: u64 { ((row & condition) != 0) == ((row & condition) == condition) } by bits
     blocks_one_more(goal, kept, condition, kept | condition)
     covered_stand_for_blockers(goal, nearby.failures, kept, condition, 0)
     covered_stand_for_rows(nearby.failures, goal.failures, kept, condition)
-    covered_stand_for_rows(nearby.earlier, goal.earlier, kept, condition)
   }
-}
-
-proof fn starts_around(goal: Goal, nearby: Nearby) {
-  require nearby.failures == goal.failures,
-    nearby.earlier == goal.earlier,
-    nearby.blockers.is_empty()
-  claim nearby.is_around(goal, 0)
-
-  prove every fixed: u64 { goal.blocks_all(0, fixed) } by { unfold goal.blocks_all(0, fixed) }
 }
 
 proof fn useful_fit_lanes(goal: Goal, kept: u64, nearby: Nearby, open: u64, lanes: Int) {
@@ -182,14 +144,7 @@ proof fn useful_fit_lanes(goal: Goal, kept: u64, nearby: Nearby, open: u64, lane
   claim fits_lanes(open, lanes)
 
   spec outside = open & ~(u64.max_value() >> (64 - lanes))
-  prove every row in nearby.failures { fits_lanes(row, lanes) } by {
-    prove nearby.failures.has(row)
-  }
+  prove every row in nearby.failures { fits_lanes(row, lanes) }
 
-  if outside != 0 {
-    prove nearby.is_useful(first_condition(outside))
-    prove every row: u64 {
-      if fits_lanes(row, lanes) { (row & first_condition(outside)) == 0 }
-    }
-  }
+  if outside != 0 { prove nearby.is_useful(first_condition(outside)) }
 }

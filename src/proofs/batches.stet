@@ -162,8 +162,6 @@ proof fn narrowing_keeps_blockers(
 
   claim scene.has_blockers(kept | condition, after)
 
-  unfold scene.has_blockers(kept, before)
-  unfold scene.has_blockers(kept | condition, after)
   prove every more: u64 {
     if ((kept | condition) & more) == 0 {
       scene.goal.blocks_all(kept | condition, (kept | condition) | more)
@@ -184,11 +182,8 @@ proof fn narrowing_keeps_blockers(
 
     sets_stand_for_blockers(scene, kept | more, condition)
     agreeing_on_both(scene.failures, kept, more)
-    prove scene.source(before.size) == scene.failures
     prove (newly_blocked & agreeing(scene.failures, more))
       == (agreeing(scene.failures, kept | more) & ~agreeing(scene.failures, condition))
-    prove scene.goal.blocks(condition, all)
-      == ((after[before.size] & agreeing(scene.source(before.size), more)) != 0)
   }
 }
 
@@ -218,22 +213,13 @@ proof fn lanes_sort(scene: Scene, kept: u64, sets: [u32], sorting: Sorting, cond
   spec lane = masks.first_set_bit(condition)
   only_is_single(lane)
   prove only(lane) == condition
-  prove scene.sorts_lane(kept, sets, sorting, lane)
   if (sorting.undecided & condition) != 0 {
-    prove (kept & condition) == 0
-    unfold scene.has_blockers(kept, sets)
-    prove scene.goal.blocks_all(kept, kept | condition) == scene.leaves_some(sets, condition)
     blocks_one_more(scene.goal, kept, condition, kept | condition)
     sets_stand_for_blockers(scene, kept, condition)
     sets_stand_for_rows(scene, kept | condition)
     agreeing_on_both(scene.failures, kept, condition)
     agreeing_on_both(scene.earlier, kept, condition)
   }
-}
-
-proof fn combines_lanes(a: u64, b: u64) {
-  claim every k in 0..64 { has_bit(a & b, k) == (has_bit(a, k) and has_bit(b, k)) } by bits
-  claim every k in 0..64 { has_bit(a & ~b, k) == (has_bit(a, k) and not has_bit(b, k)) } by bits
 }
 
 proof fn has_only_lanes(mask: u64, lanes: Int) {
@@ -293,7 +279,6 @@ proof fn taking_last_divides(kept: u64, last: u64) {
 
   only_is_single(masks.first_set_bit(last))
   prove rest == (last ^ condition)
-  one_fewer(last, condition)
   finishing_divides(kept, last, condition)
 }
 
@@ -320,17 +305,12 @@ proof fn starts_with_every_row(goal: Goal, kept: u64, nearby: Nearby) {
   prove every row in nearby.failures { (row & kept) == 0 } by { prove nearby.failures.has(row) }
   prove every row in nearby.earlier { (row & kept) == 0 } by { prove nearby.earlier.has(row) }
   same_members(agreeing(nearby.failures, 0), agreeing(nearby.failures, kept))
-  same_members(agreeing(nearby.earlier, 0), agreeing(nearby.earlier, kept))
-  unfold scene.has_blockers(kept, sets)
   prove every more: u64 {
     scene.leaves_some(sets, more) == leaves_blockers(nearby.blockers, more)
   } by {
     prove every list in 0..sets.size {
       ((sets[list] & agreeing(scene.source(list), more)) == 0)
         == keeps_out(nearby.blockers[list], more)
-    } by {
-      agreeing_on_both(nearby.blockers[list], 0, more)
-      none_agree(nearby.blockers[list], more)
     }
   }
 }

@@ -26,10 +26,6 @@ proof fn run_has_partners(shared: u64, rows: [u64], start: Int, end: Int, at: In
   require are_partners(partners, rows[at], rows[start..end], u64.max_value())
   claim are_partners(partners, rows[at], rows, ~shared)
 
-  prove every other in 0..rows.size {
-    ((rows[other] & shared) == (rows[at] & shared)) == (start <= other < end)
-  }
-
   prove every condition: u64 {
     if is_single(condition) {
       (((rows[at] ^ condition) & shared) == (rows[at] & shared)) == ((~shared & condition) != 0)
@@ -101,8 +97,6 @@ proof fn halves_are(method: Method, fixed: u64, condition: u64, peer: Peer) {
     == ((peer.present & condition) == 0 and method.makes(fixed, peer.present ^ condition))
   claim ((peer.partners & condition & peer.present) != 0)
     == ((peer.present & condition) != 0 and method.makes(fixed, peer.present ^ condition))
-
-  prove ((peer.partners & condition) != 0) == method.makes(fixed, peer.present ^ condition)
 }
 
 proof fn flipping_keeps_order(condition: u64, a: u64, b: u64) {
@@ -202,7 +196,6 @@ proof fn merged_is_peer(
 
   prove (fixed & condition) != 0 and is_within(condition, method.all)
 
-  makes_across(method, fixed, condition, lower.present)
   prove every other: u64 {
     if is_single(other) {
       ((merged.partners & other) != 0) == method.makes(fixed ^ condition, merged.present ^ other)
@@ -248,7 +241,6 @@ proof fn merging_gives_peers(
   claim are_peers(method, fixed ^ condition, merged)
 
   halves_match(method, fixed, condition, peers)
-  prove are_in_order(merged)
   prove every at in 0..merged.size { is_peer(method, fixed ^ condition, merged[at]) } by {
     merged_is_peer(method, fixed, condition, lower[at], upper[at], merged[at])
   }
@@ -347,12 +339,10 @@ proof fn reached_by_cases(
     == Int(drops_first(method, fixed, 0, pattern))
       + Int(drops_one_of(method, fixed, conditions, pattern))
 
-  spec first = first_condition(fixed ^ pattern.fixed)
   prove not conditions.has(0)
+
   if method.is_prime(pattern) and is_within(pattern.fixed, fixed) and fixed != pattern.fixed {
     dropping_needs_partners(method, fixed, peers, pattern)
-    prove is_single(first) and (mergeable & first) != 0
-    prove is_within(first, droppable) == ((mergeable & droppable & first) != 0) by bits
   }
 }
 
@@ -365,7 +355,6 @@ proof fn primes_are_supported(method: Method, pattern: Pattern) {
   if method.is_prime(pattern) {
     makes_parts(method, pattern.fixed, pattern.present, method.all, pattern.present)
     makes_rows(method, pattern.present)
-    prove pattern.covers(pattern.present)
   }
 }
 
@@ -380,10 +369,5 @@ proof fn rows_are_peers(method: Method, rows: [u64], peers: [Peer]) {
 
   claim are_peers(method, method.all, peers)
 
-  prove every row: u64 { method.makes(method.all, row) == rows.has(row) } by {
-    makes_rows(method, row)
-  }
-
-  prove rows.all_distinct(row => row)
-  prove are_in_order(peers)
+  prove every row: u64 { method.makes(method.all, row) == rows.has(row) }
 }

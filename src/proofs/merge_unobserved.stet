@@ -14,16 +14,6 @@ spec fn has_only_rows(method: Method) -> Bool {
     and every row in method.failures { is_within(row, method.all) }
 }
 
-proof fn rows_fit_lanes(count: ConditionCount) {
-  claim every row: u64 {
-    if is_within(row, all_conditions(count)) {
-      (count > 32 or fits_lanes(row, 32))
-        and (count > 48 or fits_lanes(row, 48))
-        and fits_lanes(row, 64)
-    }
-  }
-}
-
 // With unobserved rows, a pattern is made unless it covers a failure.
 proof fn makes_without_failures(method: Method, fixed: u64, present: u64) {
   require method.allow_unobserved, has_only_rows(method)
@@ -31,9 +21,6 @@ proof fn makes_without_failures(method: Method, fixed: u64, present: u64) {
     == (is_within(fixed, method.all)
       and is_within(present, fixed)
       and every row in method.failures { (row & fixed) != present })
-
-  unfold method.makes(fixed, present)
-  prove every row in method.failures { not method.starts_with(row) }
 }
 
 proof fn without_failures(method: Method, pattern: Pattern) {
@@ -44,10 +31,7 @@ proof fn without_failures(method: Method, pattern: Pattern) {
   claim method.gives(pattern) == (pattern.fixed == 0)
 
   gives_primes(method, pattern)
-  makes_without_failures(method, pattern.fixed, pattern.present)
-  if pattern.fixed == 0 {
-    prove pattern.present == 0 and pattern.covers(method.successes[0])
-  } else {
+  if pattern.fixed == 0 {} else {
     makes_without_failures(method, pattern.fixed, pattern.present ^ first_condition(pattern.fixed))
   }
 }
@@ -97,15 +81,12 @@ proof fn accepts_primes(method: Method, at: Int, pattern: Pattern) {
 
   spec success = method.successes[at]
   spec goal = goal_around(method.successes, at, method.failures)
-  unfold goal.accepts(pattern.fixed)
   unfold goal.blocks_all(pattern.fixed, pattern.fixed)
   makes_without_failures(method, pattern.fixed, pattern.present)
-  prove (success & pattern.fixed) == pattern.present and is_within(pattern.present, pattern.fixed)
   prove every row: u64 {
     (((row ^ success) & pattern.fixed) == 0) == ((row & pattern.fixed) == pattern.present)
   } by bits
 
-  prove every index, row in method.failures { goal.failures[index] == (row ^ success) }
   prove every index, row in method.successes[..at] { goal.earlier[index] == (row ^ success) }
   prove keeps_out(goal.failures, pattern.fixed)
     == every row in method.failures { (row & pattern.fixed) != pattern.present }
@@ -147,7 +128,6 @@ proof fn parts_add_up(method: Method, parts: [Part], pattern: Pattern) {
   if parts.last() is some(last) {
     spec at = parts.size - 1
     parts_add_up(method, parts[..at], pattern)
-    prove all_patterns(parts) == all_patterns(parts[..at]) + patterns_of(last.success, last.all)
     counts_masks(last.success, last.all, pattern)
     prove is_part_around(last, method.successes, at, method.failures)
     if pattern.covers(last.success) { accepts_primes(method, at, pattern) }

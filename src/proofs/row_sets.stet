@@ -27,10 +27,6 @@ proof fn same_members(a: u32, b: u32) {
 proof fn none_agree(rows: [u64], kept: u64) {
   require rows.size <= max_rows
   claim (agreeing(rows, kept) == 0) == keeps_out(rows, kept)
-
-  same_members(agreeing(rows, kept), 0)
-  zero_has_no_bits()
-  prove every at, row in rows { has_bit32(agreeing(rows, kept), at) == ((row & kept) == 0) }
 }
 
 spec fn only(condition: Int) -> u64 {
@@ -47,30 +43,10 @@ spec fn are_columns_of(columns: [u32], rows: [u64]) -> Bool {
   every k, column in columns { column == agreeing(rows, only(k)) }
 }
 
-proof fn no_rows_agree(rows: [u64]) {
-  require rows.size == 0
-  claim every conditions: u64 { agreeing(rows, conditions) == 0 } by {
-    none_agree(rows, conditions)
-  }
-}
-
 proof fn one_more_row(rows: [u64], at: Int, k: Int) {
   require 0 <= at < rows.size <= max_rows, 0 <= k < 64
   claim agreeing(rows[..at + 1], only(k))
     == (agreeing(rows[..at], only(k)) | if ((rows[at] >> k) & 1) == 0 { u32(1) <<% at } else { 0 })
-
-  only_is_single(k)
-  prove ((rows[at] & only(k)) == 0) == (((rows[at] >> k) & 1) == 0)
-  prove rows[..at + 1][..at] == rows[..at]
-  unfold agreeing(rows[..at + 1], only(k))
-}
-
-proof fn places_sixteen(found: u64, sixteen: u16, part: Int) {
-  require 0 <= part < 4
-  claim every k in 0..64 {
-    has_bit(found | (u64(sixteen) << (16 * part)), k)
-      == (has_bit(found, k) or has_bit(sixteen, k - 16 * part))
-  } by bits
 }
 
 proof fn common_members(a: u32, b: u32) {
@@ -86,12 +62,9 @@ proof fn common_members(a: u32, b: u32) {
 proof fn agreeing_on_both(rows: [u64], a: u64, b: u64) {
   claim agreeing(rows, a | b) == (agreeing(rows, a) & agreeing(rows, b))
 
-  common_members(agreeing(rows, a), agreeing(rows, b))
   prove every row: u64 {
     ((row & (a | b)) == 0) == ((row & a) == 0 and (row & b) == 0)
   }
-
-  same_members(agreeing(rows, a | b), agreeing(rows, a) & agreeing(rows, b))
 }
 
 // The rows that a condition alone keeps out agree on the others, and not on it.
@@ -103,13 +76,7 @@ proof fn some_block(rows: [u64], kept: u64, condition: u64) {
   claim (blockers != 0) == any row in rows { (row & (kept | condition)) == condition }
 
   common_members(agreeing(rows, kept), agreeing(rows, condition))
-  same_members(blockers, 0)
-  zero_has_no_bits()
   prove every row: u64 {
     ((row & (kept | condition)) == condition) == ((row & kept) == 0 and (row & condition) != 0)
   } by bits
-
-  prove every at, row in rows {
-    has_bit32(blockers, at) == ((row & (kept | condition)) == condition)
-  }
 }

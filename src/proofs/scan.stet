@@ -31,13 +31,7 @@ proof fn spells_word(ahead: [u8], ends: u64, start: Int, letters: [u64], word: [
   claim if spells(letters, ends, start) { has_word(ahead, ends, start, answer) }
 
   if spells(letters, ends, start) {
-    prove has_bit(letters[0], start)
-    prove every at in 0..word.size { ahead[start + at].lower_ascii() == word[at] } by {
-      prove has_bit(letters[at], start + at)
-    }
-
-    prove ahead[start..start + word.size].map(byte => byte.lower_ascii()) == word
-    prove says(ahead[start..start + word.size], answer)
+    prove every at in 0..word.size { ahead[start + at].lower_ascii() == word[at] }
   }
 }
 
@@ -117,15 +111,6 @@ proof fn finds_no(
   }
 }
 
-proof fn words_are_plain(cell: [u8], answer: Bool) {
-  require says(cell, answer)
-  claim cell.size > 0 and every byte in cell { byte.is_letter() or byte.is_digit() }
-
-  prove every at, byte in cell {
-    cell.map(each => each.lower_ascii())[at] == byte.lower_ascii()
-  }
-}
-
 spec fn without_return(line: [u8]) -> [u8] {
   if line.last() == '\r' { line[..line.size - 1] } else { line }
 }
@@ -195,25 +180,6 @@ proof fn word_fills_cell(
     if ahead[end] == separator { ahead[start..end] } else { without_return(ahead[start..end]) },
     answer,
   )
-
-  prove every stop in start + 1..window {
-    if has_bit(ends, stop) and says(ahead[start..stop], answer) {
-      ahead[start..stop]
-        == if ahead[end] == separator {
-          ahead[start..end]
-        } else {
-          without_return(ahead[start..end])
-        }
-    }
-  } by {
-    words_are_plain(ahead[start..stop], answer)
-    prove every k in start..stop { ahead[k].is_letter() or ahead[k].is_digit() } by {
-      prove ahead[start..stop][k - start] == ahead[k]
-    }
-
-    prove stop <= end
-    prove stop == end or (stop == end - 1 and ahead[stop] == '\r' and ahead[end] == '\n')
-  }
 }
 
 proof fn finds_line_end(line_feeds: u64, places: u64) {
@@ -240,15 +206,6 @@ spec fn are_shifted_in(cells: [[u8]], reversed: u64) -> Bool {
   }
 }
 
-proof fn shifts_one_in(cells: [[u8]], reversed: u64, cell: [u8], answer: Bool) {
-  require are_shifted_in(cells, reversed), says(cell, answer)
-  claim are_shifted_in(cells + [cell], (reversed <<% 1) | u64(Int(answer)))
-
-  spec shifted = (reversed <<% 1) | u64(Int(answer))
-  prove has_bit(shifted, 0) == answer
-  prove every k in 1..64 { has_bit(shifted, k) == has_bit(reversed, k - 1) } by bits
-}
-
 proof fn reverses_answers(reversed: u64, count: Int) {
   require 1 <= count <= 64
   claim every k in 0..64 {
@@ -272,15 +229,9 @@ proof fn adds_cell(text: [u8], separator: u8, cell: [u8]) {
   claim (text + cell).parts(separator) == ended_cells(text, separator) + [cell]
   claim ended_cells(text + cell + [separator], separator) == ended_cells(text, separator) + [cell]
 
-  parts_join(text + cell, separator, [])
-  parts_one(cell, separator)
   if text.size > 0 {
     spec before = text[..text.size - 1]
     prove text == before + [separator]
-    parts_join(before, separator, cell)
-    parts_join(before, separator, [])
-  } else {
-    parts_one(text, separator)
   }
 }
 
@@ -316,30 +267,6 @@ proof fn finds_ends(
   require is_plain_separator(separator),
     ends == ((separators & in_line) | line_feeds | (carriage_returns & (line_feeds >> 1)))
   claim are_ends(ends, ahead, separator) and (line_feeds & separators) == 0
-
-  splits_ends(line_feeds, separators, carriage_returns, in_line)
-  prove every k in 0..window { not (has_bit(line_feeds, k) and has_bit(separators, k)) }
-}
-
-proof fn splits_ends(line_feeds: u64, separators: u64, carriage_returns: u64, in_line: u64) {
-  claim every k in 0..window {
-    if has_bit((separators & in_line) | line_feeds | (carriage_returns & (line_feeds >> 1)), k) {
-      has_bit(separators, k)
-        or has_bit(line_feeds, k)
-        or (has_bit(carriage_returns, k) and has_bit(line_feeds, k + 1))
-    }
-  } by bits
-
-  claim if every k in 0..window { not (has_bit(line_feeds, k) and has_bit(separators, k)) } {
-    (line_feeds & separators) == 0
-  } by bits
-}
-
-proof fn starts_are_answers(starts: u64, yes: u64, no: u64) {
-  require (starts & ~(yes | no)) == 0
-  claim every k in 0..window {
-    if has_bit(starts, k) { has_bit(yes, k) or has_bit(no, k) }
-  } by bits
 }
 
 proof fn words_fill_cells(ahead: [u8], separator: u8, ends: u64, cells: Cells) {
@@ -385,9 +312,7 @@ proof fn reads_cell(
     and are_shifted_in(next, (reversed <<% 1) | u64(Int(has_bit(cells.yes, start))))
 
   prove says(cell_at(ahead, separator, start, end), has_bit(cells.yes, start))
-  prove before + ahead[..end + 1] == (before + ahead[..start]) + ahead[start..end] + [separator]
   adds_cell(before + ahead[..start], separator, ahead[start..end])
-  shifts_one_in(so_far, reversed, ahead[start..end], has_bit(cells.yes, start))
 }
 
 proof fn reads_last_cell(cells: Cells, before: [u8], ahead: [u8], separator: u8, start: Int) {
@@ -403,7 +328,6 @@ proof fn reads_last_cell(cells: Cells, before: [u8], ahead: [u8], separator: u8,
   claim line.parts(separator).last() is some(last) and says(last, has_bit(cells.yes, start))
 
   spec cell = cell_at(ahead, separator, start, cells.size - 1)
-  prove says(cell, has_bit(cells.yes, start))
   prove line == (before + ahead[..start]) + cell
   adds_cell(before + ahead[..start], separator, cell)
 }
@@ -418,9 +342,4 @@ proof fn reads_town(line: [u8], separator: u8, reversed: u64, town: Town) {
   claim are_answers_of(line.parts(separator), town)
 
   reverses_answers(reversed, count)
-  prove every at in 0..count {
-    says(line.parts(separator)[at], has_bit(town.conditions, at))
-  } by {
-    prove ended_cells(line, separator)[at] == line.parts(separator)[at]
-  }
 }
