@@ -49,23 +49,48 @@ longer one, can take far longer, and `--list-merged` has to hold them all in mem
 
 ## What's proved and what's tested
 
-**Proved:** the patterns that the towns are grouped under are just those that the towns have. Which
-towns each group lists is only tested.
+The proofs about the analysis start from the towns as they were read, and end at the lists that the
+report is written from. They cover every run that finishes. They don't show that it will finish, or
+that it won't panic. `stet prove --list-claims` prints the claims.
 
-**Checked on every run,** by a check that is itself only tested:
-- No combination covers a town where the program failed.
-- Each town where it worked is under a combination, unless it failed in an identical town.
-- Without `--allow-unobserved`, every pattern that a combination covers is some town's.
+**Proved** (`analyze` and `Findings` in src/analysis.stet):
+- The merged patterns are exactly those that the plain method gives, each once, with and without
+  `--allow-unobserved`. That goes for their count and for `--list-merged`, and it covers the vector
+  loops that merge. src/method.stet states the plain method, round by round.
+- Each reported combination is one of the merged patterns. So none covers a town where the program
+  failed, and without `--allow-unobserved`, every pattern that one covers is some town's.
+- Any two towns with identical conditions but different outcomes are in one group that's classed as
+  a contradiction. Each group has just the towns with its conditions.
+- A combination's assumptions are just the patterns that it covers and no town has, each once, and
+  their number is right. The test for whether there are any assumptions never misses one.
+- A combination's supporting towns are just those that it covers, in the table's order, and it's
+  right about which of them are under no other combination.
+
+**Proved of each row of the table** (`parse_town` in src/study.stet, `simple_answers` in
+src/scan.stet):
+- Both readers take a row only if each of its answers is a word for yes or no, and they read it as
+  it's written. They're proved against one list of words, and the plain one takes every word on it.
+- A town is only added from a row that was read that way, and a row that's refused isn't passed
+  over. Finding the rows, trimming their cells and joining the cores' parts are only tested.
+
+**Checked on every run,** by a check that's proved right:
+- Each town where the program worked is under a combination, unless it failed in an identical town.
+  If the search missed one, the program would panic and print no report.
 
 **Only tested:**
-- Any two towns with identical conditions but different outcomes are named together in a
-  contradiction.
-- The merged patterns equal those of a plain version, src/plain.tests. The two are compared on every
-  table of up to three conditions, and on random larger ones, with and without unobserved patterns.
-  Tables that are too large for it are compared with src/plain_masks.tests.
-- The chosen set is the smallest when the report says so. It's compared with trying every subset.
-  A search that stops early gives the same set as src/plain_cover.tests does.
-- Reading the table, listing the assumptions and printing the report. The quick reader is compared
-  with the plain one, and the report with src/plain_report.tests. test/full_size.py reads the
-  printed sentences back, and checks them against the table. test/same_answers.py checks that the
-  reports on large tables are just what they were before the program was tuned.
+- The chosen set is the smallest when the report says so. That includes which merged patterns are
+  kept as candidates. It's compared with two exact solvers that start from every merged pattern and
+  share no code with the search: src/plain_cheapest.tests on random tables, and test/smallest.py on
+  tables of 60 to 1,500 towns and 7 to 16 conditions. A search that stops early gives the same set
+  as src/plain_cover.tests does.
+- The order of the combinations, the assumptions and the merged patterns.
+- The rest of reading the table: its header, the towns' names and the messages. The quick reader is
+  compared with the plain one.
+- Putting the findings into sentences, including that each contradiction and each assumption is
+  printed. The report is compared with src/plain_report.tests. test/full_size.py reads the printed
+  sentences back, and checks them against the table. test/same_answers.py checks that the reports on
+  large tables are just what they were before the program was tuned.
+
+Merging is also tested against a textbook version, src/plain.tests, which shares nothing with
+src/method.stet. The longer proofs are in src/goal.stet and src/proofs/, and `stet doc FILE --code`
+prints a module without its proofs.
