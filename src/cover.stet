@@ -103,49 +103,89 @@ fn survey_if_worthwhile(board: Board, branch_count: Size) -> Survey? {
   if is_worthwhile { Survey.new(board) } else { none }
 }
 
-// Tries each way of finishing the current choice. `weight` is that of the candidates that still
-// gain something, and aren't left out.
-simd fn Search.explore(edit self, edit board: Board, weight: Int) {
-  simd512.enable()
+// The candidates that cover one success. One of these branches has to be chosen. Each is left out
+// of the later ones, since by then everything with it has been tried.
+data Fork {
+  branches: List<u32>,
+  survey: Survey?,
 
-  // One of the branches has to be chosen. Each is left out of the later ones, since by then
-  // everything with it has been tried.
+  // The weight of the candidates that still gain something, and aren't left out.
+  on_offer: Int,
+
+  // How many branches have been left out, and how many of those the board has stopped counting.
+  tried: Size = 0,
+  uncounted: Size = 0,
+
+  // The gain of the branch that's being followed.
+  gain: i32 = 0,
+}
+
+fn Fork.new(board: Board, weight: Int) -> Fork {
   branches = board.branches(board.rarest_success())
-  var survey = survey_if_worthwhile(board, branches.size)
-  var on_offer = weight, uncounted: Size = 0
-  for at, id in branches {
+  Fork { survey: survey_if_worthwhile(board, branches.size), branches, on_offer: weight }
+}
+
+fn Fork.put_back(self, edit board: Board) {
+  for id in @branches { board.put_back(id) }
+  for id in @branches[..@uncounted] { board.count_offer(id, 1) }
+}
+
+// Adds the fork's next promising branch to the current choice, and returns the weight that's then
+// on offer. Returns none if the branches or the steps run out first.
+simd fn Search.follow_next(edit self, edit board: Board, edit fork: Fork) -> Int? {
+  simd512.enable()
+  for at in fork.tried..fork.branches.size {
     if @steps_left <= 0 {
       @is_cut_short = true
-      return
+      return none
     }
 
+    id = fork.branches[at]
     gain = board.gains[id]
     board.leave_out(id)
-    on_offer -= board.sizes[id]
+    fork.tried = at + 1
+    fork.on_offer -= board.sizes[id]
     if gain == board.uncovered_count() {
       @keep_if_better(board, id)
       continue
     }
 
-    @pay_for_bound(board, on_offer)
+    @pay_for_bound(board, fork.on_offer)
     budget = @budget().minus(cost_of_one(board, id))
-    if edit survey is some(known) and not known.is_promising(board, id, budget) { continue }
+    if edit fork.survey is some(known) and not known.is_promising(board, id, budget) { continue }
 
     spent = board.cover(id)
-    if survey is not none or is_promising(board, budget) {
-      for earlier in branches[uncounted..at] { board.count_offer(earlier, -1) }
-      uncounted = at
+    if fork.survey is not none or is_promising(board, budget) {
+      for earlier in fork.branches[fork.uncounted..at] { board.count_offer(earlier, -1) }
+      fork.uncounted = at
+      fork.gain = gain
       @current.add(board, id)
-      @explore(edit board, on_offer - spent)
-      if @is_cut_short { return }
-      @current.remove_at(board, @current.ids.size - 1)
+      return fork.on_offer - spent
     }
 
     board.uncover(gain)
   }
 
-  for id in branches { board.put_back(id) }
-  for id in branches[..uncounted] { board.count_offer(id, 1) }
+  none
+}
+
+// Tries each way of making a choice. `weight` is that of all the candidates. A choice can have a
+// fork for each success, which is too many to recurse through.
+fn Search.explore(edit self, edit board: Board, weight: Int) {
+  var forks: List<Fork> = [Fork.new(board, weight)]
+  loop {
+    if @follow_next(edit board, edit forks[forks.size - 1]) is some(on_offer) {
+      forks.push(Fork.new(board, on_offer))
+      continue
+    }
+
+    if @is_cut_short { return }
+
+    forks.remove(forks.size - 1).put_back(edit board)
+    parent = forks.last() else return
+    @current.remove_at(board, @current.ids.size - 1)
+    board.uncover(parent.gain)
+  }
 }
 
 // Among thousands of successes, the steps usually run out before the search has finished even its
