@@ -26,6 +26,11 @@ test "reads what spreadsheets write" {
   expect parse("town\tmayor\tworked\n\"Ash\"\t1\t0\nBay\t0\t1\n") == plain
 }
 
+test "spaces around a quoted cell are ignored too" {
+  expect parse("town, \"mayor, elected\", worked\n \"Ash, Kent\" ,\"yes\"\t, \"no\" \n")
+    == parse("town,\"mayor, elected\",worked\n\"Ash, Kent\",yes,no\n")
+}
+
 test "a missing or unclear answer is never guessed" {
   cell = each("", "?", "2", "0.5", "maybe", "yes no")
   expect refusal("town,mayor,worked\nAsh,{cell},yes")
