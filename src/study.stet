@@ -204,9 +204,7 @@ fn guess_separator(text: Str) -> csv.Separator {
   if text.find_in(other_separators) is none { ',' } else { csv.guess_separator(text) }
 }
 
-pub fn parse(input: [u8]) -> Study {
-  text = decode(input)
-  separator = guess_separator(text)
+fn read_table(text: Str, separator: csv.Separator) -> Study {
   var reader = csv.reader(text, separator)
   header = next_row(edit reader) else fail Invalid { line: 1, message: "the table is empty" }
   header_line = reader.line
@@ -220,4 +218,15 @@ pub fn parse(input: [u8]) -> Study {
 
   last = header.size - 1
   Study { conditions: copy header[1..last], outcome: header[last], towns }
+}
+
+pub fn parse(input: [u8]) -> Study {
+  text = decode(input)
+  separator = guess_separator(text)
+
+  // The readers refuse spaces around a quoted cell. Removing those takes about as long as the rest
+  // of a run, so it's left until a table has been refused. The lines keep their numbers.
+  read_table(text, separator) catch _ {
+    read_table(csv.repair(text, separator, csv.Leniency { trim_around_quotes: true }), separator)
+  }
 }

@@ -29,6 +29,12 @@ test "reads what spreadsheets write" {
 test "spaces around a quoted cell are ignored too" {
   expect parse("town, \"mayor, elected\", worked\n \"Ash, Kent\" ,\"yes\"\t, \"no\" \n")
     == parse("town,\"mayor, elected\",worked\n\"Ash, Kent\",yes,no\n")
+  expect refusal("town, \"a\", worked\n\n \"Ash\" , \" \", no")
+    == "3: \"a\" must be yes or no, but is \"\""
+
+  // A tab that separates cells isn't a space, so the missing answer isn't closed up.
+  expect refusal("town\ta\tworked\n\"Ash\" \t\t\"yes\"\t\"no\"")
+    == "2: expected 3 cells, but found 4"
 }
 
 test "a missing or unclear answer is never guessed" {
