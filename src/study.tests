@@ -26,6 +26,14 @@ test "reads what spreadsheets write" {
   expect parse("town\tmayor\tworked\n\"Ash\"\t1\t0\nBay\t0\t1\n") == plain
 }
 
+test "the separator is found when the names have another one" {
+  expect parse(
+    "town;roads, rail, bus, tram;worked\nAsh, Kent;yes;yes\nBay, Kent;no;no\n"
+  ).conditions == ["roads, rail, bus, tram"]
+  expect parse("town,\tmayor,\tworked\nAsh,\tyes,\tyes\n").conditions == ["mayor"]
+  expect parse(" \ntown|mayor|worked\nAsh|yes|yes\n").conditions == ["mayor"]
+}
+
 test "spaces around a quoted cell are ignored too" {
   expect parse("town, \"mayor, elected\", worked\n \"Ash, Kent\" ,\"yes\"\t, \"no\" \n")
     == parse("town,\"mayor, elected\",worked\n\"Ash, Kent\",yes,no\n")
