@@ -159,6 +159,57 @@ test "the quick reader takes no damaged table that the plain one refuses" (seed:
   }
 }
 
+fn one_of(edit rng: random.Rng, choices: [Text]) -> Text { choices[rng.below(choices.size)] }
+
+// Writes a row in any of the ways that NOTES.md allows, perhaps with an empty row on either side.
+fn written_row(edit rng: random.Rng, cells: [Text], separator: Char) -> Text {
+  spaces: List<Text> = ["", "", " ", if separator == '\t' { "  " } else { "\t" }]
+  empty_rows: List<Text> = ["", "", "\n", " \r\n", "{separator}\"\"{separator}\n"]
+  var row = one_of(edit rng, empty_rows)
+  for at, cell in cells {
+    needs_quotes = cell.contains("{separator}") or cell.has('"') or cell.has('\n')
+    if at > 0 { row.push_char(separator) }
+    row.add(one_of(edit rng, spaces))
+    row.add(if needs_quotes or rng.chance(0.1) { "\"{cell.replace("\"", "\"\"")}\"" } else { cell })
+    row.add(one_of(edit rng, spaces))
+  }
+
+  row + one_of(edit rng, ["\n", "\r\n"]) + one_of(edit rng, empty_rows)
+}
+
+test "a table is read as it was meant, however it's written" (seed: u64) {
+  var rng = random.new(seed)
+  endings: List<Text> = ["", ", Kent", ",a,b,1", ";a;b;no", "|a|b|y", "\ta\tb\t0", " \"é\"", "\nb"]
+  for separator in ",;\t|".chars {
+    column_ending = one_of(edit rng, endings)
+    town_ending = one_of(edit rng, endings)
+    conditions = List.filled_by(1 + rng.below(6), at => "c{at}{column_ending}")
+    var header: List<Text> = ["town"], towns = Towns()
+    header.extend(conditions)
+    header.push("worked")
+    var text = written_row(edit rng, header, separator)
+    for at in 0..1 + rng.below(4) {
+      answers = rng.next() >> (63 - conditions.size)
+      var cells: List<Text> = ["t{at}{town_ending}"]
+      for column in 0..=conditions.size {
+        cells.push(
+          if ((answers >> column) & 1) == 1 {
+            one_of(edit rng, ["yes", "Y", "True", "1"])
+          } else {
+            one_of(edit rng, ["NO", "n", "false", "0"])
+          }
+        )
+      }
+
+      outcome = u64(1) << conditions.size
+      towns.add(cells[0], Town { conditions: answers & ~outcome, worked: answers >= outcome })
+      text.add(written_row(edit rng, cells, separator))
+    }
+
+    expect parse(text) == Study { conditions, outcome: "worked", towns }
+  }
+}
+
 test "two towns have one name, whichever way each is read" {
   (first, second) = each(
     ("Ash Vale 1", "aSH vALE 1"),
