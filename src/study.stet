@@ -204,6 +204,21 @@ fn guess_separator(text: Str) -> csv.Separator {
   if text.find_in(other_separators) is none { ',' } else { csv.guess_separator(text) }
 }
 
+// Tabs come last, since they may just be padding around one of the others.
+const separators: [csv.Separator; 4] = [',', ';', '|', '\t']
+
+// Returns the separator before the answer that ends the table, or none if it doesn't end with one.
+fn last_separator(text: Str) -> csv.Separator? {
+  last = try text.bytes.find_last_where(byte => byte.is_letter() or byte.is_digit())
+  for separator in separators {
+    (_, some(cell)) = text[..last + 1].cut_last(separator) else continue
+    word = unicode.trim(unicode.trim(cell).trim_prefix("\""))
+    if answer_of(word.lower_ascii()) is not none { return separator }
+  }
+
+  none
+}
+
 fn read_table(text: Str, separator: csv.Separator) -> Study {
   var reader = csv.reader(text, separator)
   header = next_row(edit reader) else fail Invalid { line: 1, message: "the table is empty" }
@@ -220,13 +235,25 @@ fn read_table(text: Str, separator: csv.Separator) -> Study {
   Study { conditions: copy header[1..last], outcome: header[last], towns }
 }
 
-pub fn parse(input: [u8]) -> Study {
-  text = decode(input)
-  separator = guess_separator(text)
-
-  // The readers refuse spaces around a quoted cell. Removing those takes about as long as the rest
-  // of a run, so it's left until a table has been refused. The lines keep their numbers.
+// The readers refuse spaces around a quoted cell. Removing those takes about as long as the rest of
+// a run, so it's left until a table has been refused. The lines keep their numbers.
+fn read_padded_table(text: Str, separator: csv.Separator) -> Study {
   read_table(text, separator) catch _ {
     read_table(csv.repair(text, separator, csv.Leniency { trim_around_quotes: true }), separator)
+  }
+}
+
+pub fn parse(input: [u8]) -> Study {
+  text = decode(input)
+  guess = guess_separator(text)
+  read_padded_table(text, guess) catch first {
+    // Separators in the names can mislead the guess, but an answer has none in it.
+    separator = last_separator(text) else guess
+    if separator == guess { fail first }
+
+    // The last row may be the mistake, so believe the reading that gets further.
+    read_padded_table(text, separator) catch second {
+      fail if second.line > first.line { second } else { first }
+    }
   }
 }

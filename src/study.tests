@@ -34,6 +34,12 @@ test "the separator is found when the names have another one" {
   expect parse(" \ntown|mayor|worked\nAsh|yes|yes\n").conditions == ["mayor"]
 }
 
+test "a mistake is placed rightly when the separator is in doubt" {
+  expect refusal("town,a,worked\nAsh,1,1\nBay;0;0\n") == "3: expected 3 cells, but found 1"
+  expect refusal("town;a, b, c, d;worked\nAsh, Kent;1;1\nBay, Kent;?;0\n")
+    == "3: \"a, b, c, d\" must be yes or no, but is \"?\""
+}
+
 test "spaces around a quoted cell are ignored too" {
   expect parse("town, \"mayor, elected\", worked\n \"Ash, Kent\" ,\"yes\"\t, \"no\" \n")
     == parse("town,\"mayor, elected\",worked\n\"Ash, Kent\",yes,no\n")
