@@ -92,6 +92,11 @@ test "says what's wrong with a table, and where" {
   expect refusal(concat(["town,a,worked\nAsh", [u8(0xe9)], ",1,1"])) == "2: the text isn't UTF-8"
 }
 
+test "a table with no header is refused even if its first town has an unclear answer" {
+  expect refusal("Ash,yes,N/A,no\nBay,no,no,yes\nCove,yes,yes,yes\n")
+    == "1: expected the columns' names, but found answers"
+}
+
 test "a mask holds 64 conditions" {
   expect parse(table_with_conditions(64)).towns.all[0].conditions == u64(1) << 63
   expect refusal(table_with_conditions(65))
