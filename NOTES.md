@@ -7,6 +7,9 @@
   successful towns are then left unexplained, and the report says so.
 - **Are 64 conditions enough?** SPEC.md gives no limit. A condition mask is one 64-bit word, so a
   file with more is refused. There's no limit on towns.
+- **Is the first row a header?** Nothing marks it as one. The table is refused if over half of the
+  cells after the first are answers. So `town,M,N,Y` needs a column renamed, and in a table with no
+  header, a first town with half of its answers unclear is taken for the header.
 
 ## Rules that must always hold
 1. The merged patterns are exactly those that the plain method gives.

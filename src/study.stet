@@ -105,8 +105,9 @@ fn check_header(header: [Text], line: Int) {
     fail Invalid { line, message }
   }
 
-  // Without this, a table that has no header would silently lose its first town.
-  if header[1..].all(name => answer_of(name.lower_ascii()) is not none) {
+  // Without this, a table that has no header would silently lose its first town. That town may have
+  // an unclear answer, and a real header may have a name such as "Y", so the majority decides.
+  if 2 * header[1..].count(name => answer_of(name.lower_ascii()) is not none) > header.size - 1 {
     fail Invalid { line, message: "expected the columns' names, but found answers" }
   }
 
