@@ -32,6 +32,8 @@ pub inline fn Towns.prefetch_names(self, towns: [u32]) {
 }
 
 pub inline fn Towns.add(edit self, name: Str, town: Town) {
+  claim @all == old @all + [town]
+
   @all.push(town)
   @names.add(name)
   @name_ends.push(@names.size)
