@@ -7,6 +7,10 @@
   successful towns are then left unexplained, and the report says so.
 - **Are 64 conditions enough?** SPEC.md gives no limit. A condition mask is one 64-bit word, so a
   file with more is refused. There's no limit on towns.
+- **Does the report need the number of merged patterns?** It gives that number, so it finds them
+  all. With `--allow-unobserved` and 64 conditions that few towns have, sixty towns can have over a
+  billion, which takes 40 s or more with no sign of progress. The alternatives are to drop the
+  number and skip patterns too long to be chosen, or to give up at a limit.
 - **Is the first row a header?** Nothing marks it as one. The table is refused if over half of the
   cells after the first are answers. So `town,M,N,Y` needs a column renamed, and in a table with no
   header, a first town with half of its answers unclear is taken for the header.

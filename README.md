@@ -30,7 +30,7 @@ are yes/no, y/n, true/false or 1/0.
 | `--effort N` | Searches for the smallest set for up to N million steps. The default, 200, usually takes well under a second. The report says if it wasn't enough. |
 
 It exits with 1 for a mistake in the table, 2 for a bad option or an unreadable file, and 3 if the
-output couldn't be written.
+output couldn't be written. A closed pipe, as with `| head`, ends it quietly with 141.
 
 ## Speed
 
@@ -44,14 +44,16 @@ These are times on four cores with AVX-512. Without it they're up to a fifth lon
 | 100,000 sites and 16 conditions | | 24 ms | 21 MB |
 
 With `--allow-unobserved`, the number of merged patterns can grow exponentially with the conditions.
-Random tables of sixty towns and 64 conditions took under 50 ms, but an unlucky one that wide, or a
-longer one, can take far longer, and `--list-merged` has to hold them all in memory.
+Random tables of sixty towns and 64 conditions took under 50 ms when half of the answers were yes.
+With one answer in ten different from the rest, they took up to 5 s, and one with a single success
+took 40 s. An unlucky table that wide, or a longer one, can take far longer. `--effort` doesn't
+limit that time, and `--list-merged` has to hold all the patterns in memory.
 
 ## What's proved and what's tested
 
-The proofs about the analysis start from the towns as they were read, and end at the lists that the
-report is written from. They cover every run that finishes. They don't show that it will finish, or
-that it won't panic. `stet prove --list-claims` prints the claims.
+The proofs about the analysis start from the towns and options as they were read, and end at the
+lists that the report is written from. They cover every run that finishes. They don't show that it
+will finish, or that it won't panic. `stet prove --list-claims` prints the claims.
 
 **Proved** (`analyze` and `Findings` in src/analysis.stet):
 - The merged patterns are exactly those that the plain method gives, each once, with and without
@@ -84,8 +86,11 @@ src/scan.stet):
   tables of 60 to 1,500 towns and 7 to 16 conditions. A search that stops early gives the same set
   as src/plain_cover.tests does.
 - The order of the combinations, the assumptions and the merged patterns.
-- The rest of reading the table: its header, the towns' names and the messages. The quick reader is
-  compared with the plain one.
+- The rest of reading the table: its separator, its header, the towns' names and the messages. The
+  quick reader is compared with the plain one.
+- Passing the options on to the analysis, including `--allow-unobserved`.
+- No table is too deep for the stack. test/deepest.py takes each stage as deep as it can go, and the
+  search through 70,000 combinations.
 - Putting the findings into sentences, including that each contradiction and each assumption is
   printed. The report is compared with src/plain_report.tests. test/full_size.py reads the printed
   sentences back, and checks them against the table. test/same_answers.py checks that the reports on
