@@ -1,34 +1,31 @@
 # Notes
 
 ## Open questions
-- **How is a contradiction classed?** SPEC.md says to show towns with identical conditions and
-  different outcomes, but not whether their pattern is a success. It's classed as a failure, since
-  a ministry shouldn't be told that a combination works where it's known to have failed. Its
-  successful towns are then left unexplained, and the report says so.
-- **Are 64 conditions enough?** SPEC.md gives no limit. A condition mask is one 64-bit word, so a
-  file with more is refused. There's no limit on towns.
-- **Does the report need the number of merged patterns?** It gives that number, so it finds them
-  all. With `--allow-unobserved` and 64 conditions that few towns have, sixty towns can have over a
-  billion, which takes 40 s or more with no sign of progress. The alternatives are to drop the
-  number and skip patterns too long to be chosen, or to give up at a limit.
-- **Is the first row a header?** Nothing marks it as one. The table is refused if over half of the
-  cells after the first are answers. So `town,M,N,Y` needs a column renamed, and in a table with no
-  header, a first town with half of its answers unclear is taken for the header.
+None.
 
 ## Rules that must always hold
-1. The merged patterns are exactly those that the plain method gives.
-2. No reported combination covers a town where the program failed.
-3. Towns with identical conditions but different outcomes are always shown.
+1. Under any cut-offs, the merged patterns are exactly those that the plain method gives.
+2. Every combination worked in at least P% of the towns it covers, where P is `--consistency`, and
+   each covered town where it failed is named beside it. At 100%, the default, there's none.
+3. Under any cut-offs, towns with identical conditions but different outcomes are always shown.
 4. A combination that no town has is only relied on if I allow it, and then I'm told which.
-5. Every town where the program worked is under a reported combination, or in a contradiction.
+5. Every town where the program worked is under a combination or, with cut-offs, listed as
+   unexplained, never both. Without cut-offs, the uncovered ones are in contradictions.
 6. A missing or unclear answer is never guessed.
+7. A too-rare pattern is covered only with my permission, and then its towns are named.
 
 ## Other rules
 - "Smallest" means the fewest combinations, and then the fewest conditions in them. Only one such
   set is reported, and the order of the table's rows doesn't affect which.
-- Combinations that cover more successful patterns come first. Towns are in the table's order.
-- With `--allow-unobserved`, a merged pattern that no successful town supports is left out, even
-  from `--list-merged`.
+- The set has to cover the success patterns. Its consistency, and the too-rare patterns that it
+  covers, play no part in choosing it.
+- Combinations that cover more success patterns come first. Towns are in the table's order.
+- With `--allow-unobserved`, a merged pattern that covers no success pattern is left out, even from
+  `--list-merged`.
+- A too-rare pattern is never counted or listed among the patterns that no town has.
+- Either cut-off adds the fit to the report, even at its default. `--truth-table` alone doesn't.
+- The truth table has the highest exact consistency first, then the most towns, and then the pattern
+  whose first town comes earliest.
 - A combination's assumptions are listed in full, as groups of patterns that don't overlap.
 - Cells may be separated by commas, semicolons, tabs or bars. Empty rows, spaces around a cell and
   the case of an answer are ignored.
