@@ -208,11 +208,11 @@ proof fn groups_stand_for_towns(
 
   require every row in successes + failures { grouped.rows.masks.has(row) }
   require every at, group in grouped.groups {
-    successes.has(grouped.rows.masks[at]) == not group.failed
+    successes.has(grouped.rows.masks[at]) == (group.failed == 0)
   }
 
   require every at, group in grouped.groups {
-    failures.has(grouped.rows.masks[at]) == (allow_unobserved and group.failed)
+    failures.has(grouped.rows.masks[at]) == (allow_unobserved and group.failed > 0)
   }
 
   claim every row in successes + failures { is_within(row, all) }
@@ -233,7 +233,9 @@ proof fn groups_stand_for_towns(
     plain.successes.has(row) == (grouped.rows.masks.has(row) and not plain.failures.has(row))
   }
 
-  prove every at, row in grouped.rows.masks { grouped.groups[at].failed == plain.failures.has(row) }
+  prove every at, row in grouped.rows.masks {
+    (grouped.groups[at].failed > 0) == plain.failures.has(row)
+  }
 }
 
 pub fn analyze(study: Study, settings: Settings) -> Findings {

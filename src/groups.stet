@@ -2,8 +2,8 @@
 import ./rows { Rows }
 import ./study { ConditionCount, Town }
 
-// `worked` and `failed` say whether any of its towns had each outcome.
-pub data Group { last_town: u32, worked: Bool = false, failed: Bool = false }
+// `worked` and `failed` count its towns that had each outcome.
+pub data Group { last_town: u32, worked: u32 = 0, failed: u32 = 0 }
 
 // Towns and groups are known by their positions. Groups are in the order of their first towns.
 pub type Groups {
@@ -37,13 +37,15 @@ spec fn Group.sums_up(self, towns: [Town], conditions: u64) -> Bool {
     and (every at, town in towns {
       if town.conditions == conditions { at <= @last_town }
     })
-    and @worked == (any town in towns { town.conditions == conditions and town.worked })
-    and @failed == (any town in towns { town.conditions == conditions and not town.worked })
+    and @worked == towns.count(town => town.conditions == conditions and town.worked)
+    and @failed == towns.count(town => town.conditions == conditions and not town.worked)
 }
 
-pub fn Group.is_success(self) -> Bool { not @failed }
+pub fn Group.town_count(self) -> Int { Int(@worked) + @failed }
 
-pub fn Group.is_contradiction(self) -> Bool { @worked and @failed }
+pub fn Group.is_success(self) -> Bool { @failed == 0 }
+
+pub fn Group.is_contradiction(self) -> Bool { @worked > 0 and @failed > 0 }
 
 pub fn group_towns(count: ConditionCount, towns: [Town]) -> Groups {
   claim result.towns == towns and result.rows.condition_count == count
@@ -78,8 +80,8 @@ pub fn group_towns(count: ConditionCount, towns: [Town]) -> Groups {
 
     edit group = groups[position]
     previous_towns[at] = replace(edit group.last_town, u32(at))
-    group.worked |= town.worked
-    group.failed |= not town.worked
+    group.worked += u32(Int(town.worked))
+    group.failed += u32(Int(not town.worked))
   }
 
   Groups { rows, groups, previous_towns, towns: proof_only(towns) }
@@ -143,6 +145,22 @@ pub fn Groups.classed(self, as_success: Bool) -> List<u64> {
   found
 }
 
+// Compares the shares of their towns where the program worked, exactly, and then their sizes.
+fn Group.ranks_above(self, other: Group) -> Bool {
+  (i128(@worked) * other.town_count(), @town_count())
+    > (i128(other.worked) * @town_count(), other.town_count())
+}
+
+// Returns the groups' positions in the truth table's order. The sort is stable, so groups that tie
+// stay in the order of their first towns.
+pub fn Groups.ranked(self) -> List<Int> {
+  claim is_permutation(result, range_list(0, @groups.size))
+
+  var positions = List.filled_by(@groups.size, at => at)
+  positions.sort_with((a, b) => @groups[a].ranks_above(@groups[b]))
+  positions
+}
+
 test "groups identical towns, wherever they are in the table" {
   grouped = group_towns(2, [
     Town { conditions: 1, worked: true },
@@ -156,4 +174,16 @@ test "groups identical towns, wherever they are in the table" {
   expect grouped.groups.map(group => group.is_success()) == [true, false, false]
   expect grouped.groups.map(group => group.is_contradiction()) == [false, true, false]
   expect grouped.classed(as_success: true) == [1] and grouped.classed(as_success: false) == [2, 3]
+}
+
+test "ranks by exact consistency, then by size, then by the first town" {
+  // The first two would both be printed as 66%, and the larger one is less consistent.
+  outcomes = [(66, 34), (2, 1), (0, 1), (1, 0), (4, 2), (0, 2), (1, 0)]
+  var towns = List<Town>()
+  for row, (worked, failed) in outcomes {
+    towns.grow_by(worked, Town { conditions: u64(7 - row), worked: true })
+    towns.grow_by(failed, Town { conditions: u64(7 - row), worked: false })
+  }
+
+  expect group_towns(3, towns).ranked() == [3, 6, 4, 1, 0, 5, 2]
 }

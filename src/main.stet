@@ -12,6 +12,7 @@ type Millions = Int where 0 <= it <= Int.max_value() / 1_000_000
 data Options {
   file: cli.FileOrDash,    // a CSV table: the town, its yes-or-no conditions, and then the outcome
   allow_unobserved: Bool,  // let combinations assume success in patterns that no town has
+  truth_table: Bool,       // also list each observed pattern, with its class and its towns
   list_merged: Bool,       // also list every merged pattern
   effort: Millions = 200,  // search for the smallest set for up to N million steps
 }
@@ -42,7 +43,7 @@ fn main() -> u8 {
   }
 
   findings = analysis.analyze(parsed, settings)
-  io.with_stdout(printer => report.write(parsed, findings, printer)) catch e {
+  io.with_stdout(printer => report.write(parsed, findings, options.truth_table, printer)) catch e {
     return report_error(3, "the output is incomplete: {e.text()}")
   }
 

@@ -165,3 +165,62 @@ test "the README's example" with scenarios {
     expect output.contains("  Worked in: Elmbury\n  Failed in: Claywick\n")
   })
 }
+
+test "the truth table, without cut-offs" with scenarios {
+  input = """
+    town,mayor,rail,cuts,worked
+    Ash,yes,yes,no,yes
+    Bay,yes,no,no,yes
+    Cove,yes,yes,no,no
+    Dale,yes,yes,no,yes
+    Elm,no,yes,yes,yes
+    Fir,yes,no,no,yes
+    Glen,yes,yes,no,yes
+    Holt,no,yes,yes,no
+    Ivy,no,yes,yes,yes
+    Kent,no,no,yes,no
+    Lea,yes,no,yes,yes
+    Moor,no,no,no,no
+    Nook,no,no,yes,no
+    """
+  with_tool(() => {
+    expect run_command("- --truth-table", input: input) == CommandResult {
+      stdout: """
+        The program worked in 8 of 13 towns, going by the column "worked".
+        The table has 6 patterns of 3 conditions.
+
+        COMBINATIONS
+        The set below covers 3 towns where the program worked, and none where it failed.
+        It was chosen from 1 merged pattern. No smaller set of them covers those towns.
+
+        1. The program worked where "mayor" is present, and "rail" is absent.
+           Supported by 3 towns: Bay, Fir, Lea
+           Under no other combination: all of these
+
+        CONTRADICTIONS
+        These towns have identical conditions but different outcomes. Their patterns are
+        classed as failures, so the successes among them are left unexplained.
+
+        - Outcomes differ where "mayor" and "rail" are present, and "cuts" is absent.
+          Worked in: Ash, Dale, Glen
+          Failed in: Cove
+
+        - Outcomes differ where "rail" and "cuts" are present, and "mayor" is absent.
+          Worked in: Elm, Ivy
+          Failed in: Holt
+
+        ASSUMPTIONS
+        None. No combination covers a pattern that no town has.
+
+        TRUTH TABLE
+        - success, 100% (2 of 2), where "mayor" is present, and "rail" and "cuts" are absent: Bay, Fir
+        - success, 100% (1 of 1), where "mayor" and "cuts" are present, and "rail" is absent: Lea
+        - failure, 75% (3 of 4), where "mayor" and "rail" are present, and "cuts" is absent: Ash, Cove, Dale, Glen
+        - failure, 66% (2 of 3), where "rail" and "cuts" are present, and "mayor" is absent: Elm, Holt, Ivy
+        - failure, 0% (0 of 2), where "cuts" is present, and "mayor" and "rail" are absent: Kent, Nook
+        - failure, 0% (0 of 1), where "mayor", "rail" and "cuts" are absent: Moor
+
+        """,
+    }
+  })
+}

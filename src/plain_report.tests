@@ -192,6 +192,29 @@ fn assumptions(study: Study, chosen: [Pattern], assumed: [Assumed]) -> Text {
   text
 }
 
+fn share(part: Int, whole: Int) -> Text {
+  var percent = 0
+  while (percent + 1) * whole <= 100 * part { percent += 1 }
+
+  "{percent}% ({part.with_commas()} of {whole.with_commas()})"
+}
+
+fn truth_table(study: Study, groups: Groups) -> Text {
+  var lines = List<(F64, Int, Int, Text)>()
+  for conditions, group in groups {
+    names = study.towns.filter(town => town.conditions == conditions).map(town => town.name)
+    class = if group.failed.is_empty() { "success" } else { "failure" }
+    pattern = Pattern.of(conditions, all_conditions(study.condition_count()))
+    line = "- {class}, {share(group.worked.size, names.size)}, {where_clause(study, pattern)}: "
+      + "{town_list(names)}\n"
+
+    // Floats tell apart any two fractions of the size that these tests have.
+    lines.push((-F64(group.worked.size) / F64(names.size), -names.size, lines.size, line))
+  }
+
+  "TRUTH TABLE\n" + lines.sorted_by(line => (line.0, line.1, line.2)).map(line => line.3).join("")
+}
+
 fn merged_patterns(study: Study, merged: [Pattern]) -> Text {
   var text = "MERGED PATTERNS\n"
   if merged.is_empty() { text.add("None.\n") }
@@ -200,7 +223,7 @@ fn merged_patterns(study: Study, merged: [Pattern]) -> Text {
   text
 }
 
-pub fn write(study: Study, merged: Merged, chosen: Cover) -> Text {
+pub fn write(study: Study, merged: Merged, chosen: Cover, with_truth_table: Bool) -> Text {
   findings = Findings { groups: group_towns(study.towns), merged, cover: chosen }
   observed = findings.groups.keys()
   assumed = findings.cover.patterns.map(each => gaps(study.condition_count(), each, observed))
@@ -210,6 +233,7 @@ pub fn write(study: Study, merged: Merged, chosen: Cover) -> Text {
     contradictions(study, findings.groups),
     assumptions(study, findings.cover.patterns, assumed),
   ]
+  if with_truth_table { sections.push(truth_table(study, findings.groups)) }
   if findings.merged.listed is some(listed) { sections.push(merged_patterns(study, listed)) }
   sections.join("\n")
 }

@@ -23,6 +23,11 @@ fn patterns_in_words(count: i128) -> Text {
   if count == 1 { "1 pattern" } else { "{count.text().with_commas()} patterns" }
 }
 
+// Returns words such as `66% (2 of 3)`. The percentage is rounded down.
+fn share_in_words(part: Int, whole: Int) -> Text {
+  "{100 * part / whole}% ({part.with_commas()} of {whole.with_commas()})"
+}
+
 // The part of the report that's yet to be passed on. `conditions` has their names, quoted.
 type Page { study: read Study, conditions: List<Text>, text: Text = "" }
 
@@ -204,6 +209,20 @@ fn Page.add_assumptions<E>(edit self, findings: Findings, send: fn([u8]) fails E
   }
 }
 
+fn Page.add_truth_table<E>(edit self, grouped: Groups, send: fn([u8]) fails E) {
+  @add("\nTRUTH TABLE\n")
+  for at in grouped.ranked() {
+    group = grouped.groups[at]
+    @add(if group.is_success() { "- success, " } else { "- failure, " })
+    @add("{share_in_words(group.worked, group.town_count())}, ")
+    @add_where(Pattern.of(grouped.rows.masks[at], all_conditions(@study.condition_count())))
+    @add(": ")
+    @add_towns(grouped.towns_of(at))
+    @add("\n")
+    @send_if_full(send)
+  }
+}
+
 fn Page.add_merged_patterns<E>(edit self, merged: [Pattern], send: fn([u8]) fails E) {
   @add("\nMERGED PATTERNS\n")
   if merged.is_empty() { @add("None.\n") }
@@ -215,12 +234,13 @@ fn Page.add_merged_patterns<E>(edit self, merged: [Pattern], send: fn([u8]) fail
   }
 }
 
-pub fn write<E>(study: Study, findings: Findings, send: fn([u8]) fails E) {
+pub fn write<E>(study: Study, findings: Findings, truth_table: Bool, send: fn([u8]) fails E) {
   var page = Page.new(study)
   page.add_summary(findings.groups)
   page.add_combinations(findings, send)
   page.add_contradictions(findings.groups, send)
   page.add_assumptions(findings, send)
+  if truth_table { page.add_truth_table(findings.groups, send) }
   if findings.merged.listed is some(listed) { page.add_merged_patterns(listed, send) }
   send(page.text)
 }

@@ -40,7 +40,13 @@ test "a name can't pass for two, start a line or control the terminal" {
   expect quoted("a\nb") == "\"a\u{fffd}b\""
 }
 
-fn check_against_plain(seed: u64, count: Int, town_count: Size, settings: Settings) {
+fn check_against_plain(
+  seed: u64,
+  count: Int,
+  town_count: Size,
+  settings: Settings,
+  truth_table: Bool,
+) {
   var rng = random.new(seed)
   oddities: List<Text> = [
     "",
@@ -64,17 +70,24 @@ fn check_against_plain(seed: u64, count: Int, town_count: Size, settings: Settin
   tuned = study_of(conditions, towns)
   findings = analyze(tuned, settings)
   var report = List<u8>()
-  write(tuned, findings, piece => report.extend(piece))
+  write(tuned, findings, truth_table, piece => report.extend(piece))
   plain = plain_report.Study { conditions, outcome: "worked", towns }
-  expect report.utf8_lossy() == plain_report.write(plain, findings.merged, findings.cover)
+  expect report.utf8_lossy()
+    == plain_report.write(plain, findings.merged, findings.cover, truth_table)
 }
 
-test "equals the plain report" (seed: u64, size: u8, allow_unobserved: Bool, list_merged: Bool) {
+test "equals the plain report" (
+  seed: u64,
+  size: u8,
+  allow_unobserved: Bool,
+  list_merged: Bool,
+  truth_table: Bool,
+) {
   settings = Settings { allow_unobserved, list_merged, search_steps: 1000 }
-  check_against_plain(seed, 1 + Int(size) % 8, 1 + Int(size) / 8, settings)
+  check_against_plain(seed, 1 + Int(size) % 8, 1 + Int(size) / 8, settings, truth_table)
 }
 
 test "equals the plain report when it takes several pieces" {
   settings = Settings { allow_unobserved: true, list_merged: true, search_steps: 1000 }
-  check_against_plain(1, 64, 4, settings)
+  check_against_plain(1, 64, 4, settings, truth_table: each(false, true))
 }
