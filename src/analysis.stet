@@ -1,17 +1,23 @@
 // Takes a study through grouping, merging and choosing, and checks the answer before it's reported.
 import sorted/numbers
 import ./cover { Cover }
+import ./cutoffs { Cutoffs }
 import ./groups { Groups, group_towns }
 import ./merge
 import ./merged { Merged }
-import ./method { Method, method_for, same_rows_give_same }
+import ./method { Method, class_in, method_for, same_rows_give_same }
 import ./pattern { Pattern, all_conditions, is_within }
 import ./rows { Rows }
 import ./sorting { sorted_patterns }
 import ./study { Study }
 import ./unobserved { counting_finds_gaps, gaps, is_row_of, row_count, times_covered, total_rows }
 
-pub data Settings { allow_unobserved: Bool, list_merged: Bool, search_steps: Int }
+pub data Settings {
+  allow_unobserved: Bool,
+  list_merged: Bool,
+  search_steps: Int,
+  cutoffs: Cutoffs = Cutoffs {},
+}
 
 pub type Findings {
   pub readonly groups: Groups,
@@ -55,13 +61,22 @@ fn Findings.new(take grouped: Groups, take merged: Merged, take chosen: Cover) -
   Findings { groups: grouped, merged, cover: chosen, covered, times_covered }
 }
 
-fn Findings.covers_just_the_successes(self) -> Bool {
-  claim result == every at, group in @groups.groups {
-    is_covered(@cover.patterns, @groups.rows.masks[at]) == group.is_success()
+// Tests that every success is covered and no failure is. A too-rare pattern needs permission.
+fn Findings.follows_the_classes(self, allow_unobserved: Bool) -> Bool {
+  claim result == every at, row in @groups.rows.masks {
+    match @groups.class_of(at) {
+      :success => is_covered(@cover.patterns, row)
+      :too_rare => allow_unobserved or not is_covered(@cover.patterns, row)
+      :failure => not is_covered(@cover.patterns, row)
+    }
   }
 
   var is_right = true
-  for at, group in @groups.groups { is_right &= (@times_covered[at] > 0) == group.is_success() }
+  for at, times in @times_covered {
+    class = @groups.class_of(at)
+    is_right &= ((times > 0) == (class == :success)) | (allow_unobserved & (class == :too_rare))
+  }
+
   is_right
 }
 
@@ -203,16 +218,16 @@ proof fn groups_stand_for_towns(
   allow_unobserved: Bool,
 ) {
   spec all = all_conditions(grouped.rows.condition_count)
-  spec plain = method_for(all, grouped.towns, allow_unobserved)
+  spec plain = method_for(all, grouped.towns, grouped.cutoffs, allow_unobserved)
   spec by_groups = Method { all, successes, failures, allow_unobserved }
 
   require every row in successes + failures { grouped.rows.masks.has(row) }
-  require every at, group in grouped.groups {
-    successes.has(grouped.rows.masks[at]) == (group.failed == 0)
+  require every at, row in grouped.rows.masks {
+    successes.has(row) == (grouped.class_of(at) == :success)
   }
 
-  require every at, group in grouped.groups {
-    failures.has(grouped.rows.masks[at]) == (allow_unobserved and group.failed > 0)
+  require every at, row in grouped.rows.masks {
+    failures.has(row) == (allow_unobserved and grouped.class_of(at) == :failure)
   }
 
   claim every row in successes + failures { is_within(row, all) }
@@ -226,21 +241,26 @@ proof fn groups_stand_for_towns(
 
   prove every row: u64 {
     plain.failures.has(row)
-      == any town in grouped.towns { town.conditions == row and not town.worked }
+      == (grouped.rows.masks.has(row) and class_in(grouped.towns, row, grouped.cutoffs) == :failure)
   }
 
   prove every row: u64 {
-    plain.successes.has(row) == (grouped.rows.masks.has(row) and not plain.failures.has(row))
+    plain.successes.has(row)
+      == (grouped.rows.masks.has(row) and class_in(grouped.towns, row, grouped.cutoffs) == :success)
   }
 
   prove every at, row in grouped.rows.masks {
-    (grouped.groups[at].failed > 0) == plain.failures.has(row)
+    grouped.class_of(at) == class_in(grouped.towns, row, grouped.cutoffs)
   }
 }
 
 pub fn analyze(study: Study, settings: Settings) -> Findings {
-  spec plain =
-    method_for(all_conditions(study.condition_count()), study.towns.all, settings.allow_unobserved)
+  spec plain = method_for(
+    all_conditions(study.condition_count()),
+    study.towns.all,
+    settings.cutoffs,
+    settings.allow_unobserved,
+  )
 
   // The merged patterns are just those that the plain method gives, each once. They're counted,
   // they're listed if that was asked for, and the combinations are among them.
@@ -254,17 +274,30 @@ pub fn analyze(study: Study, settings: Settings) -> Findings {
   // What `Findings` claims of its towns is about this table's.
   claim result.groups.towns == study.towns.all
     and result.groups.rows.condition_count == study.condition_count()
+    and result.groups.cutoffs == settings.cutoffs
 
-  // No combination covers a town where the program failed.
+  // Every success is covered, and no failure is. A too-rare pattern is only covered with
+  // permission.
   claim every town in study.towns.all {
-    if not town.worked {
+    match class_in(study.towns.all, town.conditions, settings.cutoffs) {
+      :success => is_covered(result.cover.patterns, town.conditions)
+      :too_rare =>
+        settings.allow_unobserved or not is_covered(result.cover.patterns, town.conditions)
+      :failure => not is_covered(result.cover.patterns, town.conditions)
+    }
+  }
+
+  // At 100%, no combination covers a town where the program failed.
+  claim every town in study.towns.all {
+    if settings.cutoffs.consistency == 100 and not town.worked {
       every combination in result.cover.patterns { not combination.covers(town.conditions) }
     }
   }
 
-  // Each town where it worked is under a combination, unless it failed in an identical town.
+  // With no minimum, each town where it worked is under a combination, unless it failed in an
+  // identical town.
   claim every town in study.towns.all {
-    if town.worked {
+    if settings.cutoffs.min_towns == 1 and town.worked {
       is_covered(result.cover.patterns, town.conditions)
         or any twin in study.towns.all { twin.conditions == town.conditions and not twin.worked }
     }
@@ -293,15 +326,15 @@ pub fn analyze(study: Study, settings: Settings) -> Findings {
   }
 
   count = study.condition_count()
-  grouped = group_towns(count, study.towns.all)
+  grouped = group_towns(count, study.towns.all, settings.cutoffs)
 
   // Each town's position fits the lists of towns.
   prove study.towns.all.size <= 1 << 32
 
   // These are sorted so that the order of the table's rows can't affect the answer.
-  successes = grouped.classed(as_success: true).sorted()
+  successes = grouped.classed(:success).sorted()
   merged = if settings.allow_unobserved {
-    failures = grouped.classed(as_success: false)
+    failures = grouped.classed(:failure)
     proof groups_stand_for_towns(grouped, successes, failures, allow_unobserved: true)
     merge.with_unobserved(count, successes, failures, settings.list_merged)
   } else {
@@ -313,8 +346,8 @@ pub fn analyze(study: Study, settings: Settings) -> Findings {
 
   chosen = cover.choose(merged.shortest, Rows.of(count, successes), settings.search_steps)
   findings = Findings.new(grouped, merged, chosen)
-  if not findings.covers_just_the_successes() {
-    panic("the combinations miss a success or cover a failure")
+  if not findings.follows_the_classes(settings.allow_unobserved) {
+    panic("the combinations miss a success, or cover a pattern that they mustn't")
   }
 
   if not settings.allow_unobserved and not findings.is_all_observed() {

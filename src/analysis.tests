@@ -1,3 +1,5 @@
+import ./cutoffs { Consistency }
+import ./plain
 import ./study { Town, Towns }
 
 type Row = u8 where it < 16
@@ -43,17 +45,83 @@ test "the order of the towns doesn't matter" (rows: List<(Row, Bool)>, allow_uno
     == analyze(study_of(rows.reversed()), settings).cover
 }
 
-fn findings_with(combinations: [Pattern]) -> Findings {
-  grouped = group_towns(4, study_of([(1, true), (3, false), (5, true), (5, false)]).towns.all)
+// Few enough towns that a minimum makes some patterns too rare, and leaves others.
+type Few = Int where 1 <= it <= 4
+
+// Each kind of town is repeated, so that patterns come out on both sides of each cut-off.
+fn repeated(kinds: [(Row, Bool, Few)]) -> List<(Row, Bool)> {
+  kinds.flat_map(((row, worked, count)) => List.filled(count, (row, worked)))
+}
+
+test "under any cut-offs, the merged patterns are the textbook's" (
+  kinds: List<(Row, Bool, Few)>,
+  consistency: Consistency,
+  min_towns: Few,
+  allow_unobserved: Bool,
+) {
+  rows = repeated(kinds)
+  var successes = List<Text>(), failures = List<Text>()
+  for row in Set.of(rows.map(town => town.0)) {
+    town_count = rows.count(town => town.0 == row)
+    if 100 * rows.count(town => town == (row, true)) / town_count < consistency {
+      failures.push(plain.spell_row(4, row))
+    } else if town_count >= min_towns {
+      successes.push(plain.spell_row(4, row))
+    }
+  }
+
+  cutoffs = Cutoffs.of(consistency, min_towns)
+  settings = Settings { ..usual, allow_unobserved, list_merged: true, cutoffs }
+  listed = analyze(study_of(rows), settings).merged.listed else panic("they were asked for")
+  expect listed.map(each => plain.spell(4, each.fixed, each.present)).sorted()
+    == if allow_unobserved {
+      plain.merge_with_unobserved(4, successes, failures)
+    } else {
+      plain.merge_all(successes)
+    }
+}
+
+test "every combination worked in enough of its towns, and rare ones need permission" (
+  kinds: List<(Row, Bool, Few)>,
+  consistency: Consistency,
+  min_towns: Few,
+  allow_unobserved: Bool,
+) {
+  rows = repeated(kinds)
+  settings = Settings { ..usual, allow_unobserved, cutoffs: Cutoffs.of(consistency, min_towns) }
+  for combination in analyze(study_of(rows), settings).cover.patterns {
+    covered = rows.filter(town => combination.covers(town.0))
+    expect 100 * covered.count(town => town.1) >= consistency * covered.size > 0
+    expect allow_unobserved
+      or covered.all(town => rows.count(twin => twin.0 == town.0) >= min_towns)
+  }
+}
+
+fn findings_for(rows: [(Row, Bool)], cutoffs: Cutoffs, combinations: [Pattern]) -> Findings {
+  grouped = group_towns(4, study_of(rows).towns.all, cutoffs)
   chosen = Cover { patterns: copy combinations, is_smallest: true }
   Findings.new(grouped, Merged.of([], list_all: false), chosen)
 }
 
+fn findings_with(combinations: [Pattern]) -> Findings {
+  findings_for([(1, true), (3, false), (5, true), (5, false)], Cutoffs {}, combinations)
+}
+
 test "the check rejects a covered failure, a covered contradiction and a missed success" {
-  expect findings_with([Pattern.of(1, 0b111)]).covers_just_the_successes()
-  expect not findings_with([Pattern.of(1, 0b101)]).covers_just_the_successes()
-  expect not findings_with([Pattern.of(1, 0b011)]).covers_just_the_successes()
-  expect not findings_with([]).covers_just_the_successes()
+  allow_unobserved = each(false, true)
+  expect findings_with([Pattern.of(1, 0b111)]).follows_the_classes(allow_unobserved)
+  expect not findings_with([Pattern.of(1, 0b101)]).follows_the_classes(allow_unobserved)
+  expect not findings_with([Pattern.of(1, 0b011)]).follows_the_classes(allow_unobserved)
+  expect not findings_with([]).follows_the_classes(allow_unobserved)
+}
+
+test "the check rejects a too-rare pattern that's covered without permission" {
+  allow_unobserved = each(false, true)
+  rows: List<(Row, Bool)> = [(1, true), (1, true), (3, true)]
+  narrow = findings_for(rows, Cutoffs.of(none, 2), [Pattern.of(1, 0b11)])
+  wide = findings_for(rows, Cutoffs.of(none, 2), [Pattern.of(1, 0b01)])
+  expect narrow.follows_the_classes(allow_unobserved)
+  expect wide.follows_the_classes(allow_unobserved) == allow_unobserved
 }
 
 test "the check finds a combination that covers an unobserved row" (fixed: Row, present: Row) {
@@ -64,7 +132,7 @@ test "the check finds a combination that covers an unobserved row" (fixed: Row, 
 }
 
 test "one town doesn't observe all of 2^64 rows" {
-  grouped = group_towns(64, study_of([(5, true)]).towns.all)
+  grouped = group_towns(64, study_of([(5, true)]).towns.all, Cutoffs {})
   everything = Cover { patterns: [Pattern { fixed: 0, present: 0 }], is_smallest: true }
   expect not Findings.new(grouped, Merged.of([], list_all: false), everything).is_all_observed()
 }

@@ -1,4 +1,6 @@
 // Groups the towns that have identical conditions, and classes each group by its outcomes.
+import ./cutoffs { Class, Cutoffs }
+import ./method { class_in }
 import ./rows { Rows }
 import ./study { ConditionCount, Town }
 
@@ -10,6 +12,7 @@ pub type Groups {
   // The conditions that each group's towns share.
   pub readonly rows: Rows,
   pub readonly groups: List<Group>,
+  pub readonly cutoffs: Cutoffs,
 
   // For each town, the one before it in its group, or itself if it's the first.
   previous_towns: List<u32>,
@@ -43,12 +46,10 @@ spec fn Group.sums_up(self, towns: [Town], conditions: u64) -> Bool {
 
 pub fn Group.town_count(self) -> Int { Int(@worked) + @failed }
 
-pub fn Group.is_success(self) -> Bool { @failed == 0 }
-
 pub fn Group.is_contradiction(self) -> Bool { @worked > 0 and @failed > 0 }
 
-pub fn group_towns(count: ConditionCount, towns: [Town]) -> Groups {
-  claim result.towns == towns and result.rows.condition_count == count
+pub fn group_towns(count: ConditionCount, towns: [Town], cutoffs: Cutoffs) -> Groups {
+  claim result.towns == towns and result.rows.condition_count == count and result.cutoffs == cutoffs
   claim towns.size <= 1 << 32
 
   // Each town is listed in the group that has its conditions, and in no other.
@@ -64,8 +65,7 @@ pub fn group_towns(count: ConditionCount, towns: [Town]) -> Groups {
   }
 
   claim every group in 0..result.groups.size {
-    result.groups[group].is_success()
-      == every town in towns { town.conditions != result.rows.masks[group] or town.worked }
+    result.class_of(group) == class_in(towns, result.rows.masks[group], cutoffs)
   }
 
   var rows = Rows.new(count, towns.size), groups = List<Group>()
@@ -84,7 +84,13 @@ pub fn group_towns(count: ConditionCount, towns: [Town]) -> Groups {
     group.failed += u32(Int(not town.worked))
   }
 
-  Groups { rows, groups, previous_towns, towns: proof_only(towns) }
+  Groups { rows, groups, cutoffs, previous_towns, towns: proof_only(towns) }
+}
+
+pub inline fn Groups.class_of(self, group: Size) -> Class {
+  require group < @groups.size
+
+  @cutoffs.class_of(@groups[group].worked, @groups[group].failed)
 }
 
 // Visits the group's towns, from the last to the first.
@@ -121,24 +127,21 @@ pub fn Groups.towns_of(self, group: Size) -> List<u32> {
   towns
 }
 
-// Returns the conditions of the successes, or those of the failures. Contradictions are classed as
-// failures too.
-pub fn Groups.classed(self, as_success: Bool) -> List<u64> {
+// Returns the conditions of the groups in one class.
+pub fn Groups.classed(self, class: Class) -> List<u64> {
   claim result.all_distinct(row => row)
   claim every row in result { @rows.masks.has(row) }
-  claim every at, group in @groups {
-    result.has(@rows.masks[at]) == (group.is_success() == as_success)
-  }
+  claim every at, row in @rows.masks { result.has(row) == (@class_of(at) == class) }
 
   var found = List.filled(@groups.size, u64(0)), count: Size = 0
-  for at, group in @groups {
+  for at in 0..@groups.size {
     invariant every row in found[..count] { @rows.masks[..at].has(row) }
     invariant every earlier in 0..at {
-      found[..count].has(@rows.masks[earlier]) == (@groups[earlier].is_success() == as_success)
+      found[..count].has(@rows.masks[earlier]) == (@class_of(earlier) == class)
     }
 
     found[count] = @rows.masks[at]
-    count += Int(group.is_success() == as_success)
+    count += Int(@class_of(at) == class)
   }
 
   found.truncate(count)
@@ -162,18 +165,19 @@ pub fn Groups.ranked(self) -> List<Int> {
 }
 
 test "groups identical towns, wherever they are in the table" {
-  grouped = group_towns(2, [
+  towns = [
     Town { conditions: 1, worked: true },
     Town { conditions: 2, worked: true },
     Town { conditions: 3, worked: false },
     Town { conditions: 1, worked: true },
     Town { conditions: 2, worked: false },
-  ])
+  ]
 
+  grouped = group_towns(2, towns, Cutoffs {})
   expect List.filled_by(3, group => grouped.towns_of(group)) == [[0, 3], [1, 4], [2]]
-  expect grouped.groups.map(group => group.is_success()) == [true, false, false]
+  expect List.filled_by(3, group => grouped.class_of(group)) == [:success, :failure, :failure]
   expect grouped.groups.map(group => group.is_contradiction()) == [false, true, false]
-  expect grouped.classed(as_success: true) == [1] and grouped.classed(as_success: false) == [2, 3]
+  expect grouped.classed(:success) == [1] and grouped.classed(:failure) == [2, 3]
 }
 
 test "ranks by exact consistency, then by size, then by the first town" {
@@ -185,5 +189,5 @@ test "ranks by exact consistency, then by size, then by the first town" {
     towns.grow_by(failed, Town { conditions: u64(7 - row), worked: false })
   }
 
-  expect group_towns(3, towns).ranked() == [3, 6, 4, 1, 0, 5, 2]
+  expect group_towns(3, towns, Cutoffs {}).ranked() == [3, 6, 4, 1, 0, 5, 2]
 }

@@ -1,14 +1,34 @@
 // The plain method, which the claims about merging refer to. None of this is compiled.
+import ./cutoffs { Class, Cutoffs }
 import ./pattern { Pattern, first_condition, is_single, is_within, one_fewer }
 import ./study { Town }
 
 // `all` is the mask of the study's conditions.
 pub spec data Method { all: u64, successes: List<u64>, failures: List<u64>, allow_unobserved: Bool }
 
-// The plain method for a table. A row is a success if it has towns, and none of them failed.
-pub spec fn method_for(all: u64, towns: [Town], allow_unobserved: Bool) -> Method {
-  failures = towns.filter(town => not town.worked).map(town => town.conditions)
-  successes = towns.map(town => town.conditions).filter(row => not failures.has(row))
+// The class of a row that some town has.
+pub spec fn class_in(towns: [Town], row: u64, cutoffs: Cutoffs) -> Class {
+  town_count = towns.count(town => town.conditions == row)
+  worked = towns.count(town => town.conditions == row and town.worked)
+  if 100 * worked < cutoffs.consistency * town_count {
+    :failure
+  } else if town_count < cutoffs.min_towns {
+    :too_rare
+  } else {
+    :success
+  }
+}
+
+// The plain method for a table. A too-rare row is in neither list, just as an unobserved one is.
+pub spec fn method_for(
+  all: u64,
+  towns: [Town],
+  cutoffs: Cutoffs,
+  allow_unobserved: Bool,
+) -> Method {
+  rows = towns.map(town => town.conditions)
+  successes = rows.filter(row => class_in(towns, row, cutoffs) == :success)
+  failures = rows.filter(row => class_in(towns, row, cutoffs) == :failure)
   Method { all, successes, failures, allow_unobserved }
 }
 
@@ -56,28 +76,35 @@ pub spec fn Method.gives_just(self, patterns: [Pattern]) -> Bool {
   every pattern: Pattern { patterns.count_of(pattern) == Int(@gives(pattern)) }
 }
 
-// Whatever the method gives covers no town where the program failed. Without permission, it covers
-// only rows that some town has. So those rules don't rest on the checks that `analyze` ends with.
+// Whatever the method gives covers no failure. Without permission, it covers only rows that some
+// town has, and that are successes. So those rules don't rest on the checks that `analyze` ends
+// with.
 pub proof fn gives_nothing_harmful(
   all: u64,
   towns: [Town],
+  cutoffs: Cutoffs,
   allow_unobserved: Bool,
   pattern: Pattern,
 ) {
-  spec method = method_for(all, towns, allow_unobserved)
+  spec method = method_for(all, towns, cutoffs, allow_unobserved)
 
   require method.gives(pattern), every town in towns { is_within(town.conditions, all) }
 
-  claim every town in towns { town.worked or not pattern.covers(town.conditions) }
+  claim every town in towns {
+    if pattern.covers(town.conditions) { class_in(towns, town.conditions, cutoffs) != :failure }
+  }
+
   claim allow_unobserved or every row: u64 {
     if is_within(row, all) and pattern.covers(row) {
-      any town in towns { town.conditions == row }
+      (any town in towns { town.conditions == row }) and class_in(towns, row, cutoffs) == :success
     }
   }
 
   gives_primes(method, pattern)
   unfold method.makes(pattern.fixed, pattern.present)
-  prove every town in towns { town.worked or not method.starts_with(town.conditions) }
+  prove every town in towns {
+    if method.starts_with(town.conditions) { class_in(towns, town.conditions, cutoffs) != :failure }
+  }
 }
 
 // The rest of this file describes the same patterns without the rounds, which suits the proofs.

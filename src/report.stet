@@ -213,8 +213,7 @@ fn Page.add_truth_table<E>(edit self, grouped: Groups, send: fn([u8]) fails E) {
   @add("\nTRUTH TABLE\n")
   for at in grouped.ranked() {
     group = grouped.groups[at]
-    @add(if group.is_success() { "- success, " } else { "- failure, " })
-    @add("{share_in_words(group.worked, group.town_count())}, ")
+    @add("- {grouped.class_of(at).in_words}, {share_in_words(group.worked, group.town_count())}, ")
     @add_where(Pattern.of(grouped.rows.masks[at], all_conditions(@study.condition_count())))
     @add(": ")
     @add_towns(grouped.towns_of(at))
