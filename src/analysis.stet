@@ -9,7 +9,7 @@ import ./method { Method, class_in, method_for, same_rows_give_same }
 import ./pattern { Pattern, all_conditions, is_within }
 import ./rows { Rows }
 import ./sorting { sorted_patterns }
-import ./study { Study }
+import ./study { Study, Town }
 import ./unobserved { counting_finds_gaps, gaps, is_row_of, row_count, times_covered, total_rows }
 
 pub data Settings {
@@ -117,7 +117,7 @@ spec fn Findings.mark_of(self, town: Int) -> Int {
 }
 
 // Returns the marks of the towns under one of the combinations, in the table's order.
-pub fn Findings.supporters(self, index: Size) -> List<u64> {
+pub fn Findings.towns_under(self, index: Size) -> List<u64> {
   require index < @cover.patterns.size
   claim result.is_sorted() and result.all_distinct(mark => mark)
   claim every mark: u64 {
@@ -165,6 +165,82 @@ pub fn Findings.supporters(self, index: Size) -> List<u64> {
   marked
 }
 
+// The towns under a combination, in the table's order. `only_here` is those that worked and are
+// under no other combination, and `too_rare` has towns with either outcome.
+pub data Evidence {
+  worked: List<u32>,
+  only_here: List<u32>,
+  failed: List<u32>,
+  too_rare: List<u32>,
+}
+
+pub fn Findings.evidence(self, index: Size) -> Evidence {
+  spec towns = @groups.towns
+  spec combination = @cover.patterns[index]
+
+  require index < @cover.patterns.size
+  claim lists_just(
+    result.worked,
+    towns,
+    town => combination.covers(town.conditions) and town.worked,
+  )
+  claim lists_just(
+    result.failed,
+    towns,
+    town => combination.covers(town.conditions) and not town.worked,
+  )
+  claim lists_just(result.only_here, towns, town => {
+    combination.covers(town.conditions)
+      and town.worked
+      and times_covered(@cover.patterns, town.conditions) == 1
+  })
+
+  claim lists_just(result.too_rare, towns, town => {
+    combination.covers(town.conditions)
+      and class_in(towns, town.conditions, @groups.cutoffs) == :too_rare
+  })
+
+  under = @towns_under(index).map(mark => u32(mark / 2))
+  worked = under.filter(town => @groups.towns[town].worked)
+  Evidence {
+    only_here: worked.filter(town => @times_covered[@groups.group_of(town)] == 1),
+    worked,
+    failed: under.filter(town => not @groups.towns[town].worked),
+    too_rare: under.filter(town => @groups.class_of(@groups.group_of(town)) == :too_rare),
+  }
+}
+
+// Returns the towns where the program worked that are under no combination.
+pub fn Findings.unexplained(self) -> List<u32> {
+  claim lists_just(
+    result,
+    @groups.towns,
+    town => town.worked and not is_covered(@cover.patterns, town.conditions),
+  )
+
+  List
+    .filled_by(@groups.towns.size, town => u32(town))
+    .filter(town => @groups.towns[town].worked and @times_covered[@groups.group_of(town)] == 0)
+}
+
+// Counts the towns under any combination where the program worked, and those where it failed.
+pub fn Findings.covered_outcomes(self) -> (Int, Int) {
+  claim result.0
+    == @groups.towns.count(town => is_covered(@cover.patterns, town.conditions) and town.worked)
+  claim result.1
+    == @groups.towns.count(town => is_covered(@cover.patterns, town.conditions) and not town.worked)
+
+  var worked = 0, failed = 0
+  for at, group in @groups.groups {
+    if @times_covered[at] > 0 {
+      worked += group.worked
+      failed += group.failed
+    }
+  }
+
+  (worked, failed)
+}
+
 // Returns how many rows that no town has are under one of the combinations.
 pub fn Findings.assumed_count(self, index: Size) -> i128 {
   require index < @cover.patterns.size
@@ -190,6 +266,13 @@ pub fn Findings.assumptions(self, index: Size) -> List<Pattern> {
 
   inside = @covered[index].map(group => @groups.rows.masks[group])
   sorted_patterns(gaps(@groups.rows.condition_count, @cover.patterns[index], inside))
+}
+
+// True if the list has the position of each town that passes the test, in order, and no others.
+spec fn lists_just(positions: [u32], towns: [Town], passes: fn(Town) -> Bool) -> Bool {
+  positions.is_sorted()
+    and positions.all_distinct(position => position)
+    and every at: u32 { positions.has(at) == (at < towns.size and passes(towns[at])) }
 }
 
 spec fn is_observed(rows: Rows, combination: Pattern) -> Bool {

@@ -1,6 +1,6 @@
 import ./cutoffs { Consistency }
 import ./plain
-import ./study { Town, Towns }
+import ./study { Towns }
 
 type Row = u8 where it < 16
 
@@ -97,14 +97,35 @@ test "every combination worked in enough of its towns, and rare ones need permis
   }
 }
 
-fn findings_for(rows: [(Row, Bool)], cutoffs: Cutoffs, combinations: [Pattern]) -> Findings {
-  grouped = group_towns(4, study_of(rows).towns.all, cutoffs)
+test "finds the towns on each side of the answer, and counts each of them once" {
+  // Rows 1 and 2 are successes, 3 is too rare and under both combinations, and 0 is a failure.
+  towns = study_of(
+    repeated([(2, true, 4), (3, true, 2), (0, true, 1), (1, true, 3), (3, false, 1)])
+      + [(1, false), (0, false)]
+  ).towns.all
+  findings = findings_for(towns, Cutoffs.of(60, 4), [Pattern.of(1, 0b01), Pattern.of(2, 0b10)])
+  expect findings.evidence(0) == Evidence {
+    worked: [4, 5, 7, 8, 9],
+    only_here: [7, 8, 9],
+    failed: [10, 11],
+    too_rare: [4, 5, 10],
+  }
+
+  expect findings.evidence(1).failed == [10]
+  expect findings.covered_outcomes() == (9, 2)
+  expect findings.unexplained() == [6]
+}
+
+fn findings_for(towns: [Town], cutoffs: Cutoffs, combinations: [Pattern]) -> Findings {
+  grouped = group_towns(4, towns, cutoffs)
   chosen = Cover { patterns: copy combinations, is_smallest: true }
   Findings.new(grouped, Merged.of([], list_all: false), chosen)
 }
 
+const four_towns = study_of([(1, true), (3, false), (5, true), (5, false)]).towns.all
+
 fn findings_with(combinations: [Pattern]) -> Findings {
-  findings_for([(1, true), (3, false), (5, true), (5, false)], Cutoffs {}, combinations)
+  findings_for(four_towns, Cutoffs {}, combinations)
 }
 
 test "the check rejects a covered failure, a covered contradiction and a missed success" {
@@ -117,9 +138,9 @@ test "the check rejects a covered failure, a covered contradiction and a missed 
 
 test "the check rejects a too-rare pattern that's covered without permission" {
   allow_unobserved = each(false, true)
-  rows: List<(Row, Bool)> = [(1, true), (1, true), (3, true)]
-  narrow = findings_for(rows, Cutoffs.of(none, 2), [Pattern.of(1, 0b11)])
-  wide = findings_for(rows, Cutoffs.of(none, 2), [Pattern.of(1, 0b01)])
+  towns = study_of([(1, true), (1, true), (3, true)]).towns.all
+  narrow = findings_for(towns, Cutoffs.of(none, 2), [Pattern.of(1, 0b11)])
+  wide = findings_for(towns, Cutoffs.of(none, 2), [Pattern.of(1, 0b01)])
   expect narrow.follows_the_classes(allow_unobserved)
   expect wide.follows_the_classes(allow_unobserved) == allow_unobserved
 }

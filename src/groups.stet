@@ -16,7 +16,7 @@ pub type Groups {
 
   // For each town, the one before it in its group, or itself if it's the first.
   previous_towns: List<u32>,
-  pub readonly towns: ProofOnly<List<Town>>,
+  pub readonly towns: [Town],
 }
   claim @groups.size == @rows.masks.size and @previous_towns.size == @towns.size
   claim every town in @towns { @rows.masks.has(town.conditions) }
@@ -84,7 +84,14 @@ pub fn group_towns(count: ConditionCount, towns: [Town], cutoffs: Cutoffs) -> Gr
     group.failed += u32(Int(not town.worked))
   }
 
-  Groups { rows, groups, cutoffs, previous_towns, towns: proof_only(towns) }
+  Groups { rows, groups, cutoffs, previous_towns, towns }
+}
+
+pub fn Groups.group_of(self, town: Size) -> Size {
+  require town < @towns.size
+  claim result < @groups.size and @rows.masks[result] == @towns[town].conditions
+
+  @rows.position_of(@towns[town].conditions) else panic("every town is in a group")
 }
 
 pub inline fn Groups.class_of(self, group: Size) -> Class {

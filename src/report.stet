@@ -100,7 +100,7 @@ fn Page.add_summary(edit self, grouped: Groups) {
 
 // Lists the towns that a combination covers, and those of them that no other one does.
 fn Page.add_support(edit self, findings: Findings, index: Size) {
-  marked = findings.supporters(index)
+  marked = findings.towns_under(index)
   @add("   Supported by {towns_in_words(marked.size)}: ")
   @add_towns(marked.map(town => u32(town / 2)))
   @add("\n   Under no other combination: ")

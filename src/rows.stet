@@ -92,6 +92,17 @@ inline fn Rows.slot_of(self, row: u64) -> Size {
   slot
 }
 
+pub fn Rows.position_of(self, row: u64) -> u32? {
+  claim if result is some(at) {
+    at < @masks.size and @masks[at] == row
+  } else {
+    not @masks.has(row)
+  }
+
+  held = @slots[@slot_of(row)]
+  if held == 0 { none } else { held - 1 }
+}
+
 // Adds the row if it's new, and returns its position.
 pub inline fn Rows.add(edit self, row: u64) -> u32 {
   require row <= all_conditions(@condition_count)
