@@ -3,6 +3,7 @@ import cli
 import io
 import system
 import ./analysis { Settings }
+import ./cutoffs { Consistency, Cutoffs, MinTowns }
 import ./report
 import ./study
 
@@ -10,14 +11,16 @@ type Millions = Int where 0 <= it <= Int.max_value() / 1_000_000
 
 // Finds the short combinations of conditions that accompany a program's success.
 data Options {
-  file: cli.FileOrDash,    // a CSV table: the town, its yes-or-no conditions, and then the outcome
+  file: cli.FileOrDash,  // a CSV table: the town, its yes-or-no conditions, and then the outcome
   allow_unobserved: Bool,  // let combinations assume success in patterns that no town has
-  truth_table: Bool,       // also list each observed pattern, with its class and its towns
-  list_merged: Bool,       // also list every merged pattern
+  consistency: Consistency?,  // a failure worked in under P% of its towns, 100 by default
+  min_towns: MinTowns?,  // any other pattern with under N towns is too rare to class
+  truth_table: Bool,  // also list each observed pattern, with its class and its towns
+  list_merged: Bool,  // also list every merged pattern
   effort: Millions = 200,  // search for the smallest set for up to N million steps
 }
 
-Options is cli.Cli { file as "FILE" }
+Options is cli.Cli { file as "FILE", consistency as "--consistency P" }
 
 fn report_error(exit_code: u8, message: Str) -> u8 {
   io.report(exit_code, "conditions: {system.unquoted_line(message)}")
@@ -40,6 +43,7 @@ fn main() -> u8 {
     allow_unobserved: options.allow_unobserved,
     list_merged: options.list_merged,
     search_steps: options.effort * 1_000_000,
+    cutoffs: Cutoffs.of(options.consistency, options.min_towns),
   }
 
   findings = analysis.analyze(parsed, settings)

@@ -2,7 +2,7 @@
 import masks
 import parallel
 import printf
-import ./analysis { Findings }
+import ./analysis { Evidence, Findings }
 import ./groups { Groups }
 import ./pattern { Pattern, all_conditions }
 import ./study { Study }
@@ -28,11 +28,13 @@ fn share_in_words(part: Int, whole: Int) -> Text {
   "{100 * part / whole}% ({part.with_commas()} of {whole.with_commas()})"
 }
 
-// The part of the report that's yet to be passed on. `conditions` has their names, quoted.
-type Page { study: read Study, conditions: List<Text>, text: Text = "" }
+// The part of the report that's yet to be passed on. `conditions` has their names, quoted, and
+// `worked_count` is the number of towns where the program worked.
+type Page { study: read Study, conditions: List<Text>, worked_count: Int, text: Text = "" }
 
 fn Page.new(study: read Study) -> Page {
-  Page { study, conditions: study.conditions.map(name => quoted(name)) }
+  worked_count = study.towns.all.count(town => town.worked)
+  Page { study, conditions: study.conditions.map(name => quoted(name)), worked_count }
 }
 
 inline fn Page.add(edit self, words: Str) { @text.add(words) }
@@ -91,29 +93,60 @@ fn Page.add_where(edit self, pattern: Pattern) {
 }
 
 fn Page.add_summary(edit self, grouped: Groups) {
-  worked = @study.towns.all.count(town => town.worked)
-  @add("The program worked in {worked.with_commas()} of {towns_in_words(@study.towns.all.size)}, ")
-  @add("going by the column {quoted(@study.outcome)}.\n")
+  @add("The program worked in {@worked_count.with_commas()} of ")
+  @add("{towns_in_words(@study.towns.all.size)}, going by the column {quoted(@study.outcome)}.\n")
   @add("The table has {patterns_in_words(grouped.groups.size)} of ")
   @add("{@conditions.size.with_noun("condition", "conditions")}.\n")
+  if grouped.cutoffs.are_given {
+    @add("Cut-offs: consistency {grouped.cutoffs.consistency}%, ")
+    @add("at least {towns_in_words(grouped.cutoffs.min_towns)}.\n")
+  }
 }
 
-// Lists the towns that a combination covers, and those of them that no other one does.
-fn Page.add_support(edit self, findings: Findings, index: Size) {
-  marked = findings.towns_under(index)
-  @add("   Supported by {towns_in_words(marked.size)}: ")
-  @add_towns(marked.map(town => u32(town / 2)))
+// `worked` and `failed` count the covered towns.
+fn Page.add_fit(edit self, worked: Int, failed: Int) {
+  @add("Consistency {share_in_words(worked, worked + failed)}, ")
+  @add("coverage {share_in_words(worked, @worked_count)}\n")
+}
+
+// Lists the towns that support a combination, and those of them that no other one covers.
+fn Page.add_support(edit self, worked: [u32], only_here: [u32]) {
+  @add("   Supported by {towns_in_words(worked.size)}: ")
+  @add_towns(worked)
   @add("\n   Under no other combination: ")
-  only_here = marked.filter(town => town % 2 == 1).map(town => u32(town / 2))
-  if only_here.size == marked.size { @add("all of these") } else { @add_towns(only_here) }
+  if only_here.size == worked.size { @add("all of these") } else { @add_towns(only_here) }
   @add("\n")
+}
+
+fn Page.add_line_if_any(edit self, label: Str, towns: [u32]) {
+  if towns.is_empty() { return }
+
+  @add(label)
+  @add_towns(towns)
+  @add("\n")
+}
+
+fn Page.add_evidence(edit self, evidence: Evidence) {
+  @add("   ")
+  @add_fit(evidence.worked.size, evidence.failed.size)
+  @add_support(evidence.worked, evidence.only_here)
+  @add_line_if_any("   Failed in: ", evidence.failed)
+  @add_line_if_any("   Too rare to class: ", evidence.too_rare)
 }
 
 fn Page.add_combination(edit self, findings: Findings, index: Size) {
   @text.add("\n{index + 1}. The program worked ")
   @add_where(findings.cover.patterns[index])
   @add(".\n")
-  @add_support(findings, index)
+  if findings.groups.cutoffs.are_given {
+    @add_evidence(findings.evidence(index))
+  } else {
+    // Every covered town is a supporter, so none has to be looked up.
+    marked = findings.towns_under(index)
+    only_here = marked.filter(town => town % 2 == 1).map(town => u32(town / 2))
+    @add_support(marked.map(town => u32(town / 2)), only_here)
+  }
+
   assumed = findings.assumed_count(index)
   if assumed > 0 {
     @add("   Assumes success in {patterns_in_words(assumed)} that no town has\n")
@@ -125,15 +158,10 @@ fn Page.add_combinations<E>(edit self, findings: Findings, send: fn([u8]) fails 
   chosen = findings.cover.patterns
   if chosen.is_empty() { return @add("None. No pattern is classed as a success.\n") }
 
-  var town_count = 0
-  for group, times in findings.times_covered {
-    if times > 0 {
-      findings.groups.for_each_town(group, _ => { town_count += 1 })
-    }
-  }
-
-  @add("The set below covers {towns_in_words(town_count)} where the program worked, ")
-  @add("and none where it failed.\n")
+  (worked, failed) = findings.covered_outcomes()
+  @add("The set below covers {towns_in_words(worked)} where the program worked, ")
+  @add("and {if failed == 0 { "none" } else { failed.with_commas() }} where it failed.\n")
+  if findings.groups.cutoffs.are_given { @add_fit(worked, failed) }
   @add("It was chosen from {findings.merged.count.with_noun("merged pattern")}. ")
   @add(
     if findings.cover.is_smallest {
@@ -168,8 +196,14 @@ fn Page.add_contradictions<E>(edit self, grouped: Groups, send: fn([u8]) fails E
     return @add("None. No two towns have identical conditions but different outcomes.\n")
   }
 
-  @add("These towns have identical conditions but different outcomes. Their patterns are\n")
-  @add("classed as failures, so the successes among them are left unexplained.\n")
+  @add("These towns have identical conditions but different outcomes.")
+  if not grouped.cutoffs.are_given {
+    @add(
+      " Their patterns are\nclassed as failures, so the successes among them are left unexplained."
+    )
+  }
+
+  @add("\n")
   for at, group in grouped.groups {
     if not group.is_contradiction() { continue }
 
@@ -181,8 +215,15 @@ fn Page.add_contradictions<E>(edit self, grouped: Groups, send: fn([u8]) fails E
     @add("\n  Failed in: ")
     @add_towns(towns.filter(town => not @study.towns.all[town].worked))
     @add("\n")
+    if grouped.cutoffs.are_given { @add("  Classed as: {grouped.class_of(at).in_words}\n") }
     @send_if_full(send)
   }
+}
+
+fn Page.add_unexplained(edit self, towns: [u32]) {
+  @add("\nUNEXPLAINED\n")
+  if towns.is_empty() { @add("None.\n") }
+  @add_line_if_any("Worked in: ", towns)
 }
 
 fn Page.add_assumptions<E>(edit self, findings: Findings, send: fn([u8]) fails E) {
@@ -238,6 +279,7 @@ pub fn write<E>(study: Study, findings: Findings, truth_table: Bool, send: fn([u
   page.add_summary(findings.groups)
   page.add_combinations(findings, send)
   page.add_contradictions(findings.groups, send)
+  if findings.groups.cutoffs.are_given { page.add_unexplained(findings.unexplained()) }
   page.add_assumptions(findings, send)
   if truth_table { page.add_truth_table(findings.groups, send) }
   if findings.merged.listed is some(listed) { page.add_merged_patterns(listed, send) }
