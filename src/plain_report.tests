@@ -1,4 +1,4 @@
-// The report as it was written before it was tuned, with its own grouping and its own assumptions.
+// The report as it was written before it was tuned, with its own grouping, classes and assumptions.
 import printf
 import ./cover { Cover }
 import ./merged { Merged }
@@ -17,7 +17,21 @@ fn Group.is_contradiction(self) -> Bool { not @worked.is_empty() and not @failed
 
 type Groups = Map<u64, Group>
 
-data Findings { groups: Groups, merged: Merged, cover: Cover }
+// A cut-off is none if it wasn't given.
+pub data Options { consistency: Int? = none, min_towns: Int? = none, truth_table: Bool = false }
+
+fn Options.has_cutoffs(self) -> Bool { @consistency is not none or @min_towns is not none }
+
+fn Group.class(self, options: Options) -> Text {
+  if @worked.size * (100 - (options.consistency else 100))
+      < @failed.size * (options.consistency else 100) {
+    return "failure"
+  }
+
+  if @worked.size + @failed.size < (options.min_towns else 1) { "too rare" } else { "success" }
+}
+
+data Findings { groups: Groups, merged: Merged, cover: Cover, options: Options }
 
 fn group_towns(towns: [Town]) -> Groups {
   var groups = Map<u64, Group>()
@@ -101,21 +115,47 @@ fn summary(study: Study, groups: Groups) -> Text {
     + "{study.conditions.size.with_noun("condition", "conditions")}.\n"
 }
 
+fn cutoffs_line(options: Options) -> Text {
+  if not options.has_cutoffs() { return "" }
+
+  "Cut-offs: consistency {options.consistency else 100}%, "
+    + "at least {towns_in_words(options.min_towns else 1)}.\n"
+}
+
+fn fit(study: Study, covered: [Town]) -> Text {
+  worked = covered.count(town => town.worked)
+  "Consistency {share(worked, covered.size)}, "
+    + "coverage {share(worked, study.towns.count(town => town.worked))}\n"
+}
+
 // Lists the towns that a combination covers, and those of them that no other one does.
-fn support(study: Study, combination: Pattern, all_combinations: [Pattern]) -> Text {
-  var towns = List<Text>(), only_here = List<Text>()
-  for town in study.towns {
-    if not combination.covers(town.conditions) { continue }
+fn support(study: Study, combination: Pattern, findings: Findings) -> Text {
+  var towns = List<Text>(), only_here = List<Text>(), failed = List<Text>(), rare = List<Text>()
+  covered = study.towns.filter(town => combination.covers(town.conditions))
+  for town in covered {
+    if findings.groups[town.conditions].class(findings.options) == "too rare" {
+      rare.push(town.name)
+    }
+
+    if not town.worked {
+      failed.push(town.name)
+      continue
+    }
 
     towns.push(town.name)
-    if all_combinations.count(each => each.covers(town.conditions)) == 1 {
+    if findings.cover.patterns.count(each => each.covers(town.conditions)) == 1 {
       only_here.push(town.name)
     }
   }
 
   unshared = if only_here.size == towns.size { "all of these" } else { town_list(only_here) }
-  "   Supported by {towns_in_words(towns.size)}: {town_list(towns)}\n"
-    + "   Under no other combination: {unshared}\n"
+  var text = ""
+  if findings.options.has_cutoffs() { text.add("   {fit(study, covered)}") }
+  text.add("   Supported by {towns_in_words(towns.size)}: {town_list(towns)}\n")
+  text.add("   Under no other combination: {unshared}\n")
+  if not failed.is_empty() { text.add("   Failed in: {town_list(failed)}\n") }
+  if not rare.is_empty() { text.add("   Too rare to class: {town_list(rare)}\n") }
+  text
 }
 
 // The unobserved patterns that a combination covers, as `gaps` describes them.
@@ -130,9 +170,13 @@ fn combinations(study: Study, findings: Findings, assumed: [Assumed]) -> Text {
   chosen = findings.cover.patterns
   if chosen.is_empty() { return text + "None. No pattern is classed as a success.\n" }
 
-  covered = study.towns.count(town => chosen.any(each => each.covers(town.conditions)))
-  text.add("The set below covers {towns_in_words(covered)} where the program worked, ")
-  text.add("and none where it failed.\n")
+  covered = study.towns.filter(town => chosen.any(each => each.covers(town.conditions)))
+  failed = covered.count(town => not town.worked)
+  text.add(
+    "The set below covers {towns_in_words(covered.size - failed)} where the program worked, "
+  )
+  text.add("and {if failed > 0 { failed.with_commas() } else { "none" }} where it failed.\n")
+  if findings.options.has_cutoffs() { text.add(fit(study, covered)) }
   text.add("It was chosen from {findings.merged.count.with_noun("merged pattern")}. ")
   text.add(
     if findings.cover.is_smallest {
@@ -143,7 +187,7 @@ fn combinations(study: Study, findings: Findings, assumed: [Assumed]) -> Text {
   )
   for index, combination in chosen {
     text.add("\n{index + 1}. The program worked {where_clause(study, combination)}.\n")
-    text.add(support(study, combination, chosen))
+    text.add(support(study, combination, findings))
     if not assumed[index].is_empty() {
       text.add("   Assumes success in {assumed_in_words(study, assumed[index])} that no town has\n")
     }
@@ -152,14 +196,19 @@ fn combinations(study: Study, findings: Findings, assumed: [Assumed]) -> Text {
   text
 }
 
-fn contradictions(study: Study, groups: Groups) -> Text {
+fn contradictions(study: Study, groups: Groups, options: Options) -> Text {
   var text = "CONTRADICTIONS\n"
   if not groups.any((_, group) => group.is_contradiction()) {
     return text + "None. No two towns have identical conditions but different outcomes.\n"
   }
 
-  text.add("These towns have identical conditions but different outcomes. Their patterns are\n")
-  text.add("classed as failures, so the successes among them are left unexplained.\n")
+  if options.has_cutoffs() {
+    text.add("These towns have identical conditions but different outcomes.\n")
+  } else {
+    text.add("These towns have identical conditions but different outcomes. Their patterns are\n")
+    text.add("classed as failures, so the successes among them are left unexplained.\n")
+  }
+
   for conditions, group in groups {
     if not group.is_contradiction() { continue }
 
@@ -167,9 +216,21 @@ fn contradictions(study: Study, groups: Groups) -> Text {
     text.add("\n- Outcomes differ {where_clause(study, pattern)}.\n")
     text.add("  Worked in: {town_list(group.worked)}\n")
     text.add("  Failed in: {town_list(group.failed)}\n")
+    if options.has_cutoffs() { text.add("  Classed as: {group.class(options)}\n") }
   }
 
   text
+}
+
+fn unexplained(study: Study, chosen: [Pattern]) -> Text {
+  names = study.towns
+    .filter(town => town.worked and not chosen.any(each => each.covers(town.conditions)))
+    .map(town => town.name)
+  if names.is_empty() {
+    "UNEXPLAINED\nNone.\n"
+  } else {
+    "UNEXPLAINED\nWorked in: {town_list(names)}\n"
+  }
 }
 
 fn assumptions(study: Study, chosen: [Pattern], assumed: [Assumed]) -> Text {
@@ -199,11 +260,11 @@ fn share(part: Int, whole: Int) -> Text {
   "{percent}% ({part.with_commas()} of {whole.with_commas()})"
 }
 
-fn truth_table(study: Study, groups: Groups) -> Text {
+fn truth_table(study: Study, groups: Groups, options: Options) -> Text {
   var lines = List<(F64, Int, Int, Text)>()
   for conditions, group in groups {
     names = study.towns.filter(town => town.conditions == conditions).map(town => town.name)
-    class = if group.failed.is_empty() { "success" } else { "failure" }
+    class = group.class(options)
     pattern = Pattern.of(conditions, all_conditions(study.condition_count()))
     line = "- {class}, {share(group.worked.size, names.size)}, {where_clause(study, pattern)}: "
       + "{town_list(names)}\n"
@@ -223,17 +284,18 @@ fn merged_patterns(study: Study, merged: [Pattern]) -> Text {
   text
 }
 
-pub fn write(study: Study, merged: Merged, chosen: Cover, with_truth_table: Bool) -> Text {
-  findings = Findings { groups: group_towns(study.towns), merged, cover: chosen }
+pub fn write(study: Study, merged: Merged, chosen: Cover, options: Options) -> Text {
+  findings = Findings { groups: group_towns(study.towns), merged, cover: chosen, options }
   observed = findings.groups.keys()
   assumed = findings.cover.patterns.map(each => gaps(study.condition_count(), each, observed))
   var sections: List<Text> = [
-    summary(study, findings.groups),
+    summary(study, findings.groups) + cutoffs_line(options),
     combinations(study, findings, assumed),
-    contradictions(study, findings.groups),
-    assumptions(study, findings.cover.patterns, assumed),
+    contradictions(study, findings.groups, options),
   ]
-  if with_truth_table { sections.push(truth_table(study, findings.groups)) }
+  if options.has_cutoffs() { sections.push(unexplained(study, findings.cover.patterns)) }
+  sections.push(assumptions(study, findings.cover.patterns, assumed))
+  if options.truth_table { sections.push(truth_table(study, findings.groups, options)) }
   if findings.merged.listed is some(listed) { sections.push(merged_patterns(study, listed)) }
   sections.join("\n")
 }

@@ -1,5 +1,6 @@
 import random
 import ./analysis { Settings, analyze }
+import ./cutoffs { Consistency, Cutoffs }
 import ./plain_report
 import ./study { Town, Towns }
 
@@ -45,7 +46,7 @@ fn check_against_plain(
   count: Int,
   town_count: Size,
   settings: Settings,
-  truth_table: Bool,
+  options: plain_report.Options,
 ) {
   var rng = random.new(seed)
   oddities: List<Text> = [
@@ -67,13 +68,13 @@ fn check_against_plain(
     worked: rng.chance(0.6),
   })
 
+  cutoffs = Cutoffs.of(options.consistency, options.min_towns)
   tuned = study_of(conditions, towns)
-  findings = analyze(tuned, settings)
+  findings = analyze(tuned, Settings { ..settings, cutoffs })
   var report = List<u8>()
-  write(tuned, findings, truth_table, piece => report.extend(piece))
+  write(tuned, findings, options.truth_table, piece => report.extend(piece))
   plain = plain_report.Study { conditions, outcome: "worked", towns }
-  expect report.utf8_lossy()
-    == plain_report.write(plain, findings.merged, findings.cover, truth_table)
+  expect report.utf8_lossy() == plain_report.write(plain, findings.merged, findings.cover, options)
 }
 
 test "equals the plain report" (
@@ -84,10 +85,34 @@ test "equals the plain report" (
   truth_table: Bool,
 ) {
   settings = Settings { allow_unobserved, list_merged, search_steps: 1000 }
-  check_against_plain(seed, 1 + Int(size) % 8, 1 + Int(size) / 8, settings, truth_table)
+  check_against_plain(seed, 1 + Int(size) % 8, 1 + Int(size) / 8, settings, plain_report.Options {
+    truth_table,
+  })
+}
+
+// With about four towns to a pattern, each of these minimums makes some of them too rare.
+type Few = Int where 1 <= it <= 6
+
+test "equals the plain report under any cut-offs" (
+  seed: u64,
+  consistency: Consistency?,
+  min_towns: Few?,
+  allow_unobserved: Bool,
+  truth_table: Bool,
+) {
+  settings = Settings { allow_unobserved, list_merged: true, search_steps: 1000 }
+  options = plain_report.Options { consistency, min_towns, truth_table }
+  for count in 1..=5 {
+    check_against_plain(seed, count, 4 << count, settings, options)
+  }
 }
 
 test "equals the plain report when it takes several pieces" {
   settings = Settings { allow_unobserved: true, list_merged: true, search_steps: 1000 }
-  check_against_plain(1, 64, 4, settings, truth_table: each(false, true))
+  check_against_plain(1, 64, 4, settings, plain_report.Options {})
+  check_against_plain(1, 9, 1500, settings, plain_report.Options {
+    consistency: 60,
+    min_towns: 2,
+    truth_table: true,
+  })
 }
