@@ -5,7 +5,10 @@ import ./cutoffs { Cutoffs }
 import ./groups { Groups, group_towns }
 import ./merge
 import ./merged { Merged }
-import ./method { Method, class_in, method_for, same_rows_give_same }
+import ./method {
+  Method, class_in, gives_consistent, is_consistent, method_for, one_failure_is_enough,
+  same_rows_give_same,
+}
 import ./pattern { Pattern, all_conditions, is_within }
 import ./rows { Rows }
 import ./sorting { sorted_patterns }
@@ -165,6 +168,31 @@ pub fn Findings.towns_under(self, index: Size) -> List<u64> {
   marked
 }
 
+// Returns the same towns without their marks.
+fn Findings.positions_under(self, index: Size) -> List<u32> {
+  spec combination = @cover.patterns[index]
+
+  require index < @cover.patterns.size
+  claim lists_just(result, @groups.towns, town => combination.covers(town.conditions))
+
+  marked = @towns_under(index)
+  positions = marked.map(mark => u32(mark / 2))
+  prove every mark in marked { marked.has(mark) and mark == @mark_of(mark / 2) }
+  prove every at, town in @groups.towns {
+    if combination.covers(town.conditions) { marked.has(u64(@mark_of(at))) }
+  }
+
+  positions
+}
+
+// Returns how many combinations cover the town.
+fn Findings.times_under(self, town: Size) -> Int {
+  require town < @groups.towns.size
+  claim result == times_covered(@cover.patterns, @groups.towns[town].conditions)
+
+  @times_covered[@groups.group_of(town)]
+}
+
 // The towns under a combination, in the table's order. `only_here` is those that worked and are
 // under no other combination, and `too_rare` has towns with either outcome.
 pub data Evidence {
@@ -200,14 +228,36 @@ pub fn Findings.evidence(self, index: Size) -> Evidence {
       and class_in(towns, town.conditions, @groups.cutoffs) == :too_rare
   })
 
-  under = @towns_under(index).map(mark => u32(mark / 2))
-  worked = under.filter(town => @groups.towns[town].worked)
-  Evidence {
-    only_here: worked.filter(town => @times_covered[@groups.group_of(town)] == 1),
-    worked,
-    failed: under.filter(town => not @groups.towns[town].worked),
-    too_rare: under.filter(town => @groups.class_of(@groups.group_of(town)) == :too_rare),
+  under = @positions_under(index)
+  var worked = List<u32>(), only_here = List<u32>(), failed = List<u32>(), too_rare = List<u32>()
+  for at, position in under {
+    invariant picks(worked, under[..at], towns, town => town.worked)
+    invariant picks(failed, under[..at], towns, town => not town.worked)
+    invariant picks(
+      only_here,
+      under[..at],
+      towns,
+      town => town.worked and times_covered(@cover.patterns, town.conditions) == 1,
+    )
+    invariant picks(
+      too_rare,
+      under[..at],
+      towns,
+      town => class_in(towns, town.conditions, @groups.cutoffs) == :too_rare,
+    )
+
+    prove every earlier in under[..at] { earlier < position }
+    if @groups.towns[position].worked {
+      worked.push(position)
+      if @times_under(position) == 1 { only_here.push(position) }
+    } else {
+      failed.push(position)
+    }
+
+    if @groups.class_of_town(position) == :too_rare { too_rare.push(position) }
   }
+
+  Evidence { worked, only_here, failed, too_rare }
 }
 
 // Returns the towns where the program worked that are under no combination.
@@ -220,7 +270,41 @@ pub fn Findings.unexplained(self) -> List<u32> {
 
   List
     .filled_by(@groups.towns.size, town => u32(town))
-    .filter(town => @groups.towns[town].worked and @times_covered[@groups.group_of(town)] == 0)
+    .filter(town => @groups.towns[town].worked and @times_under(town) == 0)
+}
+
+// Counts the covered towns that had this outcome, in the groups before `end`.
+spec fn Findings.covered_among(self, end: Int, worked: Bool) -> Int {
+  require 0 <= end <= @groups.groups.size
+
+  @groups.towns.count(town => {
+    @groups.rows.masks[..end].has(town.conditions)
+      and is_covered(@cover.patterns, town.conditions)
+      and town.worked == worked
+  })
+}
+
+proof fn one_more_group(findings: Findings, at: Size, worked: Bool) {
+  spec group = findings.groups.groups[at]
+
+  require at < findings.groups.groups.size
+
+  claim findings.covered_among(at + 1, worked)
+    == findings.covered_among(at, worked)
+      + if findings.times_covered[at] == 0 {
+        0
+      } else if worked {
+        group.worked
+      } else {
+        group.failed
+      }
+
+  spec rows = findings.groups.rows.masks
+  prove not rows[..at].has(rows[at])
+  prove (findings.times_covered[at] > 0) == is_covered(findings.cover.patterns, rows[at])
+  prove every row: u64 {
+    rows[..at + 1].has(row) == (rows[..at].has(row) or row == rows[at])
+  }
 }
 
 // Counts the towns under any combination where the program worked, and those where it failed.
@@ -232,6 +316,10 @@ pub fn Findings.covered_outcomes(self) -> (Int, Int) {
 
   var worked = 0, failed = 0
   for at, group in @groups.groups {
+    invariant worked == @covered_among(at, true) and failed == @covered_among(at, false)
+
+    proof one_more_group(self, at, true)
+    proof one_more_group(self, at, false)
     if @times_covered[at] > 0 {
       worked += group.worked
       failed += group.failed
@@ -275,6 +363,13 @@ spec fn lists_just(positions: [u32], towns: [Town], passes: fn(Town) -> Bool) ->
     and every at: u32 { positions.has(at) == (at < towns.size and passes(towns[at])) }
 }
 
+// The same, for just the towns that are in `among`.
+spec fn picks(positions: [u32], among: [u32], towns: [Town], passes: fn(Town) -> Bool) -> Bool {
+  positions.is_sorted() and positions.all_distinct(position => position) and every at: u32 {
+    positions.has(at) == (among.has(at) and at < towns.size and passes(towns[at]))
+  }
+}
+
 spec fn is_observed(rows: Rows, combination: Pattern) -> Bool {
   every row: u64 {
     if is_row_of(rows.condition_count, combination, row) { rows.masks.has(row) }
@@ -290,6 +385,36 @@ spec fn is_in_one_contradiction(grouped: Groups, good: Int, bad: Int) -> Bool {
     grouped.groups[at].is_contradiction()
       and grouped.towns_of(at).has(u32(good))
       and grouped.towns_of(at).has(u32(bad))
+  }
+}
+
+proof fn shows_contradictions(grouped: Groups) {
+  spec towns = grouped.towns
+
+  require towns.size <= 1 << 32
+  require every group in 0..grouped.groups.size {
+    every town in 0..towns.size {
+      grouped.towns_of(group).has(u32(town))
+        == (towns[town].conditions == grouped.rows.masks[group])
+    }
+  }
+
+  claim every good in 0..towns.size {
+    every bad in 0..towns.size {
+      if towns[good].conditions == towns[bad].conditions
+          and towns[good].worked
+          and not towns[bad].worked {
+        is_in_one_contradiction(grouped, good, bad)
+      }
+    }
+  }
+
+  prove every at, group in grouped.groups {
+    every town in towns {
+      if town.conditions == grouped.rows.masks[at] {
+        if town.worked { group.worked > 0 } else { group.failed > 0 }
+      }
+    }
   }
 }
 
@@ -370,6 +495,11 @@ pub fn analyze(study: Study, settings: Settings) -> Findings {
     }
   }
 
+  // Every combination worked in at least P% of the towns that it covers, and it covers some.
+  claim every combination in result.cover.patterns {
+    is_consistent(study.towns.all, combination, settings.cutoffs)
+  }
+
   // At 100%, no combination covers a town where the program failed.
   claim every town in study.towns.all {
     if settings.cutoffs.consistency == 100 and not town.worked {
@@ -414,6 +544,17 @@ pub fn analyze(study: Study, settings: Settings) -> Findings {
   // Each town's position fits the lists of towns.
   prove study.towns.all.size <= 1 << 32
 
+  prove every town in study.towns.all { is_within(town.conditions, all_conditions(count)) }
+  prove every town in study.towns.all {
+    if settings.cutoffs.consistency == 100 and not town.worked {
+      class_in(study.towns.all, town.conditions, settings.cutoffs) == :failure
+    }
+  } by {
+    one_failure_is_enough(study.towns.all, town, settings.cutoffs)
+  }
+
+  proof shows_contradictions(grouped)
+
   // These are sorted so that the order of the table's rows can't affect the answer.
   successes = grouped.classed(:success).sorted()
   merged = if settings.allow_unobserved {
@@ -428,6 +569,18 @@ pub fn analyze(study: Study, settings: Settings) -> Findings {
   prove plain.gives_just(merged.all)
 
   chosen = cover.choose(merged.shortest, Rows.of(count, successes), settings.search_steps)
+  prove every combination in chosen.patterns {
+    is_consistent(study.towns.all, combination, settings.cutoffs)
+  } by {
+    gives_consistent(
+      all_conditions(count),
+      study.towns.all,
+      settings.cutoffs,
+      settings.allow_unobserved,
+      combination,
+    )
+  }
+
   findings = Findings.new(grouped, merged, chosen)
   if not findings.follows_the_classes(settings.allow_unobserved) {
     panic("the combinations miss a success, or cover a pattern that they mustn't")

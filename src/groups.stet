@@ -94,10 +94,19 @@ pub fn Groups.group_of(self, town: Size) -> Size {
   @rows.position_of(@towns[town].conditions) else panic("every town is in a group")
 }
 
-pub inline fn Groups.class_of(self, group: Size) -> Class {
+pub fn Groups.class_of(self, group: Size) -> Class {
   require group < @groups.size
+  claim result == class_in(@towns, @rows.masks[group], @cutoffs)
 
+  prove @groups[group].town_count() == @towns.count(town => town.conditions == @rows.masks[group])
   @cutoffs.class_of(@groups[group].worked, @groups[group].failed)
+}
+
+pub fn Groups.class_of_town(self, town: Size) -> Class {
+  require town < @towns.size
+  claim result == class_in(@towns, @towns[town].conditions, @cutoffs)
+
+  @class_of(@group_of(town))
 }
 
 // Visits the group's towns, from the last to the first.

@@ -8,6 +8,8 @@ pub spec data Method { all: u64, successes: List<u64>, failures: List<u64>, allo
 
 // The class of a row that some town has.
 pub spec fn class_in(towns: [Town], row: u64, cutoffs: Cutoffs) -> Class {
+  opaque
+
   town_count = towns.count(town => town.conditions == row)
   worked = towns.count(town => town.conditions == row and town.worked)
   if 100 * worked < cutoffs.consistency * town_count {
@@ -105,6 +107,101 @@ pub proof fn gives_nothing_harmful(
   prove every town in towns {
     if method.starts_with(town.conditions) { class_in(towns, town.conditions, cutoffs) != :failure }
   }
+}
+
+pub proof fn one_failure_is_enough(towns: [Town], failed: Town, cutoffs: Cutoffs) {
+  require towns.has(failed), not failed.worked, cutoffs.consistency == 100
+  claim class_in(towns, failed.conditions, cutoffs) == :failure
+
+  unfold class_in(towns, failed.conditions, cutoffs)
+}
+
+// How far the pattern's towns are above the cut-off for consistency, in hundredths of a town.
+spec fn margin(towns: [Town], pattern: Pattern, cutoffs: Cutoffs) -> Int {
+  100 * towns.count(town => pattern.covers(town.conditions) and town.worked)
+    - cutoffs.consistency * towns.count(town => pattern.covers(town.conditions))
+}
+
+// True if the pattern covers some towns, and the program worked in at least P% of them.
+pub spec fn is_consistent(towns: [Town], pattern: Pattern, cutoffs: Cutoffs) -> Bool {
+  opaque
+
+  margin(towns, pattern, cutoffs) >= 0 and any town in towns { pattern.covers(town.conditions) }
+}
+
+pub proof fn gives_consistent(
+  all: u64,
+  towns: [Town],
+  cutoffs: Cutoffs,
+  allow_unobserved: Bool,
+  pattern: Pattern,
+) {
+  spec method = method_for(all, towns, cutoffs, allow_unobserved)
+
+  require method.gives(pattern), every town in towns { is_within(town.conditions, all) }
+
+  claim is_consistent(towns, pattern, cutoffs)
+
+  gives_nothing_harmful(all, towns, cutoffs, allow_unobserved, pattern)
+  gives_primes(method, pattern)
+  margins_add_up(towns, pattern, cutoffs)
+}
+
+// Rows that each meet the cut-off also meet it together. This takes away one row at a time.
+proof fn margins_add_up(towns: [Town], pattern: Pattern, cutoffs: Cutoffs) {
+  require every town in towns {
+    if pattern.covers(town.conditions) { class_in(towns, town.conditions, cutoffs) != :failure }
+  }
+
+  decreases towns.size
+  claim margin(towns, pattern, cutoffs) >= 0
+
+  if towns.last() is some(last) {
+    spec row = last.conditions
+    spec rest = towns.filter(town => town.conditions != row)
+    prove every town in rest {
+      class_in(rest, town.conditions, cutoffs) == class_in(towns, town.conditions, cutoffs)
+    } by {
+      others_keep_their_class(towns, row, town.conditions, cutoffs)
+    }
+
+    margins_add_up(rest, pattern, cutoffs)
+    prove if pattern.covers(row) { class_in(towns, row, cutoffs) != :failure }
+    row_adds_to_margin(towns, row, pattern, cutoffs)
+  }
+}
+
+proof fn others_keep_their_class(towns: [Town], row: u64, other: u64, cutoffs: Cutoffs) {
+  spec rest = towns.filter(town => town.conditions != row)
+
+  require other != row
+
+  claim class_in(rest, other, cutoffs) == class_in(towns, other, cutoffs)
+
+  prove rest.count(town => town.conditions == other)
+    == towns.count(town => town.conditions == other)
+  prove rest.count(town => town.conditions == other and town.worked)
+    == towns.count(town => town.conditions == other and town.worked)
+}
+
+proof fn row_adds_to_margin(towns: [Town], row: u64, pattern: Pattern, cutoffs: Cutoffs) {
+  spec rest = towns.filter(town => town.conditions != row)
+
+  require not pattern.covers(row) or class_in(towns, row, cutoffs) != :failure
+
+  claim margin(towns, pattern, cutoffs) >= margin(rest, pattern, cutoffs)
+
+  unfold class_in(towns, row, cutoffs)
+  prove towns.count(town => pattern.covers(town.conditions))
+    == rest.count(town => pattern.covers(town.conditions))
+      + if pattern.covers(row) { towns.count(town => town.conditions == row) } else { 0 }
+  prove towns.count(town => pattern.covers(town.conditions) and town.worked)
+    == rest.count(town => pattern.covers(town.conditions) and town.worked)
+      + if pattern.covers(row) {
+        towns.count(town => town.conditions == row and town.worked)
+      } else {
+        0
+      }
 }
 
 // The rest of this file describes the same patterns without the rounds, which suits the proofs.
