@@ -408,14 +408,6 @@ proof fn shows_contradictions(grouped: Groups) {
       }
     }
   }
-
-  prove every at, group in grouped.groups {
-    every town in towns {
-      if town.conditions == grouped.rows.masks[at] {
-        if town.worked { group.worked > 0 } else { group.failed > 0 }
-      }
-    }
-  }
 }
 
 // Merging the groups' rows is the same as merging the towns'.

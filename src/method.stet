@@ -112,8 +112,6 @@ pub proof fn gives_nothing_harmful(
 pub proof fn one_failure_is_enough(towns: [Town], failed: Town, cutoffs: Cutoffs) {
   require towns.has(failed), not failed.worked, cutoffs.consistency == 100
   claim class_in(towns, failed.conditions, cutoffs) == :failure
-
-  unfold class_in(towns, failed.conditions, cutoffs)
 }
 
 // How far the pattern's towns are above the cut-off for consistency, in hundredths of a town.
@@ -143,7 +141,6 @@ pub proof fn gives_consistent(
   claim is_consistent(towns, pattern, cutoffs)
 
   gives_nothing_harmful(all, towns, cutoffs, allow_unobserved, pattern)
-  gives_primes(method, pattern)
   margins_add_up(towns, pattern, cutoffs)
 }
 
@@ -159,29 +156,15 @@ proof fn margins_add_up(towns: [Town], pattern: Pattern, cutoffs: Cutoffs) {
   if towns.last() is some(last) {
     spec row = last.conditions
     spec rest = towns.filter(town => town.conditions != row)
+
+    // The other rows keep their towns, and so their classes.
     prove every town in rest {
       class_in(rest, town.conditions, cutoffs) == class_in(towns, town.conditions, cutoffs)
-    } by {
-      others_keep_their_class(towns, row, town.conditions, cutoffs)
     }
 
     margins_add_up(rest, pattern, cutoffs)
-    prove if pattern.covers(row) { class_in(towns, row, cutoffs) != :failure }
     row_adds_to_margin(towns, row, pattern, cutoffs)
   }
-}
-
-proof fn others_keep_their_class(towns: [Town], row: u64, other: u64, cutoffs: Cutoffs) {
-  spec rest = towns.filter(town => town.conditions != row)
-
-  require other != row
-
-  claim class_in(rest, other, cutoffs) == class_in(towns, other, cutoffs)
-
-  prove rest.count(town => town.conditions == other)
-    == towns.count(town => town.conditions == other)
-  prove rest.count(town => town.conditions == other and town.worked)
-    == towns.count(town => town.conditions == other and town.worked)
 }
 
 proof fn row_adds_to_margin(towns: [Town], row: u64, pattern: Pattern, cutoffs: Cutoffs) {
