@@ -23,14 +23,57 @@ The input is a CSV file in UTF-8, or `-` for standard input. Its first row names
 first column is the town, the last is the outcome, and up to 64 conditions go between them. Answers
 are yes/no, y/n, true/false or 1/0.
 
+Nothing marks the first row as a header, so the table is refused if over half of that row's cells
+after the first are answers. That rule has a limit on each side. A real header such as `town,M,N,Y`
+needs a column renamed. And in a table with no header, a first town with at least half of its
+answers unclear can be taken for the header, which leaves that town out.
+
 | Option | What it does |
 |-|-|
-| `--allow-unobserved` | Lets combinations cover patterns that no town has. They get shorter, and the report lists what each assumes. |
+| `--allow-unobserved` | Lets combinations cover patterns that no town has, and too-rare ones. They get shorter, and the report lists what each assumes. |
+| `--consistency P` | Classes a pattern as a failure if the program worked in under P% of its towns. P is from 51 to 100, and is 100 by default. |
+| `--min-towns N` | Classes any other pattern as too rare if it has under N towns. The default is 1. The rest are successes. |
+| `--truth-table` | Also lists each observed pattern, with its class, its consistency and its towns. |
 | `--list-merged` | Also lists every merged pattern. Another set of them may fit as well as the one chosen. |
 | `--effort N` | Searches for the smallest set for up to N million steps. The default, 200, usually takes well under a second. The report says if it wasn't enough. |
 
 It exits with 1 for a mistake in the table, 2 for a bad option or an unreadable file, and 3 if the
 output couldn't be written. A closed pipe, as with `| head`, ends it quietly with 141.
+
+## Choosing cut-offs
+
+The combinations cover every success pattern and no failure pattern. By default, one town where the
+program failed makes its pattern a failure, and one where it worked can make a success. To see what
+other cut-offs would do, start with the truth table:
+
+    tmp/conditions examples/mixed.csv --truth-table
+
+    - success, 100% (2 of 2), where "mayor" is present, and "rail" and "cuts" are absent: Bay, Fir
+    - success, 100% (1 of 1), where "mayor" and "cuts" are present, and "rail" is absent: Lea
+    - failure, 75% (3 of 4), where "mayor" and "rail" are present, and "cuts" is absent: Ash, Cove, Dale, Glen
+    - failure, 66% (2 of 3), where "rail" and "cuts" are present, and "mayor" is absent: Elm, Holt, Ivy
+    - failure, 0% (0 of 2), where "cuts" is present, and "mayor" and "rail" are absent: Kent, Nook
+    - failure, 0% (0 of 1), where "mayor", "rail" and "cuts" are absent: Moor
+
+Read down to a gap in the percentages, and give `--consistency` the last one that you'd accept. Here
+the wide gap is below 66%. Percentages round down, so `--consistency 66` takes in 2 of 3, and 67
+doesn't. Then look at the numbers of towns. One success rests on Lea alone, and `--min-towns 2` sets
+it aside as too rare.
+
+    tmp/conditions examples/mixed.csv --consistency 66 --min-towns 2
+
+With either cut-off, the report says how well the set fits, and each combination too:
+
+    1. The program worked where "mayor" is present, and "cuts" is absent.
+       Consistency 83% (5 of 6), coverage 62% (5 of 8)
+       Supported by 5 towns: Ash, Bay, Dale, Fir, Glen
+       Under no other combination: all of these
+       Failed in: Cove
+
+Both figures count the covered towns where the program worked. Consistency is out of all the covered
+towns, and coverage is out of all the towns where it worked. UNEXPLAINED lists the towns where it
+worked that aren't covered, which here is Lea. With `--allow-unobserved`, a combination may cover a
+too-rare pattern, and then names its towns after `Too rare to class:`.
 
 ## Speed
 
@@ -56,17 +99,23 @@ lists that the report is written from. They cover every run that finishes. They 
 will finish, or that it won't panic. `stet prove --list-claims` prints the claims.
 
 **Proved** (`analyze` and `Findings` in src/analysis.stet):
-- The merged patterns are exactly those that the plain method gives, each once, with and without
-  `--allow-unobserved`. That goes for their count and for `--list-merged`, and it covers the vector
-  loops that merge. src/method.stet states the plain method, round by round.
-- Each reported combination is one of the merged patterns. So none covers a town where the program
-  failed, and without `--allow-unobserved`, every pattern that one covers is some town's.
-- Any two towns with identical conditions but different outcomes are in one group that's classed as
-  a contradiction. Each group has just the towns with its conditions.
+- Each pattern's towns are counted right, and it's classed as the cut-offs say.
+- Under any cut-offs, the merged patterns are exactly those that the plain method gives, each once,
+  with and without `--allow-unobserved`. That goes for their count and for `--list-merged`, and it
+  covers the vector loops that merge. src/method.stet states the plain method, round by round.
+- Each reported combination is one of the merged patterns. So none covers a failure pattern, and
+  without `--allow-unobserved`, every pattern that one covers is some town's, and isn't too rare.
+- Every combination worked in at least P% of the towns that it covers. At 100%, none covers a town
+  where the program failed.
+- Any two towns with identical conditions but different outcomes are in one group that's marked as
+  a contradiction, whatever its class. Each group has just the towns with its conditions.
 - A combination's assumptions are just the patterns that it covers and no town has, each once, and
   their number is right. The test for whether there are any assumptions never misses one.
-- A combination's supporting towns are just those that it covers, in the table's order, and it's
-  right about which of them are under no other combination.
+- A combination's towns are just those that it covers, in the table's order. It's right about which
+  of them worked, failed, are too rare to class or are under no other combination.
+- The set's counts of covered towns are right, with each town counted once. The unexplained towns
+  are just those where the program worked that no combination covers.
+- The truth table has each observed pattern once.
 
 **Proved of each row of the table** (`parse_town` in src/study.stet, `simple_answers` in
 src/scan.stet):
@@ -76,8 +125,9 @@ src/scan.stet):
   over. Finding the rows, trimming their cells and joining the cores' parts are only tested.
 
 **Checked on every run,** by a check that's proved right:
-- Each town where the program worked is under a combination, unless it failed in an identical town.
-  If the search missed one, the program would panic and print no report.
+- Each success pattern is under a combination. So without cut-offs, each town where the program
+  worked is too, unless it failed in an identical town. If the search missed one, the program would
+  panic and print no report.
 
 **Only tested:**
 - The chosen set is the smallest when the report says so. That includes which merged patterns are
@@ -85,16 +135,17 @@ src/scan.stet):
   share no code with the search: src/plain_cheapest.tests on random tables, and test/smallest.py on
   tables of 60 to 1,500 towns and 7 to 16 conditions. A search that stops early gives the same set
   as src/plain_cover.tests does.
-- The order of the combinations, the assumptions and the merged patterns.
+- The order of the combinations, the assumptions, the truth table and the merged patterns.
 - The rest of reading the table: its separator, its header, the towns' names and the messages. The
   quick reader is compared with the plain one.
-- Passing the options on to the analysis, including `--allow-unobserved`.
+- Passing the options on to the analysis, including `--allow-unobserved` and the cut-offs.
 - No table is too deep for the stack. test/deepest.py takes each stage as deep as it can go, and the
   search through 70,000 combinations.
-- Putting the findings into sentences, including that each contradiction and each assumption is
-  printed. The report is compared with src/plain_report.tests. test/full_size.py reads the printed
-  sentences back, and checks them against the table. test/same_answers.py checks that the reports on
-  large tables are just what they were before the program was tuned.
+- Putting the findings into sentences, including the percentages, and that each contradiction, each
+  assumption and each list of towns is printed. The report is compared with src/plain_report.tests.
+  test/full_size.py reads the printed sentences back, and checks them against the table.
+  test/same_answers.py checks that the reports on large tables are just what they were before the
+  program was tuned.
 
 Merging is also tested against a textbook version, src/plain.tests, which shares nothing with
 src/method.stet. The longer proofs are in src/goal.stet and src/proofs/, and `stet doc FILE --code`

@@ -166,6 +166,23 @@ test "the README's example" with scenarios {
   })
 }
 
+const mixed_example: [u8] = embed "../examples/mixed.csv"
+
+test "the README's example of cut-offs" with scenarios {
+  with_tool(() => {
+    write_file("mixed.csv", mixed_example)
+    output = run_command("mixed.csv --consistency 66 --min-towns 2").stdout
+    expect output.contains("""
+      1. The program worked where "mayor" is present, and "cuts" is absent.
+         Consistency 83% (5 of 6), coverage 62% (5 of 8)
+         Supported by 5 towns: Ash, Bay, Dale, Fir, Glen
+         Under no other combination: all of these
+         Failed in: Cove
+      """)
+    expect output.contains("\nUNEXPLAINED\nWorked in: Lea\n")
+  })
+}
+
 test "the truth table, without cut-offs" with scenarios {
   input = """
     town,mayor,rail,cuts,worked
