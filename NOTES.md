@@ -1,7 +1,10 @@
 # Notes
 
 ## Open questions
-None.
+- Should `--max-names` shorten every list of towns? Its ticket says "a list of more than N towns",
+  but rules 2, 3, 5 and 7 need some towns named, and the ticket doesn't lift them. So these stay
+  whole, however long: a combination's `Failed in:` and `Too rare to class:`, both lists of a
+  contradiction, and UNEXPLAINED. Shortening one of them means changing its rule.
 
 ## Rules that must always hold
 1. Under any cut-offs, the merged patterns are exactly those that the plain method gives.
@@ -13,6 +16,9 @@ None.
    unexplained, never both. Without cut-offs, the uncovered ones are in contradictions.
 6. A missing or unclear answer is never guessed.
 7. A too-rare pattern is covered only with my permission, and then its towns are named.
+8. `--max-names` changes only how lists of towns are written. The combinations, their order, and
+   every count and percentage are the same as without it.
+9. In a shortened list, the names and the number after them add up to the whole list.
 
 ## Other rules
 - "Smallest" means the fewest combinations, and then the fewest conditions in them. Only one such
@@ -23,7 +29,11 @@ None.
 - With `--allow-unobserved`, a merged pattern that covers no success pattern is left out, even from
   `--list-merged`.
 - A too-rare pattern is never counted or listed among the patterns that no town has.
-- Either cut-off adds the fit to the report, even at its default. `--truth-table` alone doesn't.
+- Either cut-off adds the fit to the report, even at its default. `--truth-table` and
+  `--max-names` aren't cut-offs, and don't.
+- `--max-names N` shortens `Supported by`, `Under no other combination` and the truth table's lines,
+  if they have more than N towns. `all of these` goes by the whole lists.
+- A number too large for a 64-bit integer is a bad option.
 - The truth table has the highest exact consistency first, then the most towns, and then the pattern
   whose first town comes earliest.
 - A combination's assumptions are listed in full, as groups of patterns that don't overlap.
