@@ -4,7 +4,7 @@ import io
 import system
 import ./analysis { Settings }
 import ./cutoffs { Consistency, Cutoffs, MinTowns }
-import ./report
+import ./report { MaxNames }
 import ./study
 
 type Millions = Int where 0 <= it <= Int.max_value() / 1_000_000
@@ -17,6 +17,7 @@ data Options {
   min_towns: MinTowns?,  // any other pattern with under N towns is too rare to class
   truth_table: Bool,  // also list each observed pattern, with its class and its towns
   list_merged: Bool,  // also list every merged pattern
+  max_names: MaxNames?,  // name up to N towns in each list of supporters and truth table line
   effort: Millions = 200,  // search for the smallest set for up to N million steps
 }
 
@@ -47,7 +48,9 @@ fn main() -> u8 {
   }
 
   findings = analysis.analyze(parsed, settings)
-  io.with_stdout(printer => report.write(parsed, findings, options.truth_table, printer)) catch e {
+  io.with_stdout(printer => {
+    report.write(parsed, findings, options.truth_table, options.max_names, printer)
+  }) catch e {
     return report_error(3, "the output is incomplete: {e.text()}")
   }
 

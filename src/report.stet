@@ -12,6 +12,8 @@ const piece_size = 1 << 15
 const combinations_per_piece = 32
 const pieces_at_once = 32
 
+pub type MaxNames = Int where it >= 1
+
 // Names come from the input, so they mustn't be able to start a line or control the terminal.
 fn quoted(name: Str) -> Text { "\"{printf.replace_control_chars(name)}\"" }
 
@@ -28,13 +30,25 @@ fn share_in_words(part: Int, whole: Int) -> Text {
   "{100 * part / whole}% ({part.with_commas()} of {whole.with_commas()})"
 }
 
+// Returns the towns that a shortened list names, and how many more there are.
+fn shorten(towns: [u32], max_names: MaxNames?) -> ([u32], Int) {
+  named = if max_names is some(limit) { towns.first_items(limit) } else { towns }
+  (named, towns.size - named.size)
+}
+
 // The part of the report that's yet to be passed on. `conditions` has their names, quoted, and
 // `worked_count` is the number of towns where the program worked.
-type Page { study: read Study, conditions: List<Text>, worked_count: Int, text: Text = "" }
+type Page {
+  study: read Study,
+  conditions: List<Text>,
+  worked_count: Int,
+  max_names: MaxNames?,
+  text: Text = "",
+}
 
-fn Page.new(study: read Study) -> Page {
+fn Page.new(study: read Study, max_names: MaxNames? = none) -> Page {
   worked_count = study.towns.all.count(town => town.worked)
-  Page { study, conditions: study.conditions.map(name => quoted(name)), worked_count }
+  Page { study, conditions: study.conditions.map(name => quoted(name)), worked_count, max_names }
 }
 
 inline fn Page.add(edit self, words: Str) { @text.add(words) }
@@ -59,6 +73,14 @@ fn Page.add_towns(edit self, towns: [u32]) {
       @add(if name.has(',') { quoted(name) } else { printf.replace_control_chars(name) })
     }
   }
+}
+
+// Adds words such as `Ash, Bay, and 3 more`. This is for supporters and the truth table. The other
+// lists have towns that NOTES.md says must always be named.
+fn Page.add_shortened(edit self, towns: [u32]) {
+  (named, more) = shorten(towns, @max_names)
+  @add_towns(named)
+  if more > 0 { @add(", and {more.with_commas()} more") }
 }
 
 // Adds words such as `"mayor" and "rail" are`.
@@ -112,9 +134,9 @@ fn Page.add_fit(edit self, worked: Int, failed: Int) {
 // Lists the towns that support a combination, and those of them that no other one covers.
 fn Page.add_support(edit self, worked: [u32], only_here: [u32]) {
   @add("   Supported by {towns_in_words(worked.size)}: ")
-  @add_towns(worked)
+  @add_shortened(worked)
   @add("\n   Under no other combination: ")
-  if only_here.size == worked.size { @add("all of these") } else { @add_towns(only_here) }
+  if only_here.size == worked.size { @add("all of these") } else { @add_shortened(only_here) }
   @add("\n")
 }
 
@@ -257,7 +279,7 @@ fn Page.add_truth_table<E>(edit self, grouped: Groups, send: fn([u8]) fails E) {
     @add("- {grouped.class_of(at).in_words}, {share_in_words(group.worked, group.town_count())}, ")
     @add_where(Pattern.of(grouped.rows.masks[at], all_conditions(@study.condition_count())))
     @add(": ")
-    @add_towns(grouped.towns_of(at))
+    @add_shortened(grouped.towns_of(at))
     @add("\n")
     @send_if_full(send)
   }
@@ -274,8 +296,14 @@ fn Page.add_merged_patterns<E>(edit self, merged: [Pattern], send: fn([u8]) fail
   }
 }
 
-pub fn write<E>(study: Study, findings: Findings, truth_table: Bool, send: fn([u8]) fails E) {
-  var page = Page.new(study)
+pub fn write<E>(
+  study: Study,
+  findings: Findings,
+  truth_table: Bool,
+  max_names: MaxNames?,
+  send: fn([u8]) fails E,
+) {
+  var page = Page.new(study, max_names)
   page.add_summary(findings.groups)
   page.add_combinations(findings, send)
   page.add_contradictions(findings.groups, send)

@@ -72,7 +72,7 @@ fn check_against_plain(
   tuned = study_of(conditions, towns)
   findings = analyze(tuned, Settings { ..settings, cutoffs })
   var report = List<u8>()
-  write(tuned, findings, options.truth_table, piece => report.extend(piece))
+  write(tuned, findings, options.truth_table, none, piece => report.extend(piece))
   plain = plain_report.Study { conditions, outcome: "worked", towns }
   expect report.utf8_lossy() == plain_report.write(plain, findings.merged, findings.cover, options)
 }
