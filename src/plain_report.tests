@@ -18,7 +18,12 @@ fn Group.is_contradiction(self) -> Bool { not @worked.is_empty() and not @failed
 type Groups = Map<u64, Group>
 
 // A cut-off is none if it wasn't given.
-pub data Options { consistency: Int? = none, min_towns: Int? = none, truth_table: Bool = false }
+pub data Options {
+  consistency: Int? = none,
+  min_towns: Int? = none,
+  truth_table: Bool = false,
+  max_names: Int? = none,
+}
 
 fn Options.has_cutoffs(self) -> Bool { @consistency is not none or @min_towns is not none }
 
@@ -78,6 +83,13 @@ fn town_list(names: [Text]) -> Text {
   names
     .map(name => if name.has(',') { quoted(name) } else { printf.replace_control_chars(name) })
     .join(", ")
+}
+
+fn short_list(names: [Text], options: Options) -> Text {
+  most = options.max_names else return town_list(names)
+  if names.size <= most { return town_list(names) }
+
+  "{town_list(names[..most])}, and {names[most..].size.with_commas()} more"
 }
 
 fn towns_in_words(count: Int) -> Text { count.with_noun("town", "towns") }
@@ -148,10 +160,15 @@ fn support(study: Study, combination: Pattern, findings: Findings) -> Text {
     }
   }
 
-  unshared = if only_here.size == towns.size { "all of these" } else { town_list(only_here) }
+  unshared = if only_here.size == towns.size {
+    "all of these"
+  } else {
+    short_list(only_here, findings.options)
+  }
+
   var text = ""
   if findings.options.has_cutoffs() { text.add("   {fit(study, covered)}") }
-  text.add("   Supported by {towns_in_words(towns.size)}: {town_list(towns)}\n")
+  text.add("   Supported by {towns_in_words(towns.size)}: {short_list(towns, findings.options)}\n")
   text.add("   Under no other combination: {unshared}\n")
   if not failed.is_empty() { text.add("   Failed in: {town_list(failed)}\n") }
   if not rare.is_empty() { text.add("   Too rare to class: {town_list(rare)}\n") }
@@ -267,7 +284,7 @@ fn truth_table(study: Study, groups: Groups, options: Options) -> Text {
     class = group.class(options)
     pattern = Pattern.of(conditions, all_conditions(study.condition_count()))
     line = "- {class}, {share(group.worked.size, names.size)}, {where_clause(study, pattern)}: "
-      + "{town_list(names)}\n"
+      + "{short_list(names, options)}\n"
 
     // Floats tell apart any two fractions of the size that these tests have.
     lines.push((-F64(group.worked.size) / F64(names.size), -names.size, lines.size, line))

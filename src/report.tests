@@ -72,7 +72,7 @@ fn check_against_plain(
   tuned = study_of(conditions, towns)
   findings = analyze(tuned, Settings { ..settings, cutoffs })
   var report = List<u8>()
-  write(tuned, findings, options.truth_table, none, piece => report.extend(piece))
+  write(tuned, findings, options.truth_table, options.max_names, piece => report.extend(piece))
   plain = plain_report.Study { conditions, outcome: "worked", towns }
   expect report.utf8_lossy() == plain_report.write(plain, findings.merged, findings.cover, options)
 }
@@ -102,6 +102,20 @@ test "equals the plain report under any cut-offs" (
 ) {
   settings = Settings { allow_unobserved, list_merged: true, search_steps: 1000 }
   options = plain_report.Options { consistency, min_towns, truth_table }
+  for count in 1..=5 {
+    check_against_plain(seed, count, 4 << count, settings, options)
+  }
+}
+
+test "equals the plain report with shortened lists" (
+  seed: u64,
+  max_names: Few,
+  consistency: Consistency?,
+  min_towns: Few?,
+  allow_unobserved: Bool,
+) {
+  settings = Settings { allow_unobserved, list_merged: true, search_steps: 1000 }
+  options = plain_report.Options { consistency, min_towns, truth_table: true, max_names }
   for count in 1..=5 {
     check_against_plain(seed, count, 4 << count, settings, options)
   }
