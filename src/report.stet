@@ -32,6 +32,17 @@ fn share_in_words(part: Int, whole: Int) -> Text {
 
 // Returns the towns that a shortened list names, and how many more there are.
 fn shorten(towns: [u32], max_names: MaxNames?) -> ([u32], Int) {
+  // The named towns are the first ones, in order, and no town goes uncounted.
+  claim result.0.size + result.1 == towns.size
+  claim result.1 >= 0 and result.0 == towns[..result.0.size]
+
+  // Only a list that's over the limit is shortened, and to just that many names.
+  claim if max_names is some(limit) and towns.size > limit {
+    result.0.size == limit
+  } else {
+    result.1 == 0
+  }
+
   named = if max_names is some(limit) { towns.first_items(limit) } else { towns }
   (named, towns.size - named.size)
 }
