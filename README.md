@@ -35,6 +35,7 @@ answers unclear can be taken for the header, which leaves that town out.
 | `--min-towns N` | Classes any other pattern as too rare if it has under N towns. The default is 1. The rest are successes. |
 | `--truth-table` | Also lists each observed pattern, with its class, its consistency and its towns. |
 | `--list-merged` | Also lists every merged pattern. Another set of them may fit as well as the one chosen. |
+| `--max-names N` | Shortens each list of supporters, and each line of the truth table, to its first N towns and a count of the rest. N is from 1. |
 | `--effort N` | Searches for the smallest set for up to N million steps. The default, 200, usually takes well under a second. The report says if it wasn't enough. |
 
 It exits with 1 for a mistake in the table, 2 for a bad option or an unreadable file, and 3 if the
@@ -74,6 +75,18 @@ Both figures count the covered towns where the program worked. Consistency is ou
 towns, and coverage is out of all the towns where it worked. UNEXPLAINED lists the towns where it
 worked that aren't covered, which here is Lea. With `--allow-unobserved`, a combination may cover a
 too-rare pattern, and then names its towns after `Too rare to class:`.
+
+## Shortening long lists
+
+    tmp/conditions examples/towns.csv --allow-unobserved --max-names 2
+
+    1. The program worked where "matching funds" and "earlier pilot" are present.
+       Supported by 9 towns: Alderfield, Claybury, and 7 more
+       Under no other combination: Alderfield, Claybury, and 5 more
+
+The truth table's lines are shortened in the same way, and nothing else changes. The towns that
+qualify the answer are always named in full: those after `Failed in:` and `Too rare to class:`, and
+those in CONTRADICTIONS and UNEXPLAINED. On a large table, those lists can still be long.
 
 ## Speed
 
@@ -124,6 +137,10 @@ src/scan.stet):
 - A town is only added from a row that was read that way, and a row that's refused isn't passed
   over. Finding the rows, trimming their cells and joining the cores' parts are only tested.
 
+**Proved of `--max-names`** (`shorten` in src/report.stet):
+- A list of more than N towns is cut to its first N, and those and the number left over add up to
+  the whole list. Any other list is kept whole. Printing the names and the number is only tested.
+
 **Checked on every run,** by a check that's proved right:
 - Each success pattern is under a combination. So without cut-offs, each town where the program
   worked is too, unless it failed in an identical town. If the search missed one, the program would
@@ -139,6 +156,8 @@ src/scan.stet):
 - The rest of reading the table: its separator, its header, the towns' names and the messages. The
   quick reader is compared with the plain one.
 - Passing the options on to the analysis, including `--allow-unobserved` and the cut-offs.
+- Which lists `--max-names` shortens, and that it changes nothing else. test/max_names.py compares
+  large reports with and without it, line by line.
 - No table is too deep for the stack. test/deepest.py takes each stage as deep as it can go, and the
   search through 70,000 combinations.
 - Putting the findings into sentences, including the percentages, and that each contradiction, each

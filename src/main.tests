@@ -163,6 +163,11 @@ test "the README's example" with scenarios {
          Supported by 9 towns:
       """)
     expect output.contains("  Worked in: Elmbury\n  Failed in: Claywick\n")
+    expect run_command("example.csv --allow-unobserved --max-names 2").stdout.contains("""
+      1. The program worked where "matching funds" and "earlier pilot" are present.
+         Supported by 9 towns: Alderfield, Claybury, and 7 more
+         Under no other combination: Alderfield, Claybury, and 5 more
+      """)
   })
 }
 
