@@ -121,9 +121,9 @@ will finish, or that it won't panic. `stet prove --list-claims` prints the claim
 - Every combination worked in at least P% of the towns that it covers. At 100%, none covers a town
   where the program failed.
 - Any two towns with identical conditions but different outcomes are in one group that's marked as
-  a contradiction, whatever its class. Each group has just the towns with its conditions.
+  a contradiction, under any cut-offs. Each group has just the towns with its conditions.
 - A combination's assumptions are just the patterns that it covers and no town has, each once, and
-  their number is right. The test for whether there are any assumptions never misses one.
+  their number is right. A set is never found to have no assumptions when it has some.
 - A combination's towns are just those that it covers, in the table's order. It's right about which
   of them worked, failed, are too rare to class or are under no other combination.
 - The set's counts of covered towns are right, with each town counted once. The unexplained towns
@@ -132,10 +132,11 @@ will finish, or that it won't panic. `stet prove --list-claims` prints the claim
 
 **Proved of each row of the table** (`parse_town` in src/study.stet, `simple_answers` in
 src/scan.stet):
-- Both readers take a row only if each of its answers is a word for yes or no, and they read it as
-  it's written. They're proved against one list of words, and the plain one takes every word on it.
-- A town is only added from a row that was read that way, and a row that's refused isn't passed
-  over. Finding the rows, trimming their cells and joining the cores' parts are only tested.
+- A town is only taken from a row in which every answer is a word for yes or no, and each answer is
+  read as it's written. That holds for the quick reader, and for the plain one that it falls back
+  on. The plain one is also proved to accept every such word.
+- No row may be skipped, so a row with an unclear answer has to stop the run. That's only tested.
+  So are finding the rows, trimming their cells and collecting the towns into one table.
 
 **Proved of `--max-names`** (`shorten` in src/report.stet):
 - A list of more than N towns is cut to its first N, and those and the number left over add up to
@@ -153,6 +154,8 @@ src/scan.stet):
   tables of 60 to 1,500 towns and 7 to 16 conditions. A search that stops early gives the same set
   as src/plain_cover.tests does.
 - The order of the combinations, the assumptions, the truth table and the merged patterns.
+- A truth table line or a contradiction has its towns in the table's order, each once. On a truth
+  table line, the names and the number that `--max-names` gives rest on that.
 - The rest of reading the table: its separator, its header, the towns' names and the messages. The
   quick reader is compared with the plain one.
 - Passing the options on to the analysis, including `--allow-unobserved` and the cut-offs.
@@ -160,8 +163,9 @@ src/scan.stet):
   large reports with and without it, line by line.
 - No table is too deep for the stack. test/deepest.py takes each stage as deep as it can go, and the
   search through 70,000 combinations.
-- Putting the findings into sentences, including the percentages, and that each contradiction, each
-  assumption and each list of towns is printed. The report is compared with src/plain_report.tests.
+- Putting the findings into sentences. That includes the percentages, dividing a contradiction's
+  towns into `Worked in:` and `Failed in:`, and that each contradiction, each assumption and each
+  list of towns is printed. The report is compared with src/plain_report.tests.
   test/full_size.py reads the printed sentences back, and checks them against the table.
   test/same_answers.py checks that the reports on large tables are just what they were before the
   program was tuned.
