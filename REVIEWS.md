@@ -56,3 +56,66 @@ made the slip in a scratch copy, and that function's claims were still proved.
   unclear answer and still meet its claims.
 - No claim gives the order of the towns in a truth table line or a contradiction, or says that each
   is listed once. That matters for the "first N" and the count that `--max-names` prints.
+
+## 2027-01-09, a second review, at 1f9d507
+
+One small bug, in refusing a town that's entered twice. I found no fault in the analysis, and no
+panic. The code hasn't changed since the review above, so its bug and gaps still stand.
+
+### Bug: a Turkish name that's repeated in capitals counts as two towns
+
+The input, run with `--min-towns 2`:
+
+    town,mayor,rail,worked
+    İzmir,yes,no,yes
+    İZMİR,yes,no,yes
+    Bursa,no,no,no
+
+- **Right:** exit 1, with `line 3: two towns are named …`. NOTES.md says that a table is refused if
+  two towns' names differ only in case.
+- **Seen:** exit 0, and `Supported by 2 towns: İzmir, İZMİR`. So one town meets the cut-off of two.
+  `Aydın` with `AYDIN` is accepted too.
+- I only saw it with the dotted and dotless i of Turkish and Azerbaijani.
+
+### Gaps for the owner to decide
+
+1. **`--allow-unobserved` can need far more memory than README.md suggests.** It warns of the time,
+   but of memory only with `--list-merged`. Without that option, a table of 5,000 towns and 30
+   conditions, under 1 MB, took 18 GB and 137 s, even with `--effort 0`. It's
+   `table(1, 5000, 30, .01)` from test/loads.py. With 1,000, 2,000 and 3,000 towns it took 0.8, 3.2
+   and 7 GB. I didn't try a table that runs out of memory.
+2. **Two stray quotes can drop the towns between them without warning.** These four towns exit with
+   0, and report "1 of 2 towns". Cove's success is lost, and nothing in the report shows why. It's
+   valid CSV for one name with line breaks in it, which the program allows. Two ditto marks (`"`)
+   in the towns' column do the same.
+
+       town,mayor,rail,worked
+       Ash,yes,no,yes
+       "Bay,yes,no,no
+       Cove,no,yes,yes
+       Dale",no,no,no
+
+3. **With `--consistency`, a report can be gigabytes long,** since a common pattern's towns are named
+   again under each of thousands of combinations. I used 64 conditions that are each present in 3%
+   of sites, and success in 97%. For 100,000 sites, `--consistency 80` took the report from 13 MB to
+   785 MB, and for 500,000, from 47 MB to 12 GB. `--max-names 2` still left 35 MB and 407 MB. Most
+   of the 35 MB is `Failed in:`, so this bears on NOTES.md's open question.
+4. **A heading that's wrapped in a spreadsheet's cell is garbled in every sentence.** Its line break
+   is printed as U+FFFD, as NOTES.md says, and not as a space. Also, names that differ only in their
+   inner spaces or an invisible character count as separate towns, though they may look the same.
+
+### What I tried
+
+- "No smaller set" on larger tables than before: 4,500 with 27 to 1,330 success patterns, with mixed
+  cut-offs, against an exact solver written for this review. It chose from the `--list-merged`
+  patterns, and always agreed. It ran out of time on 86 more. A higher `--effort` never gave a
+  worse set.
+- 150 tables on one core, and without AVX-512. Each report was the same as the usual one.
+- 600 large tables with an unclear answer, a short row, a repeated name or a name with line breaks,
+  placed where the quick reader's chunks meet or in the last row. Each was refused at the right
+  line, or counted right.
+- The time of about fifty large tables of dense, rule-following and rare conditions. Without
+  `--allow-unobserved`, the slowest analysis was 31 s, for all four million patterns of 22
+  conditions. On 1,800 smaller tables, the default `--effort` added at most 1.1 s.
+- By hand: mixed line endings, empty cells beside quoted ones, names in other scripts, a table
+  given twice, slow and non-blocking pipes, odd file names, and a limit on the output's size.
