@@ -928,3 +928,29 @@ test "--max-names hides no failed, too-rare, contradictory or unexplained town" 
       .contains("  Worked in: Ash, Cove\n  Failed in: Bay, Dale\n")
   })
 }
+
+fn refused(message: Str) -> CommandResult {
+  CommandResult { exit_code: 1, stderr: "conditions: {message}\n" }
+}
+
+test "stray quotes and ditto marks are refused at the row where they begin" with scenarios {
+  stray = """
+    town,mayor,rail,worked
+    Ash,yes,no,yes
+    "Bay,yes,no,no
+    Cove,no,yes,yes
+    Dale",no,no,no
+    """
+  ditto = """
+    town,mayor,rail,worked
+    Ash,yes,no,yes
+    Bay,no,no,no
+    ",yes,no,no
+    ",no,yes,yes
+    """
+  with_tool(() => {
+    problem = "the town's name has a line break, so look for a stray quote"
+    expect run_command("-", input: stray + "\n") == refused("line 3: {problem}")
+    expect run_command("-", input: ditto + "\n") == refused("line 4: {problem}")
+  })
+}
