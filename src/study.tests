@@ -237,6 +237,40 @@ test "a table is read as it was meant, however it's written" (seed: u64) {
   }
 }
 
+// Each line below the header is a town, wherever the quotes fall.
+test "a table with stray quotes is refused, or else every town is counted" {
+  separator = each(",", ";", "\t", "|")
+  ending = each("\n", "\r\n")
+  lines: List<Text> = ["town,a,b,ok", "Ash,1,0,1", "Bay,n,n,no", "Cove,0,1,1", "Dale,1,1,0"]
+  clean = (lines.join(ending) + ending).replace(",", separator)
+  for close in 0..=clean.size {
+    for open in 0..=close {
+      text = "{clean[..open]}\"{clean[open..close]}\"{clean[close..]}"
+      read = parse(text) catch _ { continue }
+      expect (text, read.towns.all) == (text, parse(clean).towns.all)
+    }
+  }
+}
+
+test "a line break anywhere in a town's name is refused, however the table is written" (seed: u64) {
+  var rng = random.new(seed)
+  for separator in ",;\t|".chars {
+    var text = written_row(edit rng, ["town", "a", "worked"], separator), name = "Ash Vale"
+    for at in 0..rng.below(4) {
+      text.add(written_row(edit rng, ["t{at}", "1", "0"], separator))
+    }
+
+    line = text.count("\n") + 1
+    name.insert(rng.below(name.size + 1), one_of(edit rng, ["\n", "\r", "\r\n"]))
+    text.add("\"{name}\"{separator}1{separator}1\n")
+    for at in 0..rng.below(12) {
+      text.add(written_row(edit rng, ["u{at}", "0", "0"], separator))
+    }
+
+    expect refusal(text) == "{line}: the town's name has a line break, so look for a stray quote"
+  }
+}
+
 test "two towns have one name, whichever way each is read" {
   (first, second) = each(
     ("Ash Vale 1", "aSH vALE 1"),
