@@ -1,10 +1,9 @@
 # Notes
 
 ## Open questions
-- Should `--max-names` shorten every list of towns? Its ticket says "a list of more than N towns",
-  but rules 2, 3, 5 and 7 need some towns named, and the ticket doesn't lift them. So these stay
-  whole, however long: a combination's `Failed in:` and `Too rare to class:`, both lists of a
-  contradiction, and UNEXPLAINED. Shortening one of them means changing its rule.
+- Is it right to refuse a header if one of its later lines reads as a town's row, with a name and
+  every answer? Two stray quotes that start in the header lose towns that way, against rule 10. The
+  ticket only asked to refuse line breaks in towns' names.
 
 ## Rules that must always hold
 1. Under any cut-offs, the merged patterns are exactly those that the plain method gives.
@@ -19,6 +18,7 @@
 8. `--max-names` changes only how lists of towns are written. The combinations, their order, and
    every count and percentage are the same as without it.
 9. In a shortened list, the names and the number after them add up to the whole list.
+10. No town below the header is left out of the count without a refusal.
 
 ## Other rules
 - "Smallest" means the fewest combinations, and then the fewest conditions in them. Only one such
@@ -32,7 +32,8 @@
 - Either cut-off adds the fit to the report, even at its default. `--truth-table` and
   `--max-names` aren't cut-offs, and don't.
 - `--max-names N` shortens `Supported by`, `Under no other combination` and the truth table's lines,
-  if they have more than N towns. `all of these` goes by the whole lists.
+  if they have more than N towns. `all of these` goes by the whole lists. `Failed in:`,
+  `Too rare to class:`, contradictions and UNEXPLAINED stay whole, as rules 2, 3, 5 and 7 need.
 - A number too large for a 64-bit integer is a bad option.
 - The truth table has the highest exact consistency first, then the most towns, and then the pattern
   whose first town comes earliest.

@@ -28,6 +28,10 @@ after the first are answers. That rule has a limit on each side. A real header s
 needs a column renamed. And in a table with no header, a first town with at least half of its
 answers unclear can be taken for the header, which leaves that town out.
 
+A town's name can't have a line break (LF or CR), even at its start or end. Nothing tells such a
+name from two stray quotes or ditto marks, which would hide the towns between them, so the table is
+refused. A column's name may be on several lines, unless one of them reads as a town's row.
+
 | Option | What it does |
 |-|-|
 | `--allow-unobserved` | Lets combinations cover patterns that no town has, and too-rare ones. They get shorter, and the report lists what each assumes. |

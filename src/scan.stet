@@ -9,7 +9,7 @@ import unicode
 import cpu/simd512
 import sorted/numbers
 import ./rows { golden_ratio }
-import ./study { Town, Towns, are_answers_of, is_word, next_row, parse_town, says }
+import ./study { Town, Towns, are_answers_of, is_word, next_town_row, parse_town, says }
 
 // Each core takes about this many bytes at a time.
 const chunk_size = 1 << 18
@@ -261,7 +261,7 @@ spec fn cells_of(line: [u8], separator: u8) -> [[u8]] { without_return(line).par
 fn Part.add_unusual(edit self, line: Str, layout: Layout) -> Bool {
   // This reader keeps a byte-order mark, as the usual one does after the start.
   var reader = csv.reader_with_blank_lines(line, layout.separator)
-  cells = (next_row(edit reader) catch _ { return false }) else return true
+  cells = (next_town_row(edit reader) catch _ { return false }) else return true
   town = parse_town(layout.header, cells, reader.line) catch _ { return false }
   key = unicode.name_key(cells[0])
   @towns.add(cells[0], town)

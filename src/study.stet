@@ -53,7 +53,7 @@ pub fn Towns.add_all(edit self, more: Towns) {
 
 pub data Study { conditions: List<Text>, outcome: Text, towns: Towns }
 
-pub data Invalid { line: Int, message: Text }
+pub data Invalid { line: Int, message: Text, is_broken_name: Bool = false }
 
 pub fn Study.condition_count(self) -> ConditionCount { @conditions.size }
 
@@ -86,8 +86,10 @@ table answer_of(word: Str) -> Bool? {
   else                          => none
 }
 
+fn is_answer(word: Str) -> Bool { answer_of(word.lower_ascii()) is not none }
+
 // Returns the cells of the next row that isn't empty, without the spaces around them.
-pub fn next_row(edit reader: csv.Reader) -> List<Text>? {
+fn next_row(edit reader: csv.Reader) -> List<Text>? {
   loop {
     has_row = reader.next() catch e { fail Invalid { line: e.line, message: "{e.kind.message()}" } }
     if not has_row { return none }
@@ -95,6 +97,20 @@ pub fn next_row(edit reader: csv.Reader) -> List<Text>? {
     cells: List<Text> = reader.row.map(cell => copy unicode.trim(cell))
     if cells.any(cell => not cell.is_empty()) { return cells }
   }
+}
+
+const line_breaks = ascii_set("\n\r")
+
+// Two stray quotes join the rows between them into one name, so a name has to be on one line. It's
+// tested before it's trimmed, since the break may be at either end.
+pub fn next_town_row(edit reader: csv.Reader) -> List<Text>? {
+  cells = try next_row(edit reader)
+  if reader.row[0].find_in(line_breaks) is not none {
+    message = "the town's name has a line break, so look for a stray quote"
+    fail Invalid { line: reader.line, message, is_broken_name: true }
+  }
+
+  cells
 }
 
 fn check_header(header: [Text], line: Int) {
@@ -109,7 +125,7 @@ fn check_header(header: [Text], line: Int) {
 
   // Without this, a table that has no header would silently lose its first town. That town may have
   // an unclear answer, and a real header may have a name such as "Y", so the majority decides.
-  if 2 * header[1..].count(name => answer_of(name.lower_ascii()) is not none) > header.size - 1 {
+  if 2 * header[1..].count(name => is_answer(name)) > header.size - 1 {
     fail Invalid { line, message: "expected the columns' names, but found answers" }
   }
 
@@ -123,6 +139,14 @@ fn check_header(header: [Text], line: Int) {
       fail Invalid { line, message: "two columns are named \"{name}\"" }
     }
   }
+}
+
+// A heading may be on several lines, so two stray quotes could take the first towns into one.
+fn hides_a_town(header: [Text], separator: csv.Separator) -> Bool {
+  header.join("{Char(separator)}").lines()[1..].any(line => {
+    cells = line.split(separator).list()
+    cells.size == header.size and cells[1..].all(cell => is_answer(unicode.trim(cell)))
+  })
 }
 
 fn parse_answer(cell: Str, column: Str, line: Int) -> Bool {
@@ -179,7 +203,7 @@ fn read_towns_plainly(edit reader: csv.Reader, header: [Text]) -> Towns {
   }
 
   var towns = Towns(), names = Set<Text>()
-  while next_row(edit reader) is some(cells) {
+  while next_town_row(edit reader) is some(cells) {
     town = parse_town(header, cells, reader.line)
     if not names.add(unicode.name_key(cells[0])) {
       fail Invalid { line: reader.line, message: "two towns are named \"{cells[0]}\"" }
@@ -216,7 +240,7 @@ fn last_separator(text: Str) -> csv.Separator? {
   for separator in separators {
     (_, some(cell)) = text[..last + 1].cut_last(separator) else continue
     word = unicode.trim(unicode.trim(cell).trim_prefix("\""))
-    if answer_of(word.lower_ascii()) is not none { return separator }
+    if is_answer(word) { return separator }
   }
 
   none
@@ -227,6 +251,10 @@ fn read_table(text: Str, separator: csv.Separator) -> Study {
   header = next_row(edit reader) else fail Invalid { line: 1, message: "the table is empty" }
   header_line = reader.line
   check_header(header, header_line)
+  if hides_a_town(reader.row, separator) {
+    message = "a column's name runs into a town's row, so look for a stray quote"
+    fail Invalid { line: header_line, message }
+  }
 
   towns = scan.read_towns(rest_of(text, reader), header, separator)
     else read_towns_plainly(edit reader, header)
@@ -254,9 +282,10 @@ pub fn parse(input: [u8]) -> Study {
     separator = last_separator(text) else guess
     if separator == guess { fail first }
 
-    // The last row may be the mistake, so believe the reading that gets further.
+    // The last row may be the mistake, so believe the reading that gets further. A wrong separator
+    // only seems to get past a name with a line break, since it fails at the closing quote.
     read_padded_table(text, separator) catch second {
-      fail if second.line > first.line { second } else { first }
+      fail if second.line > first.line or second.is_broken_name { second } else { first }
     }
   }
 }

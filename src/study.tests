@@ -38,6 +38,8 @@ test "a mistake is placed rightly when the separator is in doubt" {
   expect refusal("town,a,worked\nAsh,1,1\nBay;0;0\n") == "3: expected 3 cells, but found 1"
   expect refusal("town;a, b, c, d;worked\nAsh, Kent;1;1\nBay, Kent;?;0\n")
     == "3: \"a, b, c, d\" must be yes or no, but is \"?\""
+  expect refusal("town\t;a\t;worked\n\"Ash\nVale\";1;1\n")
+    == "2: the town's name has a line break, so look for a stray quote"
 }
 
 test "spaces around a quoted cell are ignored too" {
@@ -206,9 +208,9 @@ fn written_row(edit rng: random.Rng, cells: [Text], separator: Char) -> Text {
 
 test "a table is read as it was meant, however it's written" (seed: u64) {
   var rng = random.new(seed)
-  endings: List<Text> = ["", ", Kent", ",a,b,1", ";a;b;no", "|a|b|y", "\ta\tb\t0", " \"é\"", "\nb"]
+  endings: List<Text> = ["", ", Kent", ",a,b,1", ";a;b;no", "|a|b|y", "\ta\tb\t0", " \"é\""]
   for separator in ",;\t|".chars {
-    column_ending = one_of(edit rng, endings)
+    column_ending = one_of(edit rng, endings + ["\nb"])
     town_ending = one_of(edit rng, endings)
     conditions = List.filled_by(1 + rng.below(6), at => "c{at}{column_ending}")
     var header: List<Text> = ["town"], towns = Towns()
@@ -291,6 +293,13 @@ test "the key of a printable ASCII name is its lower case" {
   }
 }
 
-test "a name with a line break is left to the plain reader" {
-  expect parse("town,a,worked\n\"Ash\nBay,1,1\n\",0,1\n").towns.name(0) == "Ash\nBay,1,1"
+test "a name with a line break is refused, even if each of its lines could be a row" {
+  expect refusal("town,a,worked\n\"Ash\nBay,1,1\n\",0,1\n")
+    == "2: the town's name has a line break, so look for a stray quote"
+}
+
+test "a heading on several lines is refused only if one of them is a town's row" {
+  expect refusal("town,a,\"b,ok\nAsh,1,0\",1\nBay,n,n,no\n")
+    == "1: a column's name runs into a town's row, so look for a stray quote"
+  expect refusal("town,\"roads,\nrail, bus\",\"worked\nyes,no\"\nAsh,1,1\n") == "accepted"
 }
