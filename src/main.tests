@@ -954,3 +954,54 @@ test "stray quotes and ditto marks are refused at the row where they begin" with
     expect run_command("-", input: ditto + "\n") == refused("line 4: {problem}")
   })
 }
+
+test "a name that's repeated with another i or other spaces is refused" with scenarios {
+  with_tool(() => {
+    turkish = "town,mayor,rail,worked\nİzmir,yes,no,yes\nİZMİR,yes,no,yes\nBursa,no,no,no\n"
+    expect run_command("- --min-towns 2", input: turkish)
+      == refused(`line 3: two towns are named "İZMİR"`)
+
+    columns = "town,kira yardımı,KİRA YARDIMI,worked\nAsh,yes,no,yes\nBay,no,no,no\n"
+    expect run_command("-", input: columns)
+      == refused(`line 1: two columns are named "KİRA YARDIMI"`)
+
+    spaced = "town,mayor,rail,worked\nNew Ash,yes,no,yes\nBay,no,no,no\nCove,no,yes,no\n"
+    expect run_command("-", input: spaced + "New\u{a0} Ash\u{200b},yes,no,yes\n")
+      == refused("line 5: two towns are named \"New\u{a0} Ash\u{200b}\"")
+  })
+}
+
+test "other accents and a space still count, and names print as written" with scenarios {
+  input = """
+    town,mayor,rail,worked
+    Évry,yes,no,yes
+    Evry,yes,yes,yes
+    New  Ash,yes,no,yes
+    Newash,no,no,no
+    İzmir,yes,yes,yes
+    Aydın,no,yes,no
+    """
+  with_tool(() => {
+    expect run_command("-", input: input + "\n") == CommandResult {
+      stdout: """
+        The program worked in 4 of 6 towns, going by the column "worked".
+        The table has 4 patterns of 2 conditions.
+
+        COMBINATIONS
+        The set below covers 4 towns where the program worked, and none where it failed.
+        It was chosen from 1 merged pattern. No smaller set of them covers those towns.
+
+        1. The program worked where "mayor" is present.
+           Supported by 4 towns: Évry, Evry, New  Ash, İzmir
+           Under no other combination: all of these
+
+        CONTRADICTIONS
+        None. No two towns have identical conditions but different outcomes.
+
+        ASSUMPTIONS
+        None. No combination covers a pattern that no town has.
+
+        """,
+    }
+  })
+}
