@@ -18,7 +18,8 @@
 8. `--max-names` changes only how lists of towns are written. The combinations, their order, and
    every count and percentage are the same as without it.
 9. In a shortened list, the names and the number after them add up to the whole list.
-10. No town below the header is left out of the count without a refusal.
+10. No town below the header is left out of the count without a refusal, and no name is counted
+    twice.
 
 ## Other rules
 - "Smallest" means the fewest combinations, and then the fewest conditions in them. Only one such
@@ -40,6 +41,5 @@
 - A combination's assumptions are listed in full, as groups of patterns that don't overlap.
 - Cells may be separated by commas, semicolons, tabs or bars. Empty rows, spaces around a cell and
   the case of an answer are ignored.
-- A table is refused if it has no header, no towns, a nameless town, condition or outcome, or two
-  towns or two of those columns whose names differ only in case or not at all.
+- A table is refused if it has no header, no towns, or a nameless town, condition or outcome.
 - Control characters in a name are printed as U+FFFD, and a town's name with a comma is quoted.

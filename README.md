@@ -32,6 +32,16 @@ A town's name can't have a line break (LF or CR), even at its start or end. Noth
 name from two stray quotes or ditto marks, which would hide the towns between them, so the table is
 refused. A column's name may be on several lines, unless one of them reads as a town's row.
 
+The table is also refused if two towns have the same name, or two of the other columns do. In
+comparing names:
+- Case is ignored, and i, I, İ and ı are one letter.
+- Invisible characters (Unicode's default-ignorable ones) are ignored.
+- Then any run of white space is one space, or nothing at either end.
+
+Other accents count, however they were typed, so `Évry` and `Evry` are two towns, as are `New Ash`
+and `Newash`. Two real towns that clash need telling apart by name, as in `Ash (north)` and
+`Ash (south)`. Comparing doesn't change how a name is printed.
+
 | Option | What it does |
 |-|-|
 | `--allow-unobserved` | Lets combinations cover patterns that no town has, and too-rare ones. They get shorter, and the report lists what each assumes. |

@@ -5,11 +5,11 @@ part proofs/scan
 import csv
 import masks
 import parallel
-import unicode
 import cpu/simd512
 import sorted/numbers
+import ./names
 import ./rows { golden_ratio }
-import ./study { Town, Towns, are_answers_of, is_word, next_town_row, parse_town, says }
+import ./study { Town, Towns, are_answers_of, is_word, next_row, parse_town, says, town_cells }
 
 // Each core takes about this many bytes at a time.
 const chunk_size = 1 << 18
@@ -33,8 +33,8 @@ fn is_plain_separator(byte: u8) -> Bool {
 
 data Layout { header: [Text], separator: csv.Separator } where is_plain_separator(separator)
 
-// Names that have the same `unicode.name_key` get the same hash, if each is that key or is ASCII.
-// The name is the first `size` bytes, and may be read past.
+// Hashes a `names.key`, whose ASCII letters may be in either case. It's the first `size` bytes, and
+// may be read past.
 inline fn name_hash(bytes: [u8], size: Size) -> u64 {
   var hash = u64(size)
   for at in 0..size by 8 {
@@ -60,6 +60,22 @@ inline fn simple_name_size(bytes: [u8], start: Size, separator: u8) -> Size {
   is_simple =
     0 < size < window and ahead[size] == separator and ahead[0] != ' ' and ahead[size - 1] != ' '
   if is_simple { size } else { 0 }
+}
+
+// A simple name differs from its key only in case, and in the lengths of its runs of spaces.
+inline fn simple_name_hash(bytes: [u8], start: Size, size: Size) -> u64 {
+  ahead = bytes[start..start + window]
+  spaces = masks.bitmask_x64(k => ahead[k] == ' ')
+  repeated = spaces & (spaces <<% 1)
+  if masks.first_set_bit(repeated) >= size { return name_hash(ahead, size) }
+
+  var kept = [u8(0); window], count: Size = 0
+  for k in 0..size {
+    kept[count] = ahead[k]
+    count += 1 - Int((repeated >> k) & 1)
+  }
+
+  name_hash(kept, count)
 }
 
 inline fn places_of(ahead: [u8; window], byte: u8) -> u64 {
@@ -261,9 +277,12 @@ spec fn cells_of(line: [u8], separator: u8) -> [[u8]] { without_return(line).par
 fn Part.add_unusual(edit self, line: Str, layout: Layout) -> Bool {
   // This reader keeps a byte-order mark, as the usual one does after the start.
   var reader = csv.reader_with_blank_lines(line, layout.separator)
-  cells = (next_town_row(edit reader) catch _ { return false }) else return true
+  has_row = next_row(edit reader) catch _ { return false }
+  if not has_row { return true }
+
+  cells = town_cells(reader) catch _ { return false }
   town = parse_town(layout.header, cells, reader.line) catch _ { return false }
-  key = unicode.name_key(cells[0])
+  key = names.key(cells[0])
   @towns.add(cells[0], town)
   @name_hashes.push(name_hash(key, key.size))
   true
@@ -288,7 +307,7 @@ simd fn read_chunk(text: Str, start: Size, end: Size, layout: Layout) -> Part? {
     name_size = simple_name_size(bytes, at, layout.separator)
     if name_size > 0 and simple_answers(bytes, at + name_size + 1, layout) is some((town, next)) {
       part.towns.add(text[at..at + name_size], town)
-      part.name_hashes.push(name_hash(bytes[at..], name_size))
+      part.name_hashes.push(simple_name_hash(bytes, at, name_size))
       at = next
     } else {
       line_end = next_line(text, at)

@@ -2,6 +2,7 @@
 // each one between them is a condition.
 import csv
 import unicode
+import ./names
 import ./scan
 
 // A condition mask is one word, with a bit for each condition.
@@ -88,29 +89,33 @@ table answer_of(word: Str) -> Bool? {
 
 fn is_answer(word: Str) -> Bool { answer_of(word.lower_ascii()) is not none }
 
-// Returns the cells of the next row that isn't empty, without the spaces around them.
-fn next_row(edit reader: csv.Reader) -> List<Text>? {
+// Moves to the next row that isn't empty. Returns false if there's none.
+pub fn next_row(edit reader: csv.Reader) -> Bool {
   loop {
     has_row = reader.next() catch e { fail Invalid { line: e.line, message: "{e.kind.message()}" } }
-    if not has_row { return none }
-
-    cells: List<Text> = reader.row.map(cell => copy unicode.trim(cell))
-    if cells.any(cell => not cell.is_empty()) { return cells }
+    if not has_row { return false }
+    if reader.row.any(cell => not unicode.trim(cell).is_empty()) { return true }
   }
 }
 
 const line_breaks = ascii_set("\n\r")
 
-// Two stray quotes join the rows between them into one name, so a name has to be on one line. It's
-// tested before it's trimmed, since the break may be at either end.
-pub fn next_town_row(edit reader: csv.Reader) -> List<Text>? {
-  cells = try next_row(edit reader)
+// Returns the cells of a town's row, without the spaces around them.
+pub fn town_cells(reader: csv.Reader) -> List<Str> {
+  // Two stray quotes join the rows between them into one name, so a name has to be on one line.
+  // It's tested before it's trimmed, since the break may be at either end.
   if reader.row[0].find_in(line_breaks) is not none {
     message = "the town's name has a line break, so look for a stray quote"
     fail Invalid { line: reader.line, message, is_broken_name: true }
   }
 
-  cells
+  reader.row.map(cell => unicode.trim(cell))
+}
+
+fn next_header(edit reader: csv.Reader) -> List<Text> {
+  if not next_row(edit reader) { fail Invalid { line: 1, message: "the table is empty" } }
+
+  reader.row.map(cell => copy unicode.trim(cell))
 }
 
 fn check_header(header: [Text], line: Int) {
@@ -135,7 +140,7 @@ fn check_header(header: [Text], line: Int) {
       fail Invalid { line, message: "column {index + 2} has no name" }
     }
 
-    if not seen.add(unicode.name_key(name)) {
+    if not seen.add(names.key(name)) {
       fail Invalid { line, message: "two columns are named \"{name}\"" }
     }
   }
@@ -157,7 +162,7 @@ fn parse_answer(cell: Str, column: Str, line: Int) -> Bool {
     else fail Invalid { line, message: "\"{column}\" must be yes or no, but is \"{cell}\"" }
 }
 
-pub fn parse_town(header: [Text], cells: [Text], line: Int) -> Town {
+pub fn parse_town(header: [Text], cells: [Str], line: Int) -> Town {
   require 3 <= header.size <= max_conditions + 2
 
   // A named town is read if each of its answers is there and clear, and it's read as they say.
@@ -202,10 +207,11 @@ fn read_towns_plainly(edit reader: csv.Reader, header: [Text]) -> Towns {
     parse_town never failed and Towns.add.calls.size == parse_town.calls.size
   }
 
-  var towns = Towns(), names = Set<Text>()
-  while next_town_row(edit reader) is some(cells) {
+  var towns = Towns(), seen = Set<Text>()
+  while next_row(edit reader) {
+    cells = town_cells(reader)
     town = parse_town(header, cells, reader.line)
-    if not names.add(unicode.name_key(cells[0])) {
+    if not seen.add(names.key(cells[0])) {
       fail Invalid { line: reader.line, message: "two towns are named \"{cells[0]}\"" }
     }
 
@@ -248,7 +254,7 @@ fn last_separator(text: Str) -> csv.Separator? {
 
 fn read_table(text: Str, separator: csv.Separator) -> Study {
   var reader = csv.reader(text, separator)
-  header = next_row(edit reader) else fail Invalid { line: 1, message: "the table is empty" }
+  header = next_header(edit reader)
   header_line = reader.line
   check_header(header, header_line)
   if hides_a_town(reader.row, separator) {

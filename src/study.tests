@@ -131,7 +131,7 @@ test "damaged input is read or refused, with no panic or hang" (position: u16, n
 // The quick reader may give up on a valid table only if `may_give_up`.
 fn check_quick_reader(text: Str, separator: csv.Separator, may_give_up: Bool) {
   var reader = csv.reader(text, separator)
-  header = next_row(edit reader) else panic("the table has a header")
+  header = next_header(edit reader)
   quick = scan.read_towns(rest_of(text, reader), header, separator)
   plain = read_towns_plainly(edit reader, header) catch _ {
     expect quick is none
@@ -371,10 +371,10 @@ test "no invisible character, kind of space or change of case makes a new name" 
 }
 
 // The quick reader relies on this to hash a simple name without making its key.
-test "the key of a printable ASCII name is its lower case" {
+test "the key of a printable ASCII name is its lower case, with single spaces" {
   for byte in ' '..='~' {
     name = "a{Char(u8(byte))}{Char(u8(byte))}b"
-    expect unicode.name_key(name) == name.lower_ascii()
+    expect names.key(name) == name.lower_ascii().replace("  ", " ")
   }
 }
 
