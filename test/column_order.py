@@ -69,3 +69,16 @@ digest, seconds = run(million, alternating(50))
 assert digest == "a4b4e94486da3806"
 digest, _ = run(million, list(range(50)), MOST_TIMES_SLOWER * seconds)
 assert digest == "79f9e3b2e03f56f9"
+
+# Conditions that say little about a site, in a block at any place or scattered. They may be in just
+# one site, nearly universal, or rare.
+rng = random.Random(2)
+SITES = 300_000
+for width, share in [(64, 1 / SITES), (60, 0.999), (40, 0.003)]:
+    half = width // 2
+    columns = draw_columns(rng, SITES, [share] * half + [0.5] * half + [0.9])
+    _, seconds = run(columns, alternating(width))
+    starts = [0, half, rng.randrange(1, half), rng.randrange(half + 1, width)]
+    orders = [[(start + at) % width for at in range(width)] for start in starts]
+    for order in [*orders, rng.sample(range(width), width)]:
+        run(columns, order, MOST_TIMES_SLOWER * seconds)
