@@ -44,12 +44,13 @@ fn partners_within(shared: u64, rows: [u64]) -> List<u64> {
 
     alike = positions[start..end].map(at => rows[at])
     prove alike == sorted[start..end]
+    peers = with_partners(alike)
     for next in start..end {
       invariant every done in 0..next {
         are_partners(partners[positions[done]], sorted[done], sorted, ~shared)
       }
 
-      partners[positions[next]] = sole_differences(alike[next - start], alike)
+      partners[positions[next]] = peers[next - start].partners
       proof run_has_partners(shared, sorted, start, end, next, partners[positions[next]])
     }
 
@@ -60,7 +61,9 @@ fn partners_within(shared: u64, rows: [u64]) -> List<u64> {
 }
 
 // Two rows that differ in one condition agree on the first half of the conditions or on the second,
-// so those that agree on neither needn't be compared.
+// so those that agree on neither needn't be compared. If a half's conditions are rare, most rows
+// agree on it, and those are divided again by the conditions that still vary among them. The rows
+// are distinct, and each level halves those conditions, so there are few levels.
 fn with_partners(rows: [u64]) -> List<Peer> {
   claim result.size == rows.size
   claim every at, peer in result {

@@ -67,6 +67,20 @@ test "equals the mask-by-mask version when the merging is shared between threads
   expect merged.listed == plain_masks.observed_only(13, rows) and merged.listed == merged.shortest
 }
 
+// Nearly all of the rows agree on one half of the conditions, and then on half of the rest.
+test "finds every partner when the rows have to be divided again" {
+  turn = each(0, 7, 32, 50)
+  var rng = random.new(1), found = Set<u64>()
+  for _ in 0..3 * min_peers_for_threads {
+    rare = if rng.chance(0.2) { u64(1) << (12 + rng.below(52)) } else { 0 }
+    found.add(((rng.next() >> 52) | rare).rotate_left(turn))
+  }
+
+  rows = found.keys()
+  expect with_partners(rows).map(peer => peer.partners)
+    == rows.map(row => each_condition(u64.max_value()).filter(bit => found.has(row ^ bit)).sum())
+}
+
 fn plain_with_unobserved(count: ConditionCount, successes: [u64], failures: [u64]) -> List<Text> {
   plain.merge_with_unobserved(
     count,
