@@ -1005,3 +1005,35 @@ test "other accents and a space still count, and names print as written" with sc
     }
   })
 }
+
+test "a heading that's wrapped in its cell reads as one line" with scenarios {
+  input = "town,\"matching \r\nfunds\",rail,\"program\n\nworked\"\r\n"
+    + "Ash,yes,no,yes\r\nBay,no,no,no\r\nCove,yes,no,yes\r\n"
+  with_tool(() => {
+    expect run_command("- --truth-table", input: input) == CommandResult {
+      stdout: """
+        The program worked in 2 of 3 towns, going by the column "program worked".
+        The table has 2 patterns of 2 conditions.
+
+        COMBINATIONS
+        The set below covers 2 towns where the program worked, and none where it failed.
+        It was chosen from 1 merged pattern. No smaller set of them covers those towns.
+
+        1. The program worked where "matching funds" is present, and "rail" is absent.
+           Supported by 2 towns: Ash, Cove
+           Under no other combination: all of these
+
+        CONTRADICTIONS
+        None. No two towns have identical conditions but different outcomes.
+
+        ASSUMPTIONS
+        None. No combination covers a pattern that no town has.
+
+        TRUTH TABLE
+        - success, 100% (2 of 2), where "matching funds" is present, and "rail" is absent: Ash, Cove
+        - failure, 0% (0 of 1), where "matching funds" and "rail" are absent: Bay
+
+        """,
+    }
+  })
+}
