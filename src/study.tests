@@ -239,6 +239,29 @@ test "a table is read as it was meant, however it's written" (seed: u64) {
   }
 }
 
+test "wrapping a heading doesn't change it, and its other white space is kept" (seed: u64) {
+  var rng = random.new(seed), meant = "a", wrapped = "a"
+  spaces: List<Text> = ["", "", " ", "  ", "\t", "\u{a0}", "\u{b}", "\u{85}", "\u{2028}"]
+  for _ in 0..rng.below(5) {
+    var gap = one_of(edit rng, spaces)
+    break_count = rng.below(3)
+    for _ in 0..break_count {
+      gap.add(one_of(edit rng, ["\n", "\r", "\r\n"]))
+      gap.add(one_of(edit rng, spaces))
+    }
+
+    word = one_of(edit rng, ["b", "é", "\u{1b}", "\u{200b}"])
+    meant.add("{if break_count > 0 { " " } else { gap }}{word}")
+    wrapped.add("{gap}{word}")
+  }
+
+  header = "town,\"\n{wrapped}\",\"ok {wrapped}\r\n\"\n"
+  read = parse("{header}Ash,1,1\nBay,0,0\n")
+  expect read.conditions == [meant] and read.outcome == "ok {meant}" and read.towns.all.size == 2
+  expect refusal("{header}Ash,?,1\n")
+    == "{header.count("\n") + 1}: \"{meant}\" must be yes or no, but is \"?\""
+}
+
 // Each line below the header is a town, wherever the quotes fall.
 test "a table with stray quotes is refused, or else every town is counted" {
   separator = each(",", ";", "\t", "|")
