@@ -30,7 +30,8 @@ answers unclear can be taken for the header, which leaves that town out.
 
 A town's name can't have a line break (LF or CR), even at its start or end. Nothing tells such a
 name from two stray quotes or ditto marks, which would hide the towns between them, so the table is
-refused. A column's name may be on several lines, unless one of them reads as a town's row.
+refused. A column's name may be on several lines, unless one of them reads as a town's row. Any
+run of white space in it that has a line break is read as one space.
 
 The table is also refused if two towns have the same name, or two of the other columns do. In
 comparing names:

@@ -112,10 +112,16 @@ pub fn town_cells(reader: csv.Reader) -> List<Str> {
   reader.row.map(cell => unicode.trim(cell))
 }
 
+// Trims a heading, and reads each run of white space that has a line break as one space.
+fn unwrapped(heading: Str) -> Text {
+  lines = heading.split_in(line_breaks).map(line => unicode.trim(line))
+  lines.filter(line => not line.is_empty()).join(" ")
+}
+
 fn next_header(edit reader: csv.Reader) -> List<Text> {
   if not next_row(edit reader) { fail Invalid { line: 1, message: "the table is empty" } }
 
-  reader.row.map(cell => copy unicode.trim(cell))
+  reader.row.map(cell => unwrapped(cell))
 }
 
 fn check_header(header: [Text], line: Int) {

@@ -235,7 +235,8 @@ test "a table is read as it was meant, however it's written" (seed: u64) {
       text.add(written_row(edit rng, cells, separator))
     }
 
-    expect parse(text) == Study { conditions, outcome: "worked", towns }
+    meant: List<Text> = conditions.map(name => name.replace("\n", " "))
+    expect parse(text) == Study { conditions: meant, outcome: "worked", towns }
   }
 }
 
