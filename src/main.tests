@@ -1037,3 +1037,42 @@ test "a heading that's wrapped in its cell reads as one line" with scenarios {
     }
   })
 }
+
+test "names that could read as something else are quoted" with scenarios {
+  input = `town,"a"" and ""b","6"" mains",worked`
+    + "\n"
+    + `"Ash"", ""Bay",yes,no,yes`
+    + "\n"
+    + "and 3 more,yes,no,yes\nall of these,yes,no,yes\nAndover,yes,no,yes\n"
+    + `"Big ""K""",no,no,no`
+    + "\n"
+    + "Cove,no,no,yes\n"
+  with_tool(() => {
+    expect run_command("- --max-names 3", input: input) == CommandResult {
+      stdout: """
+        The program worked in 5 of 6 towns, going by the column "worked".
+        The table has 2 patterns of 2 conditions.
+
+        COMBINATIONS
+        The set below covers 4 towns where the program worked, and none where it failed.
+        It was chosen from 1 merged pattern. No smaller set of them covers those towns.
+
+        1. The program worked where "a"" and ""b" is present, and "6"" mains" is absent.
+           Supported by 4 towns: "Ash"", ""Bay", "and 3 more", "all of these", and 1 more
+           Under no other combination: all of these
+
+        CONTRADICTIONS
+        These towns have identical conditions but different outcomes. Their patterns are
+        classed as failures, so the successes among them are left unexplained.
+
+        - Outcomes differ where "a"" and ""b" and "6"" mains" are absent.
+          Worked in: Cove
+          Failed in: "Big ""K""\"
+
+        ASSUMPTIONS
+        None. No combination covers a pattern that no town has.
+
+        """,
+    }
+  })
+}
