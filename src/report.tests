@@ -130,3 +130,94 @@ test "equals the plain report when it takes several pieces" {
     truth_table: true,
   })
 }
+
+// These read a report as a person would, and know nothing of when a name is quoted.
+
+// Returns the name in the quotes that `text` begins with, and what follows them.
+fn read_quoted(text: Str) -> (Text, Str) {
+  var name = "", rest = text
+  while rest.starts_with(`"`) {
+    (part, some(after)) = rest[1..].cut('"') else panic("a quote isn't closed")
+    name.add(if after.starts_with(`"`) { part + `"` } else { copy part })
+    rest = after
+  }
+
+  (name, rest)
+}
+
+// Returns the names in a list of towns, and the report's own words at its end.
+fn read_towns(list: Str) -> (List<Text>, Str) {
+  var names = List<Text>(), rest = list
+  while not (rest.is_empty() or rest == "all of these" or rest.starts_with("and ")) {
+    bare = rest.cut(',').0
+    (name, after) = if rest.starts_with(`"`) {
+      read_quoted(rest)
+    } else {
+      (copy bare, rest[bare.size..])
+    }
+
+    expect after.is_empty() or after.starts_with(", ")
+    names.push(name)
+    rest = after.trim_prefix(", ")
+  }
+
+  (names, rest)
+}
+
+// Returns the names in a sentence, and the sentence with _ in their places.
+fn read_sentence(sentence: Str) -> (List<Text>, Text) {
+  var names = List<Text>(), own_words = "", rest = sentence
+  while rest.find('"') is some(at) {
+    (name, after) = read_quoted(rest[at..])
+    names.push(name)
+    own_words.add("{rest[..at]}_")
+    rest = after
+  }
+
+  (names, own_words + rest)
+}
+
+fn confusing_name(edit rng: random.Rng) -> Text {
+  pieces: List<Text> = [
+    `"`,
+    ",",
+    ", ",
+    " ",
+    "and",
+    "and ",
+    "3 more",
+    "all of these",
+    " is present",
+    "Ash",
+    "é",
+  ]
+  List.filled_by(1 + rng.below(4), _ => copy pieces[rng.below(pieces.size)]).join("")
+}
+
+test "every name can be read back from the report, and none as the report's own words" (seed: u64) {
+  var rng = random.new(seed)
+  for _ in 0..20 {
+    names = List.filled_by(4, _ => confusing_name(edit rng))
+    towns = names.map(name => plain_report.Town { name, conditions: 0, worked: true })
+    named = Study { ..study_of(names[..3], towns), outcome: names[3] }
+    for max_names in 1..=4 {
+      var page = Page.new(named, max_names)
+      page.add_shortened([0, 1, 2, 3])
+      (read, own_words) = read_towns(page.text)
+      expect read == names[..max_names]
+      expect own_words == if max_names == 4 { "" } else { "and {4 - max_names} more" }
+    }
+
+    var page = Page.new(named)
+    page.add_where(Pattern { fixed: 0b111, present: 0b011 })
+    page.add_summary(
+      analyze(named, Settings {
+        allow_unobserved: false,
+        list_merged: false,
+        search_steps: 0,
+      }).groups
+    )
+    (read, own_words) = read_sentence(page.text)
+    expect read == names and own_words.starts_with("where _ and _ are present, and _ is absent")
+  }
+}
