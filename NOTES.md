@@ -20,6 +20,7 @@
 9. In a shortened list, the names and the number after them add up to the whole list.
 10. No town below the header is left out of the count without a refusal, and no name is counted
     twice.
+11. A name in the report can't be mistaken for two names, or for the report's own words.
 
 ## Other rules
 - "Smallest" means the fewest combinations, and then the fewest conditions in them. Only one such
@@ -42,4 +43,6 @@
 - Cells may be separated by commas, semicolons, tabs or bars. Empty rows, spaces around a cell and
   the case of an answer are ignored.
 - A table is refused if it has no header, no towns, or a nameless town, condition or outcome.
-- Control characters in a name are printed as U+FFFD, and a town's name with a comma is quoted.
+- Control characters in a name are printed as U+FFFD, and each quote is doubled.
+- A town's name is in quotes just if it has a comma or a quote, is exactly `all of these`, or begins
+  with `and` and a space, in lower case.

@@ -76,12 +76,17 @@ fn gaps(count: ConditionCount, pattern: Pattern, observed: [u64]) -> List<Patter
 }
 
 // Names come from the input, so they mustn't be able to start a line or control the terminal.
-fn quoted(name: Str) -> Text { "\"{printf.replace_control_chars(name)}\"" }
+fn quoted(name: Str) -> Text {
+  "\"{printf.replace_control_chars(name.replace("\"", "\"\""))}\""
+}
 
-// A town's name only needs quotes if it could be mistaken for two.
+fn needs_quotes(town: Str) -> Bool {
+  town.chars.any(c => c is ',' | '"') or town == "all of these" or town.first_bytes(4) == "and "
+}
+
 fn town_list(names: [Text]) -> Text {
   names
-    .map(name => if name.has(',') { quoted(name) } else { printf.replace_control_chars(name) })
+    .map(name => if needs_quotes(name) { quoted(name) } else { printf.replace_control_chars(name) })
     .join(", ")
 }
 

@@ -14,10 +14,19 @@ const pieces_at_once = 32
 
 pub type MaxNames = Int where it >= 1
 
-// Names come from the input, so they mustn't be able to start a line or control the terminal.
-fn quoted(name: Str) -> Text { "\"{printf.replace_control_chars(name)}\"" }
+// Names come from the input, so they mustn't be able to start a line, control the terminal or end
+// their own quotes.
+fn quoted(name: Str) -> Text {
+  safe = printf.replace_control_chars(name)
+  if safe.has('"') { `"` + safe.replace(`"`, `""`) + `"` } else { "\"{safe}\"" }
+}
 
-const needs_no_care = ascii_set_where(c => c is ' '..='~' and c != ',')
+const needs_no_care = ascii_set_where(c => c is ' '..='~' and c is not ',' | '"')
+
+// A list of towns may be `all of these`, or end with words such as `and 3 more`.
+inline fn is_like_own_words(name: Str) -> Bool {
+  name == "all of these" or name.starts_with("and ")
+}
 
 fn towns_in_words(count: Int) -> Text { count.with_noun("town", "towns") }
 
@@ -71,17 +80,19 @@ inline fn Page.send_if_full<E>(edit self, send: fn([u8]) fails E) {
   @text.clear()
 }
 
-// A town's name only needs quotes if it could be mistaken for two.
+// A town's name only needs quotes if it could be mistaken for two, or for the report's own words.
 fn Page.add_towns(edit self, towns: [u32]) {
   @study.towns.prefetch_names(towns)
   for at, town in towns {
     if at > 0 { @add(", ") }
 
     name = @study.towns.name(town)
-    if name.skip(0, needs_no_care) == name.size {
+    if name.skip(0, needs_no_care) == name.size and not is_like_own_words(name) {
       @add(name)
+    } else if name.has(',') or name.has('"') or is_like_own_words(name) {
+      @add(quoted(name))
     } else {
-      @add(if name.has(',') { quoted(name) } else { printf.replace_control_chars(name) })
+      @add(printf.replace_control_chars(name))
     }
   }
 }

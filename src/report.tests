@@ -41,6 +41,12 @@ test "a name can't pass for two, start a line or control the terminal" {
   expect quoted("a\nb") == "\"a\u{fffd}b\""
 }
 
+test "a town that's only near to the report's own words stays unquoted" {
+  near: List<Text> = ["and", "And 3 more", "Andover", "andover", "All of these", "all of these 2"]
+  expect town_list(near) == near.join(", ")
+  expect town_list(["and é", "Bay and Cove"]) == `"and é", Bay and Cove`
+}
+
 fn check_against_plain(
   seed: u64,
   count: Int,
