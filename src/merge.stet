@@ -80,14 +80,18 @@ fn with_partners(rows: [u64]) -> List<Peer> {
     first_half |= condition
   }
 
-  found = parallel.map([first_half, varying & ~first_half], shared => partners_within(shared, rows))
+  second_half = varying & ~first_half
+  (first, second) = parallel.both_complete(
+    () => partners_within(first_half, rows),
+    () => partners_within(second_half, rows),
+  )
   prove every at in 0..rows.size {
-    are_partners(found[0][at] | found[1][at], rows[at], rows, u64.max_value())
+    are_partners(first[at] | second[at], rows[at], rows, u64.max_value())
   } by {
-    partners_add_up(found[0][at], found[1][at], rows[at], rows, first_half, varying & ~first_half)
+    partners_add_up(first[at], second[at], rows[at], rows, first_half, second_half)
   }
 
-  List.filled_by(rows.size, at => Peer { present: rows[at], partners: found[0][at] | found[1][at] })
+  List.filled_by(rows.size, at => Peer { present: rows[at], partners: first[at] | second[at] })
 }
 
 // Merges each pair of peers that differ in just this condition. The peers are sorted, so those with
