@@ -4,6 +4,8 @@
 - Is it right to refuse a header if one of its later lines reads as a town's row, with a name and
   every answer? Two stray quotes that start in the header lose towns that way, against rule 10. The
   ticket only asked to refuse line breaks in towns' names.
+- Should a town be quoted if it only looks like the report's words, as `all of these` does with a
+  no-break space? The ticket says "exactly", and that other towns stay unquoted, so it isn't.
 
 ## Rules that must always hold
 1. Under any cut-offs, the merged patterns are exactly those that the plain method gives.
@@ -43,6 +45,8 @@
 - Cells may be separated by commas, semicolons, tabs or bars. Empty rows, spaces around a cell and
   the case of an answer are ignored.
 - A table is refused if it has no header, no towns, or a nameless town, condition or outcome.
+- In comparing names, case is folded before invisible characters are dropped. So one of those isn't
+  ignored between a Greek iota subscript and a later accent, since the subscript is then a letter.
 - Control characters in a name are printed as U+FFFD, and each quote is doubled.
 - A town's name is in quotes just if it has a comma or a quote, is exactly `all of these`, or begins
   with `and` and a space, in lower case.

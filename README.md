@@ -43,6 +43,9 @@ Other accents count, however they were typed, so `Évry` and `Evry` are two town
 and `Newash`. Two real towns that clash need telling apart by name, as in `Ash (north)` and
 `Ash (south)`. Comparing doesn't change how a name is printed.
 
+The report doubles each quote inside a name, as the table does: `"6"" mains"`. A town's name is in
+quotes if it could be taken for two, or for the report's own words, such as `and 3 more`.
+
 | Option | What it does |
 |-|-|
 | `--allow-unobserved` | Lets combinations cover patterns that no town has, and too-rare ones. They get shorter, and the report lists what each assumes. |
@@ -114,6 +117,9 @@ These are times on four cores with AVX-512. Without it they're up to a fifth lon
 | 300 towns and 30 conditions | `--allow-unobserved` | 72 ms | 37 MB |
 | 100,000 sites and 16 conditions | | 24 ms | 21 MB |
 
+A million sites with 25 rare conditions and 25 common ones take a few seconds and under 200 MB, in
+any order of the columns.
+
 With `--allow-unobserved`, the number of merged patterns can grow exponentially with the conditions.
 Random tables of sixty towns and 64 conditions took under 50 ms when half of the answers were yes.
 With one answer in ten different from the rest, they took up to 5 s, and one with a single success
@@ -172,7 +178,11 @@ src/scan.stet):
 - A truth table line or a contradiction has its towns in the table's order, each once. On a truth
   table line, the names and the number that `--max-names` gives rest on that.
 - The rest of reading the table: its separator, its header, the towns' names and the messages. The
-  quick reader is compared with the plain one.
+  quick reader is compared with the plain one. That includes refusing stray quotes, which are tried
+  at every pair of places in a small table, and names that are repeated in another spelling.
+- No name in the report reads as two, or as the report's own words. Random names are read back.
+- The order of the columns makes little difference to the time. test/column_order.py compares
+  orders on up to a million sites.
 - Passing the options on to the analysis, including `--allow-unobserved` and the cut-offs.
 - Which lists `--max-names` shortens, and that it changes nothing else. test/max_names.py compares
   large reports with and without it, line by line.

@@ -54,6 +54,7 @@ pub fn Towns.add_all(edit self, more: Towns) {
 
 pub data Study { conditions: List<Text>, outcome: Text, towns: Towns }
 
+// `is_broken_name` is true if the mistake is a line break in a town's name.
 pub data Invalid { line: Int, message: Text, is_broken_name: Bool = false }
 
 pub fn Study.condition_count(self) -> ConditionCount { @conditions.size }
