@@ -87,8 +87,6 @@ fn with_partners(rows: [u64]) -> List<Peer> {
   )
   prove every at in 0..rows.size {
     are_partners(first[at] | second[at], rows[at], rows, u64.max_value())
-  } by {
-    partners_add_up(first[at], second[at], rows[at], rows, first_half, second_half)
   }
 
   List.filled_by(rows.size, at => Peer { present: rows[at], partners: first[at] | second[at] })

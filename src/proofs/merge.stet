@@ -33,13 +33,6 @@ proof fn run_has_partners(shared: u64, rows: [u64], start: Int, end: Int, at: In
   } by bits
 }
 
-proof fn partners_add_up(first: u64, second: u64, row: u64, rows: [u64], one: u64, other: u64) {
-  require (one & other) == 0,
-    are_partners(first, row, rows, ~one),
-    are_partners(second, row, rows, ~other)
-  claim are_partners(first | second, row, rows, u64.max_value())
-}
-
 spec fn is_peer(method: Method, fixed: u64, peer: Peer) -> Bool {
   method.makes(fixed, peer.present) and every condition: u64 {
     if is_single(condition) {
