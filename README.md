@@ -30,8 +30,9 @@ answers unclear can be taken for the header, which leaves that town out.
 
 A town's name can't have a line break (LF or CR), even at its start or end. Nothing tells such a
 name from two stray quotes or ditto marks, which would hide the towns between them, so the table is
-refused. A column's name may be on several lines, unless one of them reads as a town's row. Any
-run of white space in it that has a line break is read as one space.
+refused. A column's name may be on several lines, but the header is refused if one of its later
+lines reads as a town's row, with a name and every answer. Any run of white space in a column's name
+that has a line break is read as one space.
 
 The table is also refused if two towns have the same name, or two of the other columns do. In
 comparing names:
@@ -44,7 +45,8 @@ and `Newash`. Two real towns that clash need telling apart by name, as in `Ash (
 `Ash (south)`. Comparing doesn't change how a name is printed.
 
 The report doubles each quote inside a name, as the table does: `"6"" mains"`. A town's name is in
-quotes if it could be taken for two, or for the report's own words, such as `and 3 more`.
+quotes if it could be taken for two, or for the report's own words, such as `and 3 more`. A name
+that only looks like those words, as `all of these` does with a no-break space, stays unquoted.
 
 | Option | What it does |
 |-|-|
