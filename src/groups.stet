@@ -1,8 +1,9 @@
 // Groups the towns that have identical conditions, and classes each group by its outcomes.
 import ./cutoffs { Class, Cutoffs }
 import ./method { class_in }
+import ./pattern { ConditionCount }
 import ./rows { Rows }
-import ./study { ConditionCount, Town }
+import ./study { Town }
 
 // `worked` and `failed` count its towns that had each outcome.
 pub data Group { last_town: u32, worked: u32 = 0, failed: u32 = 0 }

@@ -8,8 +8,9 @@ import ./compare { sole_differences }
 import ./goal { fits_lanes, keeps_out }
 import ./merged { Collector, Merged, Part, all_patterns, patterns_of }
 import ./method { Method, gives_primes, makes_from_halves, makes_parts, makes_rows }
-import ./pattern { Pattern, all_conditions, each_condition, first_condition, is_single, is_within }
-import ./study { ConditionCount }
+import ./pattern {
+  ConditionCount, Pattern, all_conditions, each_condition, first_condition, is_single, is_within,
+}
 
 // Below this many patterns, merging them takes less time than sharing out the work.
 const min_peers_for_threads = 1024

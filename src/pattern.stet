@@ -1,5 +1,9 @@
 // A pattern requires some conditions to be present and some to be absent, and ignores the rest.
-import ./study { ConditionCount }
+
+// A condition mask is one word, with a bit for each condition.
+pub const max_conditions = 64
+
+pub type ConditionCount = Int where 1 <= it <= max_conditions
 
 // `fixed` has a bit for each condition that matters, and `present` for each that has to be there.
 pub data Pattern { fixed: u64, present: u64 } where (present & ~fixed) == 0

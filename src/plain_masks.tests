@@ -1,7 +1,6 @@
 // Merging as it was before it was tuned. Unlike the textbook's version in plain.tests, it's quick
 // enough to check large tables. The results are sorted.
-import ./pattern { Pattern, all_conditions, first_condition }
-import ./study { ConditionCount }
+import ./pattern { ConditionCount, Pattern, all_conditions, first_condition }
 
 // Returns each condition that is the only difference between the pattern and one of the others.
 fn sole_differences(pattern: Pattern, others: [u64]) -> u64 {

@@ -2,8 +2,7 @@
 import printf
 import ./cover { Cover }
 import ./merged { Merged }
-import ./pattern { Pattern, all_conditions }
-import ./study { ConditionCount }
+import ./pattern { ConditionCount, Pattern, all_conditions }
 
 pub data Town { name: Text, conditions: u64, worked: Bool }
 

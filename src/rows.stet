@@ -1,7 +1,6 @@
 // A set of condition masks, which can quickly say which of them a pattern covers.
 import ./compare { find_covered }
-import ./pattern { Pattern, all_conditions }
-import ./study { ConditionCount }
+import ./pattern { ConditionCount, Pattern, all_conditions }
 
 // Multiplying by this spreads masks evenly over the top bits of a word.
 pub const golden_ratio: u64 = 0x9e37_79b9_7f4a_7c15

@@ -3,12 +3,8 @@
 import csv
 import unicode
 import ./names
+import ./pattern { ConditionCount, max_conditions }
 import ./scan
-
-// A condition mask is one word, with a bit for each condition.
-pub const max_conditions = 64
-
-pub type ConditionCount = Int where 1 <= it <= max_conditions
 
 // Bit i of `conditions` is set if the town has the study's condition i.
 pub data Town { conditions: u64, worked: Bool }

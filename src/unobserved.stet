@@ -1,6 +1,7 @@
 // Works out what a combination says about patterns of conditions that no town has.
-import ./pattern { Pattern, all_conditions, first_condition, is_single, is_within, one_fewer }
-import ./study { ConditionCount }
+import ./pattern {
+  ConditionCount, Pattern, all_conditions, first_condition, is_single, is_within, one_fewer,
+}
 
 // Returns the number of ways to answer all of the conditions that the pattern covers.
 pub fn row_count(count: ConditionCount, pattern: Pattern) -> i128 {
