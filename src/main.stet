@@ -4,6 +4,7 @@ import io
 import system
 import ./analysis { Settings }
 import ./cutoffs { Consistency, Cutoffs, MinTowns }
+import ./mistake { Invalid }
 import ./report { MaxNames }
 import ./study
 
@@ -36,7 +37,7 @@ fn main() -> u8 {
   parsed = study.parse(read_input(options.file.path())) catch e {
     return match e {
       io.Error(reason) => report_error(2, "{reason}")
-      study.Invalid(invalid) => report_error(1, "line {invalid.line}: {invalid.message}")
+      Invalid(invalid) => report_error(1, "line {invalid.line}: {invalid.mistake.message()}")
     }
   }
 

@@ -2,6 +2,7 @@
 // each one between them is a condition.
 import csv
 import unicode
+import ./mistake { Invalid }
 import ./names
 import ./pattern { ConditionCount, max_conditions }
 import ./scan
@@ -50,9 +51,6 @@ pub fn Towns.add_all(edit self, more: Towns) {
 
 pub data Study { conditions: List<Text>, outcome: Text, towns: Towns }
 
-// `is_broken_name` is true if the mistake is a line break in a town's name.
-pub data Invalid { line: Int, message: Text, is_broken_name: Bool = false }
-
 pub fn Study.condition_count(self) -> ConditionCount { @conditions.size }
 
 // Both readers are proved against this list.
@@ -89,7 +87,7 @@ fn is_answer(word: Str) -> Bool { answer_of(word.lower_ascii()) is not none }
 // Moves to the next row that isn't empty. Returns false if there's none.
 pub fn next_row(edit reader: csv.Reader) -> Bool {
   loop {
-    has_row = reader.next() catch e { fail Invalid { line: e.line, message: "{e.kind.message()}" } }
+    has_row = reader.next() catch e { fail Invalid { line: e.line, mistake: :not_csv(e.kind) } }
     if not has_row { return false }
     if reader.row.any(cell => not unicode.trim(cell).is_empty()) { return true }
   }
@@ -102,8 +100,7 @@ pub fn town_cells(reader: csv.Reader) -> List<Str> {
   // Two stray quotes join the rows between them into one name, so a name has to be on one line.
   // It's tested before it's trimmed, since the break may be at either end.
   if reader.row[0].find_in(line_breaks) is not none {
-    message = "the town's name has a line break, so look for a stray quote"
-    fail Invalid { line: reader.line, message, is_broken_name: true }
+    fail Invalid { line: reader.line, mistake: :line_break_in_name }
   }
 
   reader.row.map(cell => unicode.trim(cell))
@@ -116,36 +113,29 @@ fn unwrapped(heading: Str) -> Text {
 }
 
 fn next_header(edit reader: csv.Reader) -> List<Text> {
-  if not next_row(edit reader) { fail Invalid { line: 1, message: "the table is empty" } }
+  if not next_row(edit reader) { fail Invalid { line: 1, mistake: :no_header } }
 
   reader.row.map(cell => unwrapped(cell))
 }
 
 fn check_header(header: [Text], line: Int) {
-  if header.size < 3 {
-    fail Invalid { line, message: "expected columns for the town, its conditions and the outcome" }
-  }
+  if header.size < 3 { fail Invalid { line, mistake: :too_few_columns } }
 
   if header.size - 2 > max_conditions {
-    message = "there are {header.size - 2} conditions, and at most {max_conditions} can be compared"
-    fail Invalid { line, message }
+    fail Invalid { line, mistake: :too_many_conditions(header.size - 2) }
   }
 
   // Without this, a table that has no header would silently lose its first town. That town may have
   // an unclear answer, and a real header may have a name such as "Y", so the majority decides.
   if 2 * header[1..].count(name => is_answer(name)) > header.size - 1 {
-    fail Invalid { line, message: "expected the columns' names, but found answers" }
+    fail Invalid { line, mistake: :answers_for_header }
   }
 
   var seen = Set<Text>()
   for index, name in header[1..] {
-    if name.is_empty() {
-      fail Invalid { line, message: "column {index + 2} has no name" }
-    }
+    if name.is_empty() { fail Invalid { line, mistake: :nameless_column(index + 2) } }
 
-    if not seen.add(names.key(name)) {
-      fail Invalid { line, message: "two columns are named \"{name}\"" }
-    }
+    if not seen.add(names.key(name)) { fail Invalid { line, mistake: :repeated_column(name) } }
   }
 }
 
@@ -161,8 +151,7 @@ fn parse_answer(cell: Str, column: Str, line: Int) -> Bool {
   claim succeeds == (says(cell, true) or says(cell, false))
   claim if succeeds { says(cell, result) }
 
-  answer_of(cell.lower_ascii())
-    else fail Invalid { line, message: "\"{column}\" must be yes or no, but is \"{cell}\"" }
+  answer_of(cell.lower_ascii()) else fail Invalid { line, mistake: :unclear_answer(column, cell) }
 }
 
 pub fn parse_town(header: [Text], cells: [Str], line: Int) -> Town {
@@ -176,10 +165,10 @@ pub fn parse_town(header: [Text], cells: [Str], line: Int) -> Town {
   claim if succeeds { are_answers_of(cells[1..].map(cell => cell.bytes), result) }
 
   if cells.size != header.size {
-    fail Invalid { line, message: "expected {header.size} cells, but found {cells.size}" }
+    fail Invalid { line, mistake: :wrong_cell_count(header.size, cells.size) }
   }
 
-  if cells[0].is_empty() { fail Invalid { line, message: "the town has no name" } }
+  if cells[0].is_empty() { fail Invalid { line, mistake: :nameless_town } }
 
   last = header.size - 1
   var conditions: u64 = 0
@@ -199,7 +188,7 @@ fn decode(input: [u8]) -> Str {
 
   index = input.split('\n').list().find_where(line => line.utf8() is none)
     else panic("invalid UTF-8 is on some line")
-  fail Invalid { line: index + 1, message: "the text isn't UTF-8" }
+  fail Invalid { line: index + 1, mistake: :not_utf8 }
 }
 
 // Reads the rows one by one, and stops at the first mistake.
@@ -215,7 +204,7 @@ fn read_towns_plainly(edit reader: csv.Reader, header: [Text]) -> Towns {
     cells = town_cells(reader)
     town = parse_town(header, cells, reader.line)
     if not seen.add(names.key(cells[0])) {
-      fail Invalid { line: reader.line, message: "two towns are named \"{cells[0]}\"" }
+      fail Invalid { line: reader.line, mistake: :repeated_town(cells[0]) }
     }
 
     towns.add(cells[0], town)
@@ -261,15 +250,12 @@ fn read_table(text: Str, separator: csv.Separator) -> Study {
   header_line = reader.line
   check_header(header, header_line)
   if hides_a_town(reader.row, separator) {
-    message = "a column's name runs into a town's row, so look for a stray quote"
-    fail Invalid { line: header_line, message }
+    fail Invalid { line: header_line, mistake: :town_in_header }
   }
 
   towns = scan.read_towns(rest_of(text, reader), header, separator)
     else read_towns_plainly(edit reader, header)
-  if towns.all.is_empty() {
-    fail Invalid { line: header_line, message: "no towns follow the header" }
-  }
+  if towns.all.is_empty() { fail Invalid { line: header_line, mistake: :no_towns } }
 
   last = header.size - 1
   Study { conditions: copy header[1..last], outcome: header[last], towns }
@@ -294,7 +280,11 @@ pub fn parse(input: [u8]) -> Study {
     // The last row may be the mistake, so believe the reading that gets further. A wrong separator
     // only seems to get past a name with a line break, since it fails at the closing quote.
     read_padded_table(text, separator) catch second {
-      fail if second.line > first.line or second.is_broken_name { second } else { first }
+      fail if second.line > first.line or second.mistake is :line_break_in_name {
+        second
+      } else {
+        first
+      }
     }
   }
 }

@@ -2,7 +2,7 @@ import random
 import tasks
 
 fn refusal(input: [u8]) -> Text {
-  _ = parse(input) catch e { return "{e.line}: {e.message}" }
+  _ = parse(input) catch e { return "{e.line}: {e.mistake.message()}" }
   "accepted"
 }
 
