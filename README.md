@@ -153,7 +153,7 @@ will finish, or that it won't panic. `stet prove --list-claims` prints the claim
   are just those where the program worked that no combination covers.
 - The truth table has each observed pattern once.
 
-**Proved of each row of the table** (`parse_town` in src/study.stet, `simple_answers` in
+**Proved of each row of the table** (`parse_town` in src/table_row.stet, `simple_answers` in
 src/scan.stet):
 - A town is only taken from a row in which every answer is a word for yes or no, and each answer is
   read as it's written. That holds for the quick reader, and for the plain one that it falls back

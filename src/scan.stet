@@ -9,7 +9,8 @@ import cpu/simd512
 import sorted/numbers
 import ./names
 import ./rows { golden_ratio }
-import ./study { Town, Towns, are_answers_of, is_word, next_row, parse_town, says, town_cells }
+import ./study { Town, Towns }
+import ./table_row { are_answers_of, is_word, next_row, parse_town, says, town_cells }
 
 // Each core takes about this many bytes at a time.
 const chunk_size = 1 << 18
