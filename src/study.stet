@@ -2,11 +2,12 @@
 // each one between them is a condition.
 import csv
 import unicode
+import ./header { read_header }
 import ./mistake { Invalid }
 import ./names
-import ./pattern { ConditionCount, max_conditions }
+import ./pattern { ConditionCount }
 import ./scan
-import ./table_row { is_answer, line_breaks, next_row, parse_town, town_cells }
+import ./table_row { is_answer, next_row, parse_town, town_cells }
 
 // Bit i of `conditions` is set if the town has the study's condition i.
 pub data Town { conditions: u64, worked: Bool }
@@ -53,47 +54,6 @@ pub fn Towns.add_all(edit self, more: Towns) {
 pub data Study { conditions: List<Text>, outcome: Text, towns: Towns }
 
 pub fn Study.condition_count(self) -> ConditionCount { @conditions.size }
-
-// Trims a heading, and reads each run of white space that has a line break as one space.
-fn unwrapped(heading: Str) -> Text {
-  lines = heading.split_in(line_breaks).map(line => unicode.trim(line))
-  lines.filter(line => not line.is_empty()).join(" ")
-}
-
-fn next_header(edit reader: csv.Reader) -> List<Text> {
-  if not next_row(edit reader) { fail Invalid { line: 1, mistake: :no_header } }
-
-  reader.row.map(cell => unwrapped(cell))
-}
-
-fn check_header(header: [Text], line: Int) {
-  if header.size < 3 { fail Invalid { line, mistake: :too_few_columns } }
-
-  if header.size - 2 > max_conditions {
-    fail Invalid { line, mistake: :too_many_conditions(header.size - 2) }
-  }
-
-  // Without this, a table that has no header would silently lose its first town. That town may have
-  // an unclear answer, and a real header may have a name such as "Y", so the majority decides.
-  if 2 * header[1..].count(name => is_answer(name)) > header.size - 1 {
-    fail Invalid { line, mistake: :answers_for_header }
-  }
-
-  var seen = Set<Text>()
-  for index, name in header[1..] {
-    if name.is_empty() { fail Invalid { line, mistake: :nameless_column(index + 2) } }
-
-    if not seen.add(names.key(name)) { fail Invalid { line, mistake: :repeated_column(name) } }
-  }
-}
-
-// A heading may be on several lines, so two stray quotes could take the first towns into one.
-fn hides_a_town(header: [Text], separator: csv.Separator) -> Bool {
-  header.join("{Char(separator)}").lines()[1..].any(line => {
-    cells = line.split(separator).list()
-    cells.size == header.size and cells[1..].all(cell => is_answer(unicode.trim(cell)))
-  })
-}
 
 fn decode(input: [u8]) -> Str {
   if input.utf8() is some(text) { return text }
@@ -158,13 +118,8 @@ fn last_separator(text: Str) -> csv.Separator? {
 
 fn read_table(text: Str, separator: csv.Separator) -> Study {
   var reader = csv.reader(text, separator)
-  header = next_header(edit reader)
+  header = read_header(edit reader, separator)
   header_line = reader.line
-  check_header(header, header_line)
-  if hides_a_town(reader.row, separator) {
-    fail Invalid { line: header_line, mistake: :town_in_header }
-  }
-
   towns = scan.read_towns(rest_of(text, reader), header, separator)
     else read_towns_plainly(edit reader, header)
   if towns.all.is_empty() { fail Invalid { line: header_line, mistake: :no_towns } }

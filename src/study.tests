@@ -131,7 +131,7 @@ test "damaged input is read or refused, with no panic or hang" (position: u16, n
 // The quick reader may give up on a valid table only if `may_give_up`.
 fn check_quick_reader(text: Str, separator: csv.Separator, may_give_up: Bool) {
   var reader = csv.reader(text, separator)
-  header = next_header(edit reader)
+  header = read_header(edit reader, separator)
   quick = scan.read_towns(rest_of(text, reader), header, separator)
   plain = read_towns_plainly(edit reader, header) catch _ {
     expect quick is none
