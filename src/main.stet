@@ -5,8 +5,8 @@ import system
 import ./analysis { Settings }
 import ./cutoffs { Consistency, Cutoffs, MinTowns }
 import ./mistake { Invalid }
+import ./reader
 import ./report { MaxNames }
-import ./study
 
 type Millions = Int where 0 <= it <= Int.max_value() / 1_000_000
 
@@ -34,7 +34,7 @@ fn read_input(file: Path?) -> List<u8> {
 
 fn main() -> u8 {
   options = cli.read<Options>("conditions") catch e { return cli.report(e) }
-  parsed = study.parse(read_input(options.file.path())) catch e {
+  study = reader.parse(read_input(options.file.path())) catch e {
     return match e {
       io.Error(reason) => report_error(2, "{reason}")
       Invalid(invalid) => report_error(1, "line {invalid.line}: {invalid.mistake.message()}")
@@ -48,9 +48,9 @@ fn main() -> u8 {
     cutoffs: Cutoffs.of(options.consistency, options.min_towns),
   }
 
-  findings = analysis.analyze(parsed, settings)
+  findings = analysis.analyze(study, settings)
   io.with_stdout(printer => {
-    report.write(parsed, findings, options.truth_table, options.max_names, printer)
+    report.write(study, findings, options.truth_table, options.max_names, printer)
   }) catch e {
     return report_error(3, "the output is incomplete: {e.text()}")
   }

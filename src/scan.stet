@@ -1,5 +1,5 @@
-// Reads the rows of a table quickly, on several cores. It gives up at any mistake, and at a cell
-// that has a line break. `study` then reads the table itself, and says what's wrong.
+// The quick reader, which reads a table's rows on several cores. It gives up at any mistake, and at
+// a cell that has a line break. `row_by_row` then reads them, and says what's wrong.
 part proofs/scan
 
 import csv
@@ -274,7 +274,7 @@ inline fn simple_answers(bytes: [u8], start: Size, layout: Layout) -> (Town, Siz
 
 spec fn cells_of(line: [u8], separator: u8) -> [[u8]] { without_return(line).parts(separator) }
 
-// Reads one line as `study` would. Returns false if that fails.
+// Reads one line as `row_by_row` would. Returns false if that fails.
 fn Part.add_unusual(edit self, line: Str, layout: Layout) -> Bool {
   // This reader keeps a byte-order mark, as the usual one does after the start.
   var reader = csv.reader_with_blank_lines(line, layout.separator)

@@ -1,5 +1,9 @@
 import random
 import tasks
+import unicode
+import ./names
+import ./pattern { ConditionCount }
+import ./study { Town, Towns }
 
 fn refusal(input: [u8]) -> Text {
   _ = parse(input) catch e { return "{e.line}: {e.mistake.message()}" }
@@ -133,7 +137,7 @@ fn check_quick_reader(text: Str, separator: csv.Separator, may_give_up: Bool) {
   var reader = csv.reader(text, separator)
   header = read_header(edit reader, separator)
   quick = scan.read_towns(rest_of(text, reader), header, separator)
-  plain = read_towns_plainly(edit reader, header) catch _ {
+  plain = row_by_row.read_towns(edit reader, header) catch _ {
     expect quick is none
     return
   }
