@@ -112,15 +112,20 @@ pub fn Findings.is_all_observed(self) -> Bool {
   true
 }
 
-// Twice the town's position, and 1 more if it's under no other combination.
+// A town's mark is twice its position, and 1 more if it's under just one combination. Sorting the
+// marks puts the towns in the table's order, and saves looking each one up again.
 spec fn Findings.mark_of(self, town: Int) -> Int {
   require 0 <= town < @groups.towns.size
 
   2 * town + Int(times_covered(@cover.patterns, @groups.towns[town].conditions) == 1)
 }
 
+inline fn position_in(mark: u64) -> u32 { u32(mark / 2) }
+
+inline fn is_only_here(mark: u64) -> Bool { mark % 2 == 1 }
+
 // Returns the marks of the towns under one of the combinations, in the table's order.
-pub fn Findings.towns_under(self, index: Size) -> List<u64> {
+fn Findings.marks_under(self, index: Size) -> List<u64> {
   require index < @cover.patterns.size
   claim result.is_sorted() and result.all_distinct(mark => mark)
   claim every mark: u64 {
@@ -146,9 +151,9 @@ pub fn Findings.towns_under(self, index: Size) -> List<u64> {
           and rows[..at].has(@groups.towns[mark / 2].conditions))
     }
 
-    is_only_here = u64(Int(@times_covered[group] == 1))
+    only_here = u64(Int(@times_covered[group] == 1))
     prove not rows[..at].has(rows[at])
-    prove is_only_here == Int(times_covered(@cover.patterns, rows[at]) == 1)
+    prove only_here == Int(times_covered(@cover.patterns, rows[at]) == 1)
     @groups.for_each_town(group, town => {
       invariant 0 <= town < @groups.towns.size and @groups.towns[town].conditions == rows[at]
       invariant marked.all_distinct(mark => mark)
@@ -160,7 +165,7 @@ pub fn Findings.towns_under(self, index: Size) -> List<u64> {
               or (mark / 2 > town and @groups.towns[mark / 2].conditions == rows[at])))
       }
 
-      marked.push(2 * u64(town) + is_only_here)
+      marked.push(2 * u64(town) + only_here)
     })
   }
 
@@ -168,29 +173,21 @@ pub fn Findings.towns_under(self, index: Size) -> List<u64> {
   marked
 }
 
-// Returns the same towns without their marks.
-fn Findings.positions_under(self, index: Size) -> List<u32> {
-  spec combination = @cover.patterns[index]
-
+// Tests that each town under one of the combinations worked, and isn't too rare to class. That's
+// always so without cut-offs.
+fn Findings.has_only_supporters(self, index: Size) -> Bool {
   require index < @cover.patterns.size
-  claim lists_just(result, @groups.towns, town => combination.covers(town.conditions))
-
-  marked = @towns_under(index)
-  positions = marked.map(mark => u32(mark / 2))
-  prove every mark in marked { marked.has(mark) and mark == @mark_of(mark / 2) }
-  prove every at, town in @groups.towns {
-    if combination.covers(town.conditions) { marked.has(u64(@mark_of(at))) }
+  claim if result {
+    every town in @groups.towns {
+      if @cover.patterns[index].covers(town.conditions) {
+        town.worked and class_in(@groups.towns, town.conditions, @groups.cutoffs) != :too_rare
+      }
+    }
   }
 
-  positions
-}
-
-// Returns how many combinations cover the town.
-fn Findings.times_under(self, town: Size) -> Int {
-  require town < @groups.towns.size
-  claim result == times_covered(@cover.patterns, @groups.towns[town].conditions)
-
-  @times_covered[@groups.group_of(town)]
+  @covered[index].all(
+    group => @groups.groups[group].failed == 0 and @groups.class_of(group) != :too_rare
+  )
 }
 
 // The towns under a combination, in the table's order. `only_here` is those that worked and are
@@ -228,9 +225,20 @@ pub fn Findings.evidence(self, index: Size) -> Evidence {
       and class_in(towns, town.conditions, @groups.cutoffs) == :too_rare
   })
 
-  under = @positions_under(index)
+  marks = @marks_under(index)
+  spec under = marks.map(mark => position_in(mark))
+  prove every mark in marks { marks.has(mark) and mark == @mark_of(mark / 2) }
+  prove every at, town in towns {
+    if combination.covers(town.conditions) { marks.has(u64(@mark_of(at))) }
+  }
+
+  prove lists_just(under, towns, town => combination.covers(town.conditions))
+
+  // Looking up each town is slow on a large table, so it's skipped where the answers are known.
+  are_all_supporters = @has_only_supporters(index)
   var worked = List<u32>(), only_here = List<u32>(), failed = List<u32>(), too_rare = List<u32>()
-  for at, position in under {
+  worked.reserve_exact(marks.size)
+  for at, mark in marks {
     invariant picks(worked, under[..at], towns, town => town.worked)
     invariant picks(failed, under[..at], towns, town => not town.worked)
     invariant picks(
@@ -246,18 +254,29 @@ pub fn Findings.evidence(self, index: Size) -> Evidence {
       town => class_in(towns, town.conditions, @groups.cutoffs) == :too_rare,
     )
 
+    position = position_in(mark)
     prove every earlier in under[..at] { earlier < position }
-    if @groups.towns[position].worked {
+    if are_all_supporters or @groups.towns[position].worked {
       worked.push(position)
-      if @times_under(position) == 1 { only_here.push(position) }
+      if is_only_here(mark) { only_here.push(position) }
     } else {
       failed.push(position)
     }
 
-    if @groups.class_of_town(position) == :too_rare { too_rare.push(position) }
+    if not are_all_supporters and @groups.class_of_town(position) == :too_rare {
+      too_rare.push(position)
+    }
   }
 
   Evidence { worked, only_here, failed, too_rare }
+}
+
+// Returns how many combinations cover the town.
+fn Findings.times_under(self, town: Size) -> Int {
+  require town < @groups.towns.size
+  claim result == times_covered(@cover.patterns, @groups.towns[town].conditions)
+
+  @times_covered[@groups.group_of(town)]
 }
 
 // Returns the towns where the program worked that are under no combination.

@@ -3,8 +3,8 @@
 pub type Consistency = Int where 51 <= it <= 100
 pub type MinTowns = Int where it >= 1
 
-// A report without cut-offs has nowhere to name a covered town that failed, or one that's too rare.
-// So the defaults, which allow neither, hold unless a cut-off was given.
+// A report without cut-offs calls every contradiction a failure, and has no list of unexplained
+// towns for those that are too rare. So the defaults hold unless a cut-off was given.
 pub data Cutoffs {
   consistency: Consistency = 100,
   min_towns: MinTowns = 1,

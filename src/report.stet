@@ -2,7 +2,7 @@
 import masks
 import parallel
 import printf
-import ./analysis { Evidence, Findings }
+import ./analysis { Findings }
 import ./groups { Groups }
 import ./pattern { Pattern, all_conditions }
 import ./study { Study }
@@ -170,26 +170,20 @@ fn Page.add_line_if_any(edit self, label: Str, towns: [u32]) {
   @add("\n")
 }
 
-fn Page.add_evidence(edit self, evidence: Evidence) {
-  @add("   ")
-  @add_fit(evidence.worked.size, evidence.failed.size)
-  @add_support(evidence.worked, evidence.only_here)
-  @add_line_if_any("   Failed in: ", evidence.failed)
-  @add_line_if_any("   Too rare to class: ", evidence.too_rare)
-}
-
 fn Page.add_combination(edit self, findings: Findings, index: Size) {
   @text.add("\n{index + 1}. The program worked ")
   @add_where(findings.cover.patterns[index])
   @add(".\n")
+
+  evidence = findings.evidence(index)
   if findings.groups.cutoffs.are_given {
-    @add_evidence(findings.evidence(index))
-  } else {
-    // Every covered town is a supporter, so none has to be looked up.
-    marked = findings.towns_under(index)
-    only_here = marked.filter(town => town % 2 == 1).map(town => u32(town / 2))
-    @add_support(marked.map(town => u32(town / 2)), only_here)
+    @add("   ")
+    @add_fit(evidence.worked.size, evidence.failed.size)
   }
+
+  @add_support(evidence.worked, evidence.only_here)
+  @add_line_if_any("   Failed in: ", evidence.failed)
+  @add_line_if_any("   Too rare to class: ", evidence.too_rare)
 
   assumed = findings.assumed_count(index)
   if assumed > 0 {
