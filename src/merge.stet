@@ -15,6 +15,9 @@ import ./pattern {
 // Below this many patterns, merging them takes less time than sharing out the work.
 const min_peers_for_threads = 1024
 
+// Below this many rows, comparing every pair takes less time than dividing them first.
+const min_rows_to_divide = 1024
+
 // A pattern among others that fix the same conditions. `partners` has each condition in which it
 // alone differs from one of them.
 data Peer { present: u64, partners: u64 }
@@ -71,7 +74,7 @@ fn with_partners(rows: [u64]) -> List<Peer> {
     peer.present == rows[at] and are_partners(peer.partners, rows[at], rows, u64.max_value())
   }
 
-  if rows.size < min_peers_for_threads {
+  if rows.size < min_rows_to_divide {
     return rows.map(present => Peer { present, partners: sole_differences(present, rows) })
   }
 

@@ -71,7 +71,7 @@ test "equals the mask-by-mask version when the merging is shared between threads
 test "finds every partner when the rows have to be divided again" {
   turn = each(0, 7, 32, 50)
   var rng = random.new(1), found = Set<u64>()
-  for _ in 0..3 * min_peers_for_threads {
+  for _ in 0..3 * min_rows_to_divide {
     rare = if rng.chance(0.2) { u64(1) << (12 + rng.below(52)) } else { 0 }
     found.add(((rng.next() >> 52) | rare).rotate_left(turn))
   }

@@ -1,4 +1,5 @@
-// The report as it was written before it was tuned, with its own grouping, classes and assumptions.
+// A slow, plain version of the whole report, which report.tests compares with the real one. It has
+// its own grouping, classes and assumptions, and has to be kept up to date with the report's rules.
 import printf
 import ./cover { Cover }
 import ./merged { Merged }

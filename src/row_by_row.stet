@@ -8,7 +8,7 @@ import ./table_row { next_row, parse_town, town_cells }
 
 // Reads the rows after the header, and stops at the first mistake.
 pub fn read_towns(edit reader: csv.Reader, header: [Text]) -> Towns {
-  // Each town is one that `parse_town` has just read, and a row that it refuses isn't passed over.
+  // Each town is one that `parse_town` has just read, and it fails if that refuses a row.
   claim before Towns.add(_, _, town) { last parse_town returned town }
   claim if succeeds {
     parse_town never failed and Towns.add.calls.size == parse_town.calls.size

@@ -19,7 +19,7 @@ const chunk_size = 1 << 18
 const window = 64
 
 // Puts ASCII letters in lower case. Some other bytes change too.
-inline fn fold_case(word: u64) -> u64 { word | ((word & 0x4040_4040_4040_4040) >> 1) }
+inline fn lower_letters(word: u64) -> u64 { word | ((word & 0x4040_4040_4040_4040) >> 1) }
 
 inline fn first_bytes(word: u64, count: Int) -> u64 {
   require 1 <= count <= 8
@@ -40,14 +40,15 @@ inline fn name_hash(bytes: [u8], size: Size) -> u64 {
   var hash = u64(size)
   for at in 0..size by 8 {
     word = if at + 8 <= bytes.size { bytes.load_le64(at) } else { bytes[at..].load_le64_padded() }
-    mixed = hash ^ fold_case(first_bytes(word, min(size - at, 8)))
+    mixed = hash ^ lower_letters(first_bytes(word, min(size - at, 8)))
     hash = (mixed *% golden_ratio) ^ mixed.mul_high(golden_ratio)
   }
 
   hash
 }
 
-data Part { towns: Towns = Towns(), name_hashes: List<u64> = [] }
+// The towns that one core has read from a run of lines.
+data Chunk { towns: Towns = Towns(), name_hashes: List<u64> = [] }
 
 // Returns the size of the name at `start`, or 0 if it would need more than copying.
 inline fn simple_name_size(bytes: [u8], start: Size, separator: u8) -> Size {
@@ -275,7 +276,7 @@ inline fn simple_answers(bytes: [u8], start: Size, layout: Layout) -> (Town, Siz
 spec fn cells_of(line: [u8], separator: u8) -> [[u8]] { without_return(line).parts(separator) }
 
 // Reads one line as `row_by_row` would. Returns false if that fails.
-fn Part.add_unusual(edit self, line: Str, layout: Layout) -> Bool {
+fn Chunk.add_unusual(edit self, line: Str, layout: Layout) -> Bool {
   // This reader keeps a byte-order mark, as the usual one does after the start.
   var reader = csv.reader_with_blank_lines(line, layout.separator)
   has_row = next_row(edit reader) catch _ { return false }
@@ -289,35 +290,36 @@ fn Part.add_unusual(edit self, line: Str, layout: Layout) -> Bool {
   true
 }
 
-simd fn read_chunk(text: Str, start: Size, end: Size, layout: Layout) -> Part? {
-  // Each town has just been read in one of the two ways, and a row that's refused isn't passed
-  // over.
+simd fn read_chunk(text: Str, start: Size, end: Size, layout: Layout) -> Chunk? {
+  // Each town that's added has just been read in one of the two ways.
   claim before Towns.add(_, _, town) {
     last parse_town returned town or (last simple_answers returned some(line) and line.0 == town)
   }
 
+  // It gives up if `parse_town` refuses a row. That every row reaches one of the two ways, so that
+  // none is passed over, is only tested.
   claim if result is not none { parse_town never failed }
 
   simd512.enable()
   bytes = text.bytes
-  var part = Part {}, at = start
+  var chunk = Chunk {}, at = start
   line_count = bytes[start..end].count(byte => byte == '\n') + 1
-  part.towns.reserve(line_count, 0)
-  part.name_hashes.reserve_exact(line_count)
+  chunk.towns.reserve(line_count, 0)
+  chunk.name_hashes.reserve_exact(line_count)
   while at < end {
     name_size = simple_name_size(bytes, at, layout.separator)
     if name_size > 0 and simple_answers(bytes, at + name_size + 1, layout) is some((town, next)) {
-      part.towns.add(text[at..at + name_size], town)
-      part.name_hashes.push(simple_name_hash(bytes, at, name_size))
+      chunk.towns.add(text[at..at + name_size], town)
+      chunk.name_hashes.push(simple_name_hash(bytes, at, name_size))
       at = next
     } else {
       line_end = next_line(text, at)
-      if not part.add_unusual(text[at..line_end], layout) { return none }
+      if not chunk.add_unusual(text[at..line_end], layout) { return none }
       at = line_end
     }
   }
 
-  part
+  chunk
 }
 
 // Returns the start of the line after the one that `at` is in.
@@ -326,10 +328,10 @@ pub fn next_line(text: Str, at: Size) -> Size {
 }
 
 // Two names with one hash are almost surely a mistake.
-fn has_distinct_names(parts: [Part]) -> Bool {
+fn has_distinct_names(chunks: [Chunk]) -> Bool {
   var hashes = List<u64>()
-  hashes.reserve_exact(parts.sum(part => part.name_hashes.size))
-  for part in parts { hashes.extend(part.name_hashes) }
+  hashes.reserve_exact(chunks.sum(chunk => chunk.name_hashes.size))
+  for chunk in chunks { hashes.extend(chunk.name_hashes) }
   numbers.sort_u64s(edit hashes)
   for at in 1..hashes.size {
     if hashes[at] == hashes[at - 1] { return false }
@@ -338,10 +340,13 @@ fn has_distinct_names(parts: [Part]) -> Bool {
   true
 }
 
-fn joined(parts: [Part]) -> Towns {
+fn joined(chunks: [Chunk]) -> Towns {
   var towns = Towns()
-  towns.reserve(parts.sum(part => part.towns.all.size), parts.sum(part => part.towns.names.size))
-  for part in parts { towns.add_all(part.towns) }
+  towns.reserve(
+    chunks.sum(chunk => chunk.towns.all.size),
+    chunks.sum(chunk => chunk.towns.names.size),
+  )
+  for chunk in chunks { towns.add_all(chunk.towns) }
   towns
 }
 
@@ -354,15 +359,15 @@ pub fn read_towns(body: Str, header: [Text], separator: csv.Separator) -> Towns?
     bounds.push(end)
   }
 
-  read_parts =
+  attempts =
     parallel.filled_by(bounds.size - 1, at => read_chunk(body, bounds[at], bounds[at + 1], layout))
-  var parts = List<Part>()
-  for part in take read_parts { parts.push(try take part) }
+  var chunks = List<Chunk>()
+  for attempt in take attempts { chunks.push(try take attempt) }
 
-  (towns, is_distinct) = if parts.size <= 1 {
-    (joined(parts), has_distinct_names(parts))
+  (towns, is_distinct) = if chunks.size <= 1 {
+    (joined(chunks), has_distinct_names(chunks))
   } else {
-    parallel.both_complete(() => joined(parts), () => has_distinct_names(parts))
+    parallel.both_complete(() => joined(chunks), () => has_distinct_names(chunks))
   }
 
   if is_distinct { towns } else { none }

@@ -35,7 +35,7 @@ inline fn Uncovered.under(self, pattern: Pattern, block: Size) -> u32 {
 }
 
 // A run of ids whose candidates have the same price. Those that gain more than `top` are loaded.
-data Class { start: Size, end: Size, price: u32, top: Gain }
+data PriceBand { start: Size, end: Size, price: u32, top: Gain }
 
 data Offer { id: u32, price: u32 }
 
@@ -45,7 +45,7 @@ data Rung { end: Size, next_share: u32 }
 // The offers, roughly in order of their shares, which are loaded only as far as they're needed. In
 // a branch, an offer gains no more than it does here, so its share is no lower.
 type Ladder {
-  classes: List<Class>,
+  bands: List<PriceBand>,
   max_share: u32,
   offers: List<Offer> = [],
   offer_masks: List<u32> = [],
@@ -59,20 +59,20 @@ type Ladder {
   found: List<u32> = [],
 }
 
-fn Ladder.least_share(self, class: Class) -> u32 {
-  if class.top == 0 { @max_share } else { class.price * share_of[class.top] }
+fn Ladder.least_share(self, band: PriceBand) -> u32 {
+  if band.top == 0 { @max_share } else { band.price * share_of[band.top] }
 }
 
 simd fn Ladder.add_rung(edit self, board: Board, uncovered: Uncovered) {
   simd512.enable()
-  if @classes.find_min_by(class => @least_share(class)) is some(at) and @classes[at].top > 0 {
-    class = @classes[at]
-    lowest = class.top - class.top / 6
-    @classes[at].top = lowest - 1
+  if @bands.find_min_by(band => @least_share(band)) is some(at) and @bands[at].top > 0 {
+    band = @bands[at]
+    lowest = band.top - band.top / 6
+    @bands[at].top = lowest - 1
     @found.clear()
-    board.find_gains(class.start, class.end, i32(lowest), i32(class.top), edit @found)
+    board.find_gains(band.start, band.end, i32(lowest), i32(band.top), edit @found)
     for id in @found {
-      @offers.push(Offer { id, price: class.price })
+      @offers.push(Offer { id, price: band.price })
       for block in 0..uncovered.all.size {
         @offer_masks.push(uncovered.under(board.candidates[id], block))
       }
@@ -80,7 +80,7 @@ simd fn Ladder.add_rung(edit self, board: Board, uncovered: Uncovered) {
   }
 
   var next_share = @max_share
-  for class in @classes { next_share = min(next_share, @least_share(class)) }
+  for band in @bands { next_share = min(next_share, @least_share(band)) }
   @rungs.push(Rung { end: @offers.size, next_share })
 }
 
@@ -158,11 +158,11 @@ inline fn Ladder.floor_total(self, rest: [u32]) -> Int {
 fn Ladder.new(
   board: Board,
   uncovered: Uncovered,
-  take classes: List<Class>,
+  take bands: List<PriceBand>,
   max_share: u32,
 ) -> Ladder {
   zeros = List.filled(uncovered.all.size, [u32(0); 32])
-  var ladder = Ladder { classes, max_share, floors: zeros, least: zeros }
+  var ladder = Ladder { bands, max_share, floors: zeros, least: zeros }
   _ = ladder.climb(board, uncovered, uncovered.all, Int.max_value())
   ladder.floors.copy_from(ladder.least)
   ladder
@@ -189,15 +189,15 @@ pub fn Survey.new(board: Board) -> Survey {
     at += 1
   }
 
-  var by_length = List<Class>(), start: Size = 0, top: Gain = 0
+  var by_length = List<PriceBand>(), start: Size = 0, top: Gain = 0
   for end in board.length_ends {
     price = u32(board.candidates[start].length())
-    class = Class { start, end, price, top: board.top_gain(start, end) }
-    by_length.push(class)
-    (start, top) = (end, max(top, class.top))
+    band = PriceBand { start, end, price, top: board.top_gain(start, end) }
+    by_length.push(band)
+    (start, top) = (end, max(top, band.top))
   }
 
-  everything = Class { start: 0, end: board.candidates.size, price: 1, top }
+  everything = PriceBand { start: 0, end: board.candidates.size, price: 1, top }
   Survey {
     patterns: Ladder.new(board, uncovered, [everything], max_pattern_share),
     lengths: Ladder.new(board, uncovered, by_length, max_length_share),
