@@ -10,8 +10,8 @@ part proofs/around
 import ./batches { Batches, max_rows }
 import ./compare { fewest_differences, shared_differences }
 import ./goal {
-  Goal, Sorting, are_covered, blocks_one_more, choosing_divides, drops_choice, finishing_divides,
-  fits_lanes, is_finish, keeps_out, rows_force_choices, sorting_divides,
+  Goal, Sorting, are_covered, blocks_one_more, choosing_divides, finishing_divides, fits_lanes,
+  is_finish, keeps_out, rows_force_choices, sorting_divides,
 }
 import ./merged { Collector }
 import ./pattern { combines_masks, first_condition, is_single, is_within }

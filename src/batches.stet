@@ -11,7 +11,7 @@ import ./goal {
   fits_lanes, is_finish, keeps_out, rows_force_choices, sorting_divides,
 }
 import ./merged { Collector, Found, masks_of }
-import ./pattern { all_conditions, is_single, is_within, one_fewer }
+import ./pattern { all_conditions, is_single, is_within }
 
 pub const max_rows = 32
 
@@ -39,7 +39,7 @@ data Partial {
 }
 
 // Keeping any one of `last` too would finish a pattern.
-data Finish { kept: u64 = 0, last: u64 = 0, earlier: u32 = 0, later: u32 = 0 }
+data Finish { kept: u64 = 0, last: u64 = 0, later: u32 = 0 }
 
 // A batch of patterns that all keep the same number of conditions.
 data Level { partials: List<Partial>, blockers: List<u32> }
@@ -238,7 +238,7 @@ inline fn keep_condition<lanes>(
   }
 
   child = Partial { kept, open: useful ^ last, failures, earlier, later, sets: proof_only(after) }
-  (child, Finish { kept, last: own, earlier, later })
+  (child, Finish { kept, last: own, later })
 }
 
 // Takes the first choice that's left among the parents. Returns its parent, and its condition.

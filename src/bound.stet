@@ -20,7 +20,7 @@ pub fn Cost.minus(self, other: Cost) -> Cost {
 }
 
 // Tests that the bound is below `budget`, given its totals of shares. The lengths only break a tie.
-pub inline fn is_below(budget: Cost, pattern_shares: Int, length_shares: fn() -> Int) -> Bool {
+inline fn is_below(budget: Cost, pattern_shares: Int, length_shares: fn() -> Int) -> Bool {
   patterns = pattern_shares.ceil_div(whole)
   patterns < budget.patterns
     or (patterns == budget.patterns and length_shares().ceil_div(whole) < budget.length)

@@ -2,7 +2,7 @@
 import masks
 import cpu/simd512
 import ./goal { keeps_out }
-import ./pattern { Pattern, combines_masks, is_single }
+import ./pattern { Pattern, is_single }
 
 // Returns each condition that is the only difference between the row and one of the others.
 pub simd fn sole_differences(row: u64, others: [u64]) -> u64 {

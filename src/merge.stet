@@ -5,7 +5,7 @@ part proofs/merge, proofs/merge_unobserved
 import parallel
 import ./around { goal_around, merge_around }
 import ./compare { sole_differences }
-import ./goal { fits_lanes, keeps_out }
+import ./goal { keeps_out }
 import ./merged { Collector, Merged, Part, all_patterns, patterns_of }
 import ./method { Method, gives_primes, makes_from_halves, makes_parts, makes_rows }
 import ./pattern {
