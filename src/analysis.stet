@@ -156,7 +156,6 @@ fn Findings.marks_under(self, index: Size) -> List<u64> {
     prove only_here == Int(times_covered(@cover.patterns, rows[at]) == 1)
     @groups.for_each_town(group, town => {
       invariant 0 <= town < @groups.towns.size and @groups.towns[town].conditions == rows[at]
-      invariant marked.all_distinct(mark => mark)
       invariant every mark: u64 {
         marked.has(mark)
           == (mark / 2 < @groups.towns.size

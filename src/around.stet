@@ -29,7 +29,7 @@ pub data Nearby {
   blockers: List<List<u64>> = [],
 }
 
-pub spec fn leaves_blockers(blockers: [List<u64>], more: u64) -> Bool {
+spec fn leaves_blockers(blockers: [List<u64>], more: u64) -> Bool {
   every rows in blockers { not keeps_out(rows, more) }
 }
 

@@ -5,7 +5,7 @@ part proofs/batches, proofs/row_sets
 
 import masks
 import cpu/simd512
-import ./around { Nearby, leaves_blockers }
+import ./around { Nearby }
 import ./goal {
   Goal, Sorting, are_covered, blocks_one_more, choosing_divides, drops_choice, finishing_divides,
   fits_lanes, is_finish, keeps_out, rows_force_choices, sorting_divides,
@@ -155,10 +155,6 @@ inline fn narrow_blockers<lanes>(
   spec first = fewest
   after[before.size] = newly_blocked
   for list, set in before {
-    invariant every done in 0..list {
-      after[done] == (before[done] & agreeing(scene.source(done), only(condition)))
-    }
-
     invariant every k in 0..lanes {
       (fewest[k] == 0) == (first[k] == 0 or not scene.leaves_some(after[..list], only(k)))
     }

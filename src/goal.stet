@@ -207,14 +207,7 @@ pub proof fn rows_force_choices(goal: Goal, kept: u64, open: u64) {
     if (goal.failures.has(row) or goal.earlier.has(row)) and (row & kept) == 0 {
       goal.forces(kept, open, row & open)
     }
-  } by {
-    row_forces_choices(goal, kept, open, row)
   }
-}
-
-proof fn row_forces_choices(goal: Goal, kept: u64, open: u64, row: u64) {
-  require goal.failures.has(row) or goal.earlier.has(row), (row & kept) == 0
-  claim goal.forces(kept, open, row & open)
 }
 
 pub proof fn finishing_divides(kept: u64, last: u64, condition: u64) {

@@ -153,6 +153,8 @@ pub fn Groups.classed(self, class: Class) -> List<u64> {
   var found = List.filled(@groups.size, u64(0)), count: Size = 0
   for at in 0..@groups.size {
     invariant every row in found[..count] { @rows.masks[..at].has(row) }
+
+    // Every row is stored, but it only stays in `found[..count]` if it's in the class.
     invariant every earlier in 0..at {
       found[..count].has(@rows.masks[earlier]) == (@class_of(earlier) == class)
     }

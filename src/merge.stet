@@ -38,9 +38,6 @@ fn partners_within(shared: u64, rows: [u64]) -> List<u64> {
     invariant start == 0
       or start == sorted.size
       or (sorted[start - 1] & shared) != (sorted[start] & shared)
-    invariant every done in 0..start {
-      are_partners(partners[positions[done]], sorted[done], sorted, ~shared)
-    }
 
     answers = rows[positions[start]] & shared
     var end = start + 1

@@ -67,7 +67,6 @@ proof fn narrowing_keeps_blockers(
   prove (kept | (condition | more)) == all
     and (kept & (condition | more)) == 0
     and ((kept | more) & condition) == 0
-  blocks_one_more(goal, kept, condition, all)
   prove goal.blocks_all(kept, all) == leaves_blockers(nearby.blockers, condition | more)
   prove every at in 0..nearby.blockers.size {
     keeps_out(next.blockers[at], more) == keeps_out(nearby.blockers[at], condition | more)

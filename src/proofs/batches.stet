@@ -304,13 +304,4 @@ proof fn starts_with_every_row(goal: Goal, kept: u64, nearby: Nearby) {
 
   prove every row in nearby.failures { (row & kept) == 0 } by { prove nearby.failures.has(row) }
   prove every row in nearby.earlier { (row & kept) == 0 } by { prove nearby.earlier.has(row) }
-  same_members(agreeing(nearby.failures, 0), agreeing(nearby.failures, kept))
-  prove every more: u64 {
-    scene.leaves_some(sets, more) == leaves_blockers(nearby.blockers, more)
-  } by {
-    prove every list in 0..sets.size {
-      ((sets[list] & agreeing(scene.source(list), more)) == 0)
-        == keeps_out(nearby.blockers[list], more)
-    }
-  }
 }

@@ -87,7 +87,6 @@ proof fn accepts_primes(method: Method, at: Int, pattern: Pattern) {
     (((row ^ success) & pattern.fixed) == 0) == ((row & pattern.fixed) == pattern.present)
   } by bits
 
-  prove every index, row in method.successes[..at] { goal.earlier[index] == (row ^ success) }
   prove keeps_out(goal.failures, pattern.fixed)
     == every row in method.failures { (row & pattern.fixed) != pattern.present }
   prove keeps_out(goal.earlier, pattern.fixed)

@@ -20,10 +20,6 @@ spec fn agreeing(rows: [u64], conditions: u64) -> u32 {
   before | (if (rows[last] & conditions) == 0 { u32(1) <<% last } else { 0 })
 }
 
-proof fn same_members(a: u32, b: u32) {
-  claim if every at in 0..32 { has_bit32(a, at) == has_bit32(b, at) } { a == b } by bits
-}
-
 proof fn none_agree(rows: [u64], kept: u64) {
   require rows.size <= max_rows
   claim (agreeing(rows, kept) == 0) == keeps_out(rows, kept)

@@ -228,11 +228,6 @@ proof fn adds_cell(text: [u8], separator: u8, cell: [u8]) {
   require ends_cleanly(text, separator), not cell.has(separator)
   claim (text + cell).parts(separator) == ended_cells(text, separator) + [cell]
   claim ended_cells(text + cell + [separator], separator) == ended_cells(text, separator) + [cell]
-
-  if text.size > 0 {
-    spec before = text[..text.size - 1]
-    prove text == before + [separator]
-  }
 }
 
 proof fn finds_first_answer(starts: u64, yes: u64) {
