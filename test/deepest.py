@@ -4,26 +4,22 @@
 A stage may recurse once for each condition, but not for each town or combination, since those have
 no limit.
 """
-import os
 import random
 import re
-import subprocess
 
-UNOBSERVED = "--allow-unobserved"
+from helpers import UNOBSERVED, run, table_of
 
 
 def choose(width, successes, failures, *options):
     """Returns each combination's length, and whether the report calls them the smallest set."""
-    lines = [["town", *(f"c{i}" for i in range(width)), "worked"]]
-    for worked, rows in [("1", successes), ("0", failures)]:
-        lines += [[f"t{row}", *(str(row >> i & 1) for i in range(width)), worked] for row in rows]
-
-    table = "".join(",".join(line) + "\n" for line in lines)
-    command = [os.environ["PROGRAM"], "-", *options]
-    run = subprocess.run(command, input=table, text=True, capture_output=True)
-    assert run.returncode == 0, run.stderr
-    clauses = re.findall(r"(?m)^\d+\. (.*)", run.stdout)
-    return sorted(clause.count('"c') for clause in clauses), "No smaller set" in run.stdout
+    towns = (
+        (f"t{row}", [row >> i & 1 for i in range(width)], worked)
+        for worked, rows in [(1, successes), (0, failures)]
+        for row in rows
+    )
+    report = run(table_of(towns, width), *options)
+    clauses = re.findall(r"(?m)^\d+\. (.*)", report)
+    return sorted(clause.count('"c') for clause in clauses), "No smaller set" in report
 
 
 rng = random.Random(1)

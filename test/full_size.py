@@ -1,32 +1,16 @@
 #!/usr/bin/env python3
 """Runs the built program on large tables, and checks the printed sentences against the table."""
-import os
 import random
 import re
 import subprocess
 from collections import Counter
 from fractions import Fraction
 
-
-def parse_clause(text):
-    """Returns the answer that a clause asks for in each condition that it names."""
-    return {
-        int(number): state == "present"
-        for names, state in re.findall(r"(.*?) (?:is|are) (present|absent)", text)
-        for number in re.findall(r'"c(\d+)"', names)
-    }
+from helpers import UNOBSERVED, parse_clause, run, table_of
 
 
 def covers(pattern, row):
     return all(row[condition] == answer for condition, answer in pattern.items())
-
-
-def run(towns, width, options):
-    lines = [["town", *(f"c{i}" for i in range(width)), "worked"]]
-    lines += [[name, *map(str, row), str(worked)] for name, row, worked in towns]
-    table = "".join(",".join(line) + "\n" for line in lines)
-    command = [os.environ["PROGRAM"], "-", *options]
-    return subprocess.run(command, input=table, text=True, capture_output=True, check=True).stdout
 
 
 def check_contradictions(report, towns):
@@ -59,7 +43,7 @@ def check_assumptions(report, number, pattern, observed, width):
 
 
 def check(towns, width, options):
-    report = run(towns, width, options)
+    report = run(table_of(towns, width), *options)
     observed = {row for _, row, _ in towns}
     failures = {row for _, row, worked in towns if not worked}
     explained = set()
@@ -71,7 +55,7 @@ def check(towns, width, options):
         explained.update(row for _, row in supporters)
 
         assumed = check_assumptions(report, number, pattern, observed, width)
-        assert assumed == 0 or "--allow-unobserved" in options
+        assert assumed == 0 or UNOBSERVED in options
         assert (f"Assumes success in {assumed:,} pattern" in details) == (assumed > 0)
 
     assert explained == observed - failures
@@ -118,9 +102,9 @@ def check_truth_table(report, towns, consistency, min_towns):
 
 def check_with_cutoffs(towns, width, consistency, min_towns, options):
     cutoffs = ["--consistency", str(consistency), "--min-towns", str(min_towns)]
-    report = run(towns, width, [*cutoffs, "--truth-table", *options])
+    report = run(table_of(towns, width), *cutoffs, "--truth-table", *options)
     classes = check_truth_table(report, towns, consistency, min_towns)
-    allowed = {"success", "too rare"} if "--allow-unobserved" in options else {"success"}
+    allowed = {"success", "too rare"} if UNOBSERVED in options else {"success"}
     explained, supporters = set(), Counter()
     combinations = re.findall(r"(?m)^(\d+)\. The program worked (.*)\n((?:   .*\n)*)", report)
     assert combinations
@@ -141,7 +125,7 @@ def check_with_cutoffs(towns, width, consistency, min_towns, options):
         supporters.update(good)
 
         assumed = check_assumptions(report, number, pattern, classes, width)
-        assert assumed == 0 or "--allow-unobserved" in options
+        assert assumed == 0 or UNOBSERVED in options
         assert (f"Assumes success in {assumed:,} pattern" in details) == (assumed > 0)
 
     assert explained >= {row for row in classes if classes[row] == "success"}
@@ -164,7 +148,7 @@ for town_count, width in [(60, 4), (60, 6), (60, 8), (60, 12), (60, 24), (60, 64
         (f"t{i}", tuple(rng.random() < 0.5 for _ in range(width)), rng.random() < 0.5)
         for i in range(town_count)
     ]
-    for options in [[], ["--allow-unobserved"]]:
+    for options in [[], [UNOBSERVED]]:
         print(f"{town_count} towns, {width} conditions", *options, flush=True)
         check(towns, width, options)
 
@@ -177,7 +161,7 @@ for town_count, width, pattern_count, consistency, min_towns in [
 ]:
     rows = [tuple(rng.random() < 0.5 for _ in range(width)) for _ in range(pattern_count)]
     towns = [(f"t{i}", rng.choice(rows), rng.random() < 0.7) for i in range(town_count)]
-    for options in [[], ["--allow-unobserved"]]:
+    for options in [[], [UNOBSERVED]]:
         print(f"{town_count} towns, {width} conditions, with cut-offs", *options, flush=True)
         check_with_cutoffs(towns, width, consistency, min_towns, options)
 
@@ -186,9 +170,9 @@ towns = [(f"t{i}", (i % 2, i % 3 == 0, 0, 1), i % 5 == 0) for i in range(40_000)
 check(towns, 4, [])
 for at in [0, 20_000, 39_999]:
     try:
-        run([*towns[:at], ("unclear", (1, 0, "maybe", 1), 1), *towns[at + 1 :]], 4, [])
+        run(table_of([*towns[:at], ("unclear", (1, 0, "maybe", 1), 1), *towns[at + 1 :]], 4))
     except subprocess.CalledProcessError as refusal:
-        assert (refusal.returncode, refusal.stdout) == (1, "")
-        assert f'line {at + 2}: "c2" must be yes or no' in refusal.stderr
+        assert (refusal.returncode, refusal.stdout) == (1, b"")
+        assert f'line {at + 2}: "c2" must be yes or no' in refusal.stderr.decode()
     else:
         raise AssertionError(f"an unclear answer in row {at} was accepted")

@@ -1,18 +1,11 @@
 #!/usr/bin/env python3
 """Checks that --max-names changes only the lists that it should, on tables of full size."""
-import os
 import re
-import subprocess
 
+from helpers import UNOBSERVED, run
 from loads import LOADS
 
 LIST = r"(   Supported by .*?: |   Under no other combination: |- (?:success|failure|too rare), .*: )(.*)"
-
-
-def report(table, options):
-    command = [os.environ["PROGRAM"], "-", "--truth-table", *options]
-    run = subprocess.run(command, input=table, text=True, capture_output=True, check=True)
-    return run.stdout.splitlines()
 
 
 def check_line(whole, short, max_names):
@@ -29,7 +22,7 @@ def check_line(whole, short, max_names):
     return True
 
 
-CUTOFFS = ["--consistency", "60", "--min-towns", "3", "--allow-unobserved"]
+CUTOFFS = ["--consistency", "60", "--min-towns", "3", UNOBSERVED]
 
 for load, max_names, options in [
     ("national", 2, []),
@@ -40,7 +33,7 @@ for load, max_names, options in [
     print(load, max_names, *options, flush=True)
     make_tables, _ = LOADS[load]
     [table] = make_tables()
-    whole = report(table, options)
-    short = report(table, [*options, "--max-names", str(max_names)])
+    whole = run(table, "--truth-table", *options).splitlines()
+    short = run(table, "--truth-table", *options, "--max-names", str(max_names)).splitlines()
     assert len(short) == len(whole)
     assert sum(check_line(*lines, max_names) for lines in zip(whole, short)) > 0

@@ -1,9 +1,8 @@
 #!/usr/bin/env python3
 """Checks that the built program prints just what the plain one did, on tables of full size."""
 import hashlib
-import os
-import subprocess
 
+from helpers import run
 from loads import LOADS
 
 # These are digests of the reports that the program printed before it was tuned.
@@ -24,8 +23,6 @@ EXPECTED = {
 for name, (make_tables, options) in LOADS.items():
     digest = hashlib.sha256()
     for text in make_tables():
-        command = [os.environ["PROGRAM"], "-", *options]
-        run = subprocess.run(command, input=text.encode(), capture_output=True, check=True)
-        digest.update(run.stdout)
+        digest.update(run(text, *options).encode())
 
     assert digest.hexdigest()[:16] == EXPECTED[name], f"the report for {name} has changed"

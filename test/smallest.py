@@ -3,25 +3,10 @@
 import functools
 import itertools
 import math
-import os
 import re
-import subprocess
 
+from helpers import UNOBSERVED, parse_clause, run
 from loads import table
-
-
-def run(text, options):
-    command = [os.environ["PROGRAM"], "-", *options]
-    return subprocess.run(command, input=text, text=True, capture_output=True, check=True).stdout
-
-
-def parse_clause(text):
-    """Returns a (condition, answer) pair for each condition that a clause names."""
-    return [
-        (int(number) - 1, "yes" if state == "present" else "no")
-        for names, state in re.findall(r"(.*?) (?:is|are) (present|absent)", text)
-        for number in re.findall(r'"condition (\d+)"', names)
-    ]
 
 
 def reported_price(report):
@@ -30,8 +15,8 @@ def reported_price(report):
 
 
 def successes_in(text):
-    towns = [line.split(",")[1:] for line in text.splitlines()[1:]]
-    failures = {tuple(town[:-1]) for town in towns if town[-1] == "no"}
+    towns = [[cell == "yes" for cell in line.split(",")[1:]] for line in text.splitlines()[1:]]
+    failures = {tuple(town[:-1]) for town in towns if not town[-1]}
     return sorted({tuple(town[:-1]) for town in towns} - failures)
 
 
@@ -43,8 +28,8 @@ def options_from(patterns, successes):
     options = []
     for pattern in patterns:
         covered = (1 << len(successes)) - 1
-        for at, answer in pattern:
-            covered &= having(at, answer)
+        for number, answer in pattern.items():
+            covered &= having(number - 1, answer)  # The first is named "condition 1".
         options.append((covered, len(pattern)))
 
     return options
@@ -95,8 +80,8 @@ def least_price(options, success_count):
 
 def check(text, options):
     """Returns whether the report called its set the smallest, and the greedy choice was dearer."""
-    report = run(text, [*options, "--list-merged"])
-    assert report.startswith(run(text, options))
+    report = run(text, *options, "--list-merged")
+    assert report.startswith(run(text, *options))
     if "No smaller set of them covers those towns." not in report:
         return False
 
@@ -104,22 +89,20 @@ def check(text, options):
     successes = successes_in(text)
     least = least_price(options_from(map(parse_clause, listed), successes), len(successes))
     assert reported_price(report) == least, f"{reported_price(report)} isn't {least}"
-    return reported_price(run(text, [*options, "--effort", "0"])) != least
+    return reported_price(run(text, *options, "--effort", "0")) != least
 
-
-UNOBSERVED = ["--allow-unobserved"]
 
 # Each is the towns, the conditions, the share of towns that go against the rules, and the options.
 SHAPES = [
     (60, 7, 0.5, []),
-    (60, 8, 0.5, UNOBSERVED),
-    (60, 12, 0.05, UNOBSERVED),
-    (60, 16, 0.05, UNOBSERVED),
-    (120, 10, 0.05, UNOBSERVED),
+    (60, 8, 0.5, [UNOBSERVED]),
+    (60, 12, 0.05, [UNOBSERVED]),
+    (60, 16, 0.05, [UNOBSERVED]),
+    (120, 10, 0.05, [UNOBSERVED]),
     (200, 8, 0.1, []),
     (300, 8, 0.05, []),
-    (800, 10, 0.005, UNOBSERVED),
-    (1500, 10, 0.005, UNOBSERVED),
+    (800, 10, 0.005, [UNOBSERVED]),
+    (1500, 10, 0.005, [UNOBSERVED]),
 ]
 
 for towns, width, reversed_share, options in SHAPES:
