@@ -42,21 +42,30 @@ def check_assumptions(report, number, pattern, observed, width):
     return assumed
 
 
+def combinations_in(report, observed, width, options):
+    """Checks each combination's assumptions, and returns its pattern and the lines under it."""
+    combinations = []
+    shown = re.findall(r"(?m)^(\d+)\. The program worked (.*)\n((?:   .*\n)*)", report)
+    for number, clause, details in shown:
+        pattern = parse_clause(clause)
+        assumed = check_assumptions(report, number, pattern, observed, width)
+        assert assumed == 0 or UNOBSERVED in options
+        assert (f"Assumes success in {assumed:,} pattern" in details) == (assumed > 0)
+        combinations.append((pattern, details))
+
+    return combinations
+
+
 def check(towns, width, options):
     report = run(table_of(towns, width), *options)
     observed = {row for _, row, _ in towns}
     failures = {row for _, row, worked in towns if not worked}
     explained = set()
-    combinations = r"(?m)^(\d+)\. The program worked (.*)\n   Supported by .*?: (.*)\n((?:   .*\n)*)"
-    for number, clause, names, details in re.findall(combinations, report):
-        pattern = parse_clause(clause)
+    for pattern, details in combinations_in(report, observed, width, options):
+        names = re.match(r"   Supported by .*?: (.*)\n", details)[1]
         supporters = [(name, row) for name, row, _ in towns if covers(pattern, row)]
         assert names == ", ".join(name for name, _ in supporters)
         explained.update(row for _, row in supporters)
-
-        assumed = check_assumptions(report, number, pattern, observed, width)
-        assert assumed == 0 or UNOBSERVED in options
-        assert (f"Assumes success in {assumed:,} pattern" in details) == (assumed > 0)
 
     assert explained == observed - failures
     check_contradictions(report, towns)
@@ -106,10 +115,9 @@ def check_with_cutoffs(towns, width, consistency, min_towns, options):
     classes = check_truth_table(report, towns, consistency, min_towns)
     allowed = {"success", "too rare"} if UNOBSERVED in options else {"success"}
     explained, supporters = set(), Counter()
-    combinations = re.findall(r"(?m)^(\d+)\. The program worked (.*)\n((?:   .*\n)*)", report)
+    combinations = combinations_in(report, classes, width, options)
     assert combinations
-    for number, clause, details in combinations:
-        pattern = parse_clause(clause)
+    for pattern, details in combinations:
         rows = {row for row in classes if covers(pattern, row)}
         assert {classes[row] for row in rows} <= allowed
         explained |= rows
@@ -123,10 +131,6 @@ def check_with_cutoffs(towns, width, consistency, min_towns, options):
         rare = [name for name, row, _ in covered if classes[row] == "too rare"]
         assert names_after("Too rare to class", details) == rare
         supporters.update(good)
-
-        assumed = check_assumptions(report, number, pattern, classes, width)
-        assert assumed == 0 or UNOBSERVED in options
-        assert (f"Assumes success in {assumed:,} pattern" in details) == (assumed > 0)
 
     assert explained >= {row for row in classes if classes[row] == "success"}
     covered = [town for town in towns if town[1] in explained]
