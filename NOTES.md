@@ -33,8 +33,5 @@
 - A number too large for a 64-bit integer is a bad option.
 - The truth table has the highest exact consistency first, then the most towns, and then the pattern
   whose first town comes earliest.
-- Cells may be separated by commas, semicolons, tabs or bars. Empty rows, spaces around a cell and
-  the case of an answer are ignored.
-- A table is refused if it has no header, no towns, or a nameless town, condition or outcome.
 - In comparing names, case is folded before invisible characters are dropped. So one of those isn't
   ignored between a Greek iota subscript and a later accent, since the subscript is then a letter.

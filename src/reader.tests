@@ -11,7 +11,7 @@ pub fn refusal(input: [u8]) -> Text {
 
 pub fn one_of(edit rng: random.Rng, choices: [Text]) -> Text { choices[rng.below(choices.size)] }
 
-// Writes a row in any of the ways that NOTES.md allows, perhaps with an empty row on either side.
+// Writes a row in any of the ways that README.md allows, perhaps with an empty row on either side.
 pub fn written_row(edit rng: random.Rng, cells: [Text], separator: Char) -> Text {
   spaces: List<Text> = ["", "", " ", if separator == '\t' { "  " } else { "\t" }]
   empty_rows: List<Text> = ["", "", "\n", " \r\n", "{separator}\"\"{separator}\n"]

@@ -2,11 +2,29 @@
 import server/scenarios { CommandResult, run_command, write_file }
 import /src/main { with_tool }
 
+const readme: Str = embed "../../README.md"
+
+const small_example: Str = embed "../../examples/small.csv"
+
 const example: [u8] = embed "../../examples/towns.csv"
 
 const mixed_example: Str = embed "../../examples/mixed.csv"
 
-test "the README's example" with scenarios {
+// Returns the text as README.md would show it, indented and between two paragraphs.
+fn as_block(text: Str) -> Text {
+  lines = text.lines().map(line => if line.is_empty() { "\n" } else { "    {line}\n" })
+  ":\n\n{lines.join("")}\n"
+}
+
+test "the README's first run shows the whole table and the whole report" with scenarios {
+  with_tool(() => {
+    write_file("small.csv", small_example)
+    expect readme.contains(as_block(small_example))
+    expect readme.contains(as_block(run_command("small.csv").stdout))
+  })
+}
+
+test "the README's example of sixty towns" with scenarios {
   with_tool(() => {
     write_file("example.csv", example)
     output = run_command("example.csv --allow-unobserved").stdout
